@@ -1,0 +1,79 @@
+import ./field { Kind, Length, Padding }
+
+fn fixed(kind: Kind, length: Length, padding: Padding = :unpadded) -> Field {
+  Field { number: 2, name: "field", kind, length, padding }
+}
+
+fn variable(kind: Kind, length: Length) -> Field { Field { ..fixed(kind, length), prefix: :ll } }
+
+fn carried(content: Str, from: Field, to: Field) -> Text { carry(content, from, to).utf8_lossy() }
+
+test "an amount gains and loses only padding" {
+  narrow = fixed(:amount, 6, :zeros)
+  wide = fixed(:amount, 8, :zeros)
+  expect carried("012500", narrow, wide) == "00012500"
+  expect carried("00012500", wide, narrow) == "012500"
+  expect carried("00999999", wide, narrow) == "999999"
+  expect carried("01000000", wide, narrow) fails Misfit.too_long(7)
+  expect carried("000000", narrow, variable(:amount, 8)) == "0"
+  expect carried("0125", variable(:amount, 8), narrow) == "000125"
+}
+
+test "an amount may be too large for a machine's numbers" {
+  amount = "9".repeat(30)
+  expect carried(amount, variable(:amount, 30), fixed(:amount, 31, :zeros)) == "0{amount}"
+}
+
+test "zeros that aren't padding are kept, and count toward the length" {
+  expect carried("000123", fixed(:digits, 6), variable(:digits, 9)) == "000123"
+  expect carried("000123", fixed(:digits, 6), fixed(:text, 8, :spaces)) == "000123  "
+  expect carried("000123", fixed(:digits, 6), variable(:digits, 5)) fails Misfit.too_long(6)
+  expect carried("000123", fixed(:amount, 6), fixed(:amount, 5, :zeros)) fails Misfit.too_long(6)
+  expect carried("000123", fixed(:digits, 6), fixed(:digits, 7)) fails Misfit.too_short(6)
+}
+
+test "a leading zero is never hidden among padding" {
+  account = variable(:digits, 8)
+  padded = fixed(:digits, 6, :zeros)
+  expect carried("123", account, padded) == "000123"
+  expect carried("0", account, padded) == "000000"
+  expect carried("0123", account, padded) fails Misfit.leading_zeros
+  expect carried("000123", account, padded) fails Misfit.leading_zeros
+  expect carried("", account, padded) fails Misfit.too_short(0)
+}
+
+test "fields of one length agree even if only one is padded" {
+  expect carried("000123", fixed(:digits, 6), fixed(:digits, 6, :zeros)) == "000123"
+  expect carried("000123", fixed(:digits, 6, :zeros), fixed(:digits, 6)) == "000123"
+  expect carried("123   ", fixed(:digits, 6, :spaces), fixed(:digits, 6)) fails Misfit.too_short(3)
+}
+
+test "text is padded on the side that its table names" {
+  expect carried("A B  ", fixed(:text, 5, :spaces), fixed(:text, 5, :leading_spaces)) == "  A B"
+  expect carried("  A B", fixed(:text, 5, :leading_spaces), fixed(:text, 3, :spaces)) == "A B"
+  expect carried("     ", fixed(:text, 5, :spaces), variable(:text, 3)) == ""
+  expect carried("MAD", fixed(:text, 3), fixed(:digits, 3)) fails Misfit.wrong_characters
+}
+
+type Digit = Int where 0 <= it <= 2
+type Short = Int where 1 <= it <= 4
+type Shape = padded(Short, Padding) | prefixed(Short)
+
+fn Shape.field(self) -> Field {
+  match self {
+    :padded(length, padding) => fixed(:digits, length, padding)
+    :prefixed(length) => variable(:digits, length)
+  }
+}
+
+test "digits that cross come back exactly as they were" (digits: List<Digit>, a: Shape, b: Shape) {
+  from = a.field()
+  to = b.field()
+  content = fit(digits.first_items(from.length).map(digit => u8('0' + digit)), from) catch _ {
+    return
+  }
+
+  there = carry(content, from, to) catch _ { return }
+  expect to.can_hold(there)
+  expect carry(there, to, from) == content
+}

@@ -1,0 +1,73 @@
+// One row of a dialect's table: what a field holds, and how it's laid out.
+//
+// A field's *content* is its characters once they're unpacked, padding included. Its *value* is
+// the content without the padding.
+
+// Fields 0 and 1 are the message type and the bitmap.
+pub type Number = Int where 0 <= it <= 128
+
+// No field can be longer than a message.
+pub type Length = Int where 1 <= it <= 65_535
+
+pub type Kind = amount | digits | card | track | text | binary
+
+// Zeros and leading spaces go before the value, and spaces go after it.
+pub type Padding = unpadded | zeros | spaces | leading_spaces
+
+// The `bcd` packings hold two digits in a byte. They differ in how they fill an odd count: with a 0
+// before the digits, or with an F or a 0 after them.
+pub type Packing = plain | hex | bcd | bcd_f | bcd_0
+
+// How a variable field says its length.
+pub table Prefix | max_length: Length {
+  fixed          | 65_535
+  ll             | 99
+  lll            | 999
+  llll           | 9_999
+  ll_bcd         | 99
+  lll_bcd        | 999
+  llll_bcd       | 9_999
+  binary1        | 255
+  binary2        | 65_535
+}
+
+// `length` is exact for a fixed field, and otherwise a maximum. It counts the content, so a packed
+// digit is one and a byte that's written in hex is one.
+pub data Field {
+  number: Number,
+  name: Text,
+  kind: Kind,
+  length: Length,
+  prefix: Prefix = :fixed,
+  packing: Packing = :plain,
+  padding: Padding = :unpadded,
+}
+
+pub fn Kind.allows(self, value: [u8]) -> Bool {
+  match self {
+    :amount => not value.is_empty() and value.all(c => c.is_digit())
+    :digits | :card => value.all(c => c.is_digit())
+    :track => value.all(c => c.is_digit() or c == '=')
+    :text | :binary => true
+  }
+}
+
+pub fn Field.is_fixed(self) -> Bool { @prefix is :fixed }
+
+// A field of nothing but zeros has the value 0, so the last zero is never padding.
+pub fn Field.value_of(self, content: [u8]) -> [u8] {
+  var start: Size = 0, end = content.size
+  match @padding {
+    :unpadded => {}
+    :zeros => while start + 1 < end and content[start] == '0' { start += 1 }
+    :leading_spaces => while start < end and content[start] == ' ' { start += 1 }
+    :spaces => while end > 0 and content[end - 1] == ' ' { end -= 1 }
+  }
+
+  content[start..end]
+}
+
+pub fn Field.can_hold(self, content: [u8]) -> Bool {
+  has_length = if @is_fixed() { content.size == @length } else { content.size <= @length }
+  has_length and @kind.allows(@value_of(content))
+}
