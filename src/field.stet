@@ -31,6 +31,9 @@ pub table Prefix | max_length: Length {
   binary2        | 65_535
 }
 
+// A reply is tied to its request by the `matching` fields. It regains the `echo` fields from it.
+pub type Role = ordinary | matching | echo
+
 // `length` is exact for a fixed field, and otherwise a maximum. It counts the content, so a packed
 // digit is one and a byte that's written in hex is one.
 pub data Field {
@@ -41,6 +44,7 @@ pub data Field {
   prefix: Prefix = :fixed,
   packing: Packing = :plain,
   padding: Padding = :unpadded,
+  role: Role = :ordinary,
 }
 
 pub fn Kind.allows(self, value: [u8]) -> Bool {
