@@ -1,0 +1,115 @@
+// Reads and writes one message: its type, a bitmap, and the fields that the bitmap announces.
+import cursor { Cursor }
+import ./dialect { Dialect }
+import ./field { Field, Packing, Prefix }
+import ./packing
+
+// The four digits are the version, the class, the function and the origin, as in 0200.
+pub type MessageType = Int where 0 <= it <= 9999
+
+// `fields` has each field's content, by its number in the message's dialect.
+pub data Message { message_type: MessageType, fields: Map<Int, List<u8>> }
+
+// Why bytes aren't a message. Each case names a field, and none holds anything that was read.
+pub type Damage =
+  | cut_short(Field)
+  | bad_length(Field)
+  | bad_content(Field)
+  | unknown_field(Int)
+  | trailing_bytes
+
+// Field n is announced by bit n of the bitmap, counting from 1 at the top of its first byte. Bit 1
+// announces a second bitmap, for fields 65 to 128.
+fn bitmap_byte(number: Int) -> Int { (number - 1) / 8 }
+fn bitmap_mask(number: Int) -> u8 { u8(0x80) >> ((number - 1) % 8) }
+
+pub fn decode(dialect: Dialect, bytes: [u8]) -> Message {
+  var input = cursor.new(bytes)
+  digits = read_field(edit input, dialect.message_type)
+  message_type = digits.parse_digits(10) else panic("the message type's field holds four digits")
+  var bitmap = read_field(edit input, dialect.bitmap)
+  if bitmap[0] & bitmap_mask(1) != 0 { bitmap.extend(read_field(edit input, dialect.bitmap)) }
+
+  var fields = Map<Int, List<u8>>()
+  for number in 2..=8 * bitmap.size {
+    if bitmap[bitmap_byte(number)] & bitmap_mask(number) == 0 { continue }
+
+    // Without its length, nothing after an unknown field can be found either.
+    field = dialect.fields.get(number) else fail Damage.unknown_field(number)
+    fields[number] = read_field(edit input, field)
+  }
+
+  if not input.is_at_end() { fail Damage.trailing_bytes }
+  Message { message_type, fields }
+}
+
+// Each of the message's fields has to be in the dialect, and able to hold its content.
+pub fn encode(dialect: Dialect, message: Message) -> List<u8> {
+  numbers = message.fields.keys().sorted()
+  has_second_bitmap = numbers.any(number => number > 64)
+  var bitmap = List.filled(if has_second_bitmap { 16 } else { 8 }, u8(0))
+  if has_second_bitmap { bitmap[0] = bitmap_mask(1) }
+  for number in numbers { bitmap[bitmap_byte(number)] |= bitmap_mask(number) }
+
+  var output = List<u8>()
+  write_field(edit output, dialect.message_type, message.message_type.zero_pad(4))
+  for half in bitmap.chunks(8) { write_field(edit output, dialect.bitmap, half) }
+  for number in numbers {
+    write_field(edit output, dialect.fields[number], message.fields[number])
+  }
+
+  output
+}
+
+// How a prefix writes a length.
+type Counter = absent | decimal(Packing, Size) | bytes(Size)
+
+table counter(prefix: Prefix) -> Counter {
+  :fixed    => :absent
+  :ll       => :decimal(:plain, 2)
+  :lll      => :decimal(:plain, 3)
+  :llll     => :decimal(:plain, 4)
+  :ll_bcd   => :decimal(:bcd, 2)
+  :lll_bcd  => :decimal(:bcd, 3)
+  :llll_bcd => :decimal(:bcd, 4)
+  :binary1  => :bytes(1)
+  :binary2  => :bytes(2)
+}
+
+fn read_field(edit input: Cursor, field: Field) -> List<u8> {
+  {
+    length = read_length(edit input, field) else fail Damage.bad_length(field)
+    if length > field.length { fail Damage.bad_length(field) }
+    content = read_packed(edit input, field.packing, length) else fail Damage.bad_content(field)
+    if not field.can_hold(content) { fail Damage.bad_content(field) }
+    content
+  } catch cursor.Error(_) {
+    fail Damage.cut_short(field)
+  }
+}
+
+fn read_length(edit input: Cursor, field: Field) -> Size? {
+  match counter(field.prefix) {
+    :absent => field.length
+    :decimal(packed_as, count) =>
+      Size.of(try read_packed(edit input, packed_as, count)?.parse_digits(10))
+    :bytes(count) => Size(input.be_uint(count))
+  }
+}
+
+fn read_packed(edit input: Cursor, packed_as: Packing, count: Size) -> List<u8>? {
+  packing.unpack(packed_as, input.bytes(packing.packed_size(packed_as, count)), count)
+}
+
+fn write_field(edit output: List<u8>, field: Field, content: [u8]) {
+  require field.can_hold(content)
+
+  match counter(field.prefix) {
+    :absent => {}
+    :decimal(packed_as, count) =>
+      output.extend(packing.pack(packed_as, content.size.zero_pad(count)))
+    :bytes(count) => output.extend(u16(content.size).be_bytes().last_items(count))
+  }
+
+  output.extend(packing.pack(field.packing, content))
+}
