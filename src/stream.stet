@@ -1,0 +1,65 @@
+// Splits a file into messages, and joins messages into a file.
+import codec
+import ./packing
+
+// In a `counted` stream, each message follows its size, as two bytes with the high one first. A
+// `hex` stream has a message on each line, and may have spaces, blank lines and # comments.
+pub table Framing | extension: Str {
+  counted         | "bin"
+  hex             | "hex"
+}
+
+// The most that two bytes can count. Hex has the same limit, so that it rehearses the same
+// refusals.
+pub const max_message_bytes = 65_535
+
+pub type Frame = whole(List<u8>) | cut_off | not_hex
+
+// Passes on each frame with its position: its line in hex, and otherwise its place, from 1.
+pub fn each_frame(framing: Framing, input: [u8], visit: fn(Size, Frame)) {
+  match framing {
+    :counted => each_counted_frame(input, visit)
+    :hex => each_hex_frame(input, visit)
+  }
+}
+
+fn each_counted_frame(input: [u8], visit: fn(Size, Frame)) {
+  var rest = input, position: Size = 0
+  while not rest.is_empty() {
+    position += 1
+    bytes = first_message(rest) else {
+      visit(position, :cut_off)
+      return
+    }
+
+    visit(position, :whole(bytes))
+    rest = rest[2 + bytes.size..]
+  }
+}
+
+fn first_message(input: [u8]) -> [u8]? { input.slice(2, 2 + Int(try input.be16(0))) }
+
+fn each_hex_frame(input: [u8], visit: fn(Size, Frame)) {
+  var line_number: Size = 0
+  for line in (input.strip_prefix("\u{feff}") else input).split('\n') {
+    line_number += 1
+    digits = line.cut('#').0.filter(c => not c.is_space())
+    if digits.is_empty() { continue }
+    visit(line_number, if codec.from_hex(digits) is some(bytes) { :whole(bytes) } else { :not_hex })
+  }
+}
+
+pub fn append(framing: Framing, edit output: List<u8>, message: [u8]) {
+  require message.size <= max_message_bytes
+
+  match framing {
+    :counted => {
+      output.put_be16(u16(message.size))
+      output.extend(message)
+    }
+    :hex => {
+      output.extend(packing.pack(:hex, message))
+      output.push('\n')
+    }
+  }
+}

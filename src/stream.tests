@@ -1,0 +1,32 @@
+fn frames(framing: Framing, input: [u8]) -> List<(Size, Frame)> {
+  var found = List<(Size, Frame)>()
+  each_frame(framing, input, (position, frame) => found.push((position, frame)))
+  found
+}
+
+fn whole(text: Str) -> Frame { :whole(text.bytes) }
+
+test "a counted stream has each message after its size" {
+  expect frames(:counted, "\u{0}\u{2}ab\u{0}\u{0}\u{0}\u{1}c")
+    == [(1, whole("ab")), (2, whole("")), (3, whole("c"))]
+  expect frames(:counted, "").is_empty()
+}
+
+test "a stream that ends inside a message says so" {
+  ending = each("\u{0}", "\u{0}\u{2}", "\u{0}\u{2}b")
+  expect frames(:counted, "\u{0}\u{1}a{ending}") == [(1, whole("a")), (2, :cut_off)]
+}
+
+test "a hex stream numbers messages by line, and goes on after a bad one" {
+  expect frames(:hex, "\u{feff}# two\r\n61 6a\t6B # first\r\n\n616\nzz\n62")
+    == [(2, whole("ajk")), (4, :not_hex), (5, :not_hex), (6, whole("b"))]
+}
+
+test "the longest message reads back" {
+  framing = each(Framing.all)
+  longest = "x".repeat(65_535)
+  var output = List<u8>()
+  append(framing, edit output, longest)
+  append(framing, edit output, "\n#")
+  expect frames(framing, output) == [(1, whole(longest)), (2, whole("\n#"))]
+}
