@@ -1,7 +1,7 @@
 // Reads and writes one message: its type, a bitmap, and the fields that the bitmap announces.
 import cursor { Cursor }
 import ./dialect { Dialect }
-import ./field { Field, Packing, Prefix }
+import ./field { Field, Kind, Packing, Prefix }
 import ./packing
 
 // The four digits are the version, the class, the function and the origin, as in 0200.
@@ -9,6 +9,22 @@ pub type MessageType = Int where 0 <= it <= 9999
 
 // `fields` has each field's content, by its number in the message's dialect.
 pub data Message { message_type: MessageType, fields: Map<Int, List<u8>> }
+
+// Returns the card number from its own field, or else from the start of the track.
+pub fn Message.card_number(self, dialect: Dialect) -> List<u8>? {
+  if @value_of_kind(dialect, :card) is some(number) and not number.is_empty() { return number }
+  (number, _) = (try @value_of_kind(dialect, :track)).cut('=')
+  if number.is_empty() { none } else { number }
+}
+
+fn Message.value_of_kind(self, dialect: Dialect, kind: Kind) -> [u8]? {
+  for number, content in @fields {
+    field = dialect.fields[number]
+    if field.kind == kind { return field.value_of(content) }
+  }
+
+  none
+}
 
 // Why bytes aren't a message. Each case names a field, and none holds anything that was read.
 pub type Damage =

@@ -74,3 +74,11 @@ test "damage is refused, and its field is named" {
     from_hex("0200 1000000000000000 00000001250c"),
   ) fails Damage.bad_content(Field { number: 4, .. })
 }
+
+test "the card number is in its own field, or else in the track" {
+  dialect = dialect_with("2,card,card,6,,,spaces,\n35,track,track,37,ll,,,")
+  expect message_of(200, [(35, "42=27"), (2, "041   ")]).card_number(dialect) == "041".bytes
+  expect message_of(200, [(35, "42=27"), (2, "      ")]).card_number(dialect) == "42".bytes
+  expect message_of(200, [(35, "=27")]).card_number(dialect) is none
+  expect message_of(200, []).card_number(dialect) is none
+}
