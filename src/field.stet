@@ -56,6 +56,8 @@ pub fn Kind.allows(self, value: [u8]) -> Bool {
   }
 }
 
+pub fn Field.label(self) -> Text { "field {@number} ({@name})" }
+
 pub fn Field.is_fixed(self) -> Bool { @prefix is :fixed }
 
 // A field of nothing but zeros has the value 0, so the last zero is never padding.

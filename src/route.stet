@@ -1,0 +1,84 @@
+// Translates a message from one dialect to the other. Fields are paired by name, so a field may
+// have different numbers in the two.
+import ./carry { Misfit }
+import ./dialect { Dialect }
+import ./field { Field, Kind }
+import ./message { Message }
+
+// `counterparts` has the field of `to` for each number of `from` that has one.
+pub type Route {
+  pub readonly from: Dialect,
+  pub readonly to: Dialect,
+  pub readonly counterparts: Map<Int, Field>,
+}
+
+pub fn Route.new(from: Dialect, to: Dialect) -> Route {
+  var counterparts = Map<Int, Field>()
+  for number, field in from.fields {
+    for _, other in to.fields {
+      if other.name == field.name { counterparts[number] = other }
+    }
+  }
+
+  Route { from, to, counterparts }
+}
+
+// Why two tables can't be used together. Each case has the old table's field.
+pub type Mismatch = kinds_differ(Field) | roles_differ(Field) | cannot_match(Field)
+
+pub Mismatch is Shown {
+  fn text(self) -> Text {
+    match self {
+      :kinds_differ(field) => "{field.label()} is of another kind in the new table"
+      :roles_differ(field) => "{field.label()} has another role in the new table"
+      :cannot_match(field) => "{field.label()} matches replies, but the new table doesn't have it"
+    }
+  }
+}
+
+// Checks the route from the old dialect to the new. The old table gives the roles, and the new one
+// may repeat them.
+pub fn Route.check_tables(self) {
+  for number, field in @from.fields {
+    other = @counterparts.get(number) else {
+      if field.role is :matching { fail Mismatch.cannot_match(field) }
+      continue
+    }
+
+    if not are_compatible(field.kind, other.kind) { fail Mismatch.kinds_differ(field) }
+    if other.role is not :ordinary and other.role != field.role {
+      fail Mismatch.roles_differ(field)
+    }
+  }
+}
+
+fn are_compatible(a: Kind, b: Kind) -> Bool {
+  a == b or (a is :digits | :text and b is :digits | :text)
+}
+
+// `left_behind` has the numbers of the fields that the other dialect has no place for.
+pub data Translation { message: Message, left_behind: List<Int> }
+
+// Why a message can't cross. A misfit has the field that the value is in, and then its counterpart.
+pub type Obstacle = misfit(Field, Field, Misfit) | stranded_amount(Field)
+
+pub fn Route.translate(self, message: Message) -> Translation {
+  var fields = Map<Int, List<u8>>(), left_behind = List<Int>()
+  for number, content in message.fields {
+    from = @from.fields[number]
+    if @counterparts.get(number) is some(to) {
+      if fields.has(to.number) {
+        panic("names are unique, so no two fields share a counterpart")
+      }
+
+      fields[to.number] = carry.carry(content, from, to) catch misfit {
+        fail Obstacle.misfit(from, to, misfit)
+      }
+    } else {
+      if from.kind is :amount { fail Obstacle.stranded_amount(from) }
+      left_behind.push(number)
+    }
+  }
+
+  Translation { message: Message { message_type: message.message_type, fields }, left_behind }
+}
