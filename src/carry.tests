@@ -42,10 +42,18 @@ test "a leading zero is never hidden among padding" {
   expect carried("", account, padded) fails Misfit.too_short(0)
 }
 
-test "fields of one length agree even if only one is padded" {
+test "a field that's always full says how much of the other is padding" {
   expect carried("000123", fixed(:digits, 6), fixed(:digits, 6, :zeros)) == "000123"
   expect carried("000123", fixed(:digits, 6, :zeros), fixed(:digits, 6)) == "000123"
-  expect carried("123   ", fixed(:digits, 6, :spaces), fixed(:digits, 6)) fails Misfit.too_short(3)
+  expect carried("000123", fixed(:digits, 6), fixed(:digits, 8, :zeros)) == "00000123"
+  expect carried("00000123", fixed(:amount, 8, :zeros), fixed(:amount, 6)) == "000123"
+  expect carried("01000123", fixed(:digits, 8, :zeros), fixed(:digits, 6)) fails Misfit.too_long(7)
+  expect carried("AB      ", fixed(:text, 8, :spaces), fixed(:text, 4)) == "AB  "
+  expect carried(
+    "123   ",
+    fixed(:digits, 6, :spaces),
+    fixed(:digits, 6),
+  ) fails Misfit.wrong_characters
 }
 
 test "text is padded on the side that its table names" {
@@ -69,9 +77,8 @@ fn Shape.field(self) -> Field {
 test "digits that cross come back exactly as they were" (digits: List<Digit>, a: Shape, b: Shape) {
   from = a.field()
   to = b.field()
-  content = fit(digits.first_items(from.length).map(digit => u8('0' + digit)), from) catch _ {
-    return
-  }
+  content = pad(digits.first_items(from.length).map(digit => u8('0' + digit)), from)
+  if not from.can_hold(content) { return }
 
   there = carry(content, from, to) catch _ { return }
   expect to.can_hold(there)

@@ -60,14 +60,20 @@ pub fn Field.label(self) -> Text { "field {@number} ({@name})" }
 
 pub fn Field.is_fixed(self) -> Bool { @prefix is :fixed }
 
-// A field of nothing but zeros has the value 0, so the last zero is never padding.
-pub fn Field.value_of(self, content: [u8]) -> [u8] {
+// Whether every value has exactly the field's length.
+pub fn Field.is_always_full(self) -> Bool { @is_fixed() and @padding is :unpadded }
+
+pub fn Field.value_of(self, content: [u8]) -> [u8] { @trim(content, 0) }
+
+// Removes padding, but stops at `min_size` characters. A field of nothing but zeros has the value
+// 0, so the last zero is never padding.
+pub fn Field.trim(self, content: [u8], min_size: Size) -> [u8] {
   var start: Size = 0, end = content.size
   match @padding {
     :unpadded => {}
-    :zeros => while start + 1 < end and content[start] == '0' { start += 1 }
-    :leading_spaces => while start < end and content[start] == ' ' { start += 1 }
-    :spaces => while end > 0 and content[end - 1] == ' ' { end -= 1 }
+    :zeros => while end - start > max(min_size, 1) and content[start] == '0' { start += 1 }
+    :leading_spaces => while end - start > min_size and content[start] == ' ' { start += 1 }
+    :spaces => while end > min_size and content[end - 1] == ' ' { end -= 1 }
   }
 
   content[start..end]
