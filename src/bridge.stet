@@ -1,45 +1,139 @@
 // Decides what becomes of each message: it's translated whole, or it's refused.
 import ./card
+import ./carry
 import ./dialect { Dialect }
+import ./memory { Key, Memory, Request }
 import ./message { Message, MessageType }
 import ./outcome { Direction, Heading, Refusal, Remark }
 import ./route { Route, Translation }
 import ./stream { Frame }
 
-pub type Bridge { forward: Route }
+// `matching_numbers` has the new dialect's numbers for the fields that match replies to requests.
+pub type Bridge { forward: Route, backward: Route, matching_numbers: List<Int>, memory: Memory }
 
 pub type Outcome = crossed(List<u8>, List<Remark>) | refused(Refusal)
 
 pub fn Bridge.new(old_dialect: Dialect, new_dialect: Dialect) -> Bridge {
   forward = Route(old_dialect, new_dialect)
   forward.check_tables()
-  Bridge { forward }
+  matching_numbers = old_dialect.fields.filter_map((number, field) => {
+    if field.role is :matching { forward.counterparts[number].number } else { none }
+  })
+
+  Bridge { forward, backward: Route(new_dialect, old_dialect), matching_numbers, memory: Memory() }
 }
 
-pub fn Bridge.cross(self, position: Size, frame: Frame) -> (Heading, Outcome) {
-  dialect = @forward.from
+// Every request has to cross before any reply, or a reply could miss a second request that it fits.
+pub fn Bridge.cross(
+  edit self,
+  direction: Direction,
+  position: Size,
+  frame: Frame,
+) -> (Heading, Outcome) {
+  dialect = if direction is :request { @forward.from } else { @backward.from }
   received = read_frame(dialect, frame) catch refusal {
-    return (Heading { direction: :request, position }, :refused(refusal))
+    return (Heading { direction, position }, :refused(refusal))
   }
 
+  card_number = received.card_number(dialect)
   heading = Heading {
-    direction: :request,
+    direction,
     position,
     message_type: received.message_type,
-    card: received.card_number(dialect).map(number => card.mask(number)),
+    card: card_number.map(number => card.mask(number)),
   }
 
-  if direction_of(received.message_type) != heading.direction {
-    return (heading, :refused(:wrong_stream))
+  if direction_of(received.message_type) != direction { return (heading, :refused(:wrong_stream)) }
+  outcome = {
+    match direction {
+      :request => @cross_request(position, received, card_number)
+      :reply => @cross_reply(position, received, card_number)
+    }
+  } catch refusal {
+    Outcome.refused(refusal)
   }
 
-  (heading, @cross_request(received) catch refusal { :refused(refusal) })
+  (heading, outcome)
 }
 
-fn Bridge.cross_request(self, request: Message) -> Outcome {
+fn Bridge.cross_request(
+  edit self,
+  position: Size,
+  request: Message,
+  card_number: List<u8>?,
+) -> Outcome {
   sent = translate(@forward, request)
   bytes = encode(@forward.to, sent.message)
-  :crossed(bytes, sent.left_behind.map(number => Remark.dropped(@forward.from.fields[number])))
+
+  // This comes after every refusal, since the new system can't answer what it never received.
+  key = @key_of(sent.message)
+  if key is some(known) {
+    echoes = echoes_in(@forward.from, request)
+    @memory.remember(known, Request { position, card_number, echoes })
+  }
+
+  remarks = sent.left_behind.map(number => {
+    field = @forward.from.fields[number]
+    if field.role is :echo and key is not none { Remark.held(field) } else { Remark.dropped(field) }
+  })
+
+  :crossed(bytes, remarks)
+}
+
+fn Bridge.cross_reply(
+  edit self,
+  position: Size,
+  reply: Message,
+  card_number: List<u8>?,
+) -> Outcome {
+  key = @key_of(reply) else fail Refusal.no_matching_fields
+  request = @memory.find(key, card_number) catch why { fail Refusal.unmatched(why) }
+  var back = translate(@backward, reply)
+  var remarks = back.left_behind.map(number => Remark.dropped(@backward.from.fields[number]))
+  for number, asked in request.echoes {
+    if not back.message.fields.has(number) or @is_echoed(number, asked, reply) {
+      back.message.fields[number] = asked
+    } else {
+      remarks.push(:changed(@forward.from.fields[number], request.position))
+    }
+  }
+
+  bytes = encode(@backward.to, back.message)
+  @memory.mark_answered(key, position)
+  :crossed(bytes, remarks)
+}
+
+// Whether the reply has this field of its request just as the new system received it.
+fn Bridge.is_echoed(self, number: Int, asked: [u8], reply: Message) -> Bool {
+  to = @forward.counterparts[number]
+  sent = carry.carry(asked, @forward.from.fields[number], to) catch _ {
+    panic("a request is only remembered once it has crossed")
+  }
+
+  reply.fields[to.number] == sent
+}
+
+// Returns the key of a request or a reply in the new dialect. A type alone is too little to go by,
+// so a message with no matching field has none.
+fn Bridge.key_of(self, in_new_dialect: Message) -> Key? {
+  values: List<List<u8>?> = @matching_numbers.map(number => in_new_dialect.fields.get(number))
+  if values.all(value => value is none) { return none }
+  Key { reply_type: reply_type(in_new_dialect.message_type), values }
+}
+
+fn echoes_in(old_dialect: Dialect, request: Message) -> Map<Int, List<u8>> {
+  var echoes = Map<Int, List<u8>>()
+  for number, content in request.fields {
+    if old_dialect.fields[number].role is :echo | :matching { echoes[number] = content }
+  }
+
+  echoes
+}
+
+// An odd last digit marks a repeat, so 0200 and 0201 are both answered by 0210.
+fn reply_type(message_type: MessageType) -> Int {
+  original = message_type - message_type % 2
+  if direction_of(message_type) is :request { original + 10 } else { original }
 }
 
 // A type's third digit is even in a request or an advice, and odd in the reply to one.

@@ -13,6 +13,7 @@ data Options {
   old_table: cli.File,          // the old dialect's table
   new_table: cli.File,          // the new dialect's table
   requests: cli.File,           // the requests, in the old dialect
+  replies: cli.File?,           // their replies, in the new dialect
   out: cli.File,                // the folder to create for the streams and the report
   framing: Framing = :counted,  // a two-byte size before each message, or a line of hex for each
 }
@@ -42,6 +43,10 @@ fn save(folder: Path, framing: Framing, results: Rehearsal) {
   options = system.TreeOptions { max_total_bytes: Size.largest(), mode: 0o600 }
   file_trees.save_tree_with(folder, options, (edit tree) => {
     tree.add_file("requests.{framing.extension}", add => add(results.requests.bytes))
+    if results.replies is some(replies) {
+      tree.add_file("replies.{framing.extension}", add => add(replies.bytes))
+    }
+
     tree.add_file("report.txt", add => {
       add(results.report)
       add(results.summary())
@@ -58,7 +63,9 @@ fn run(options: Options) -> Rehearsal {
     fail Failure.bad_input("{options.old_table.text()}: {e}")
   }
 
-  results = rehearsal.rehearse(bridge, options.framing, read_stream(options.requests))
+  requests = read_stream(options.requests)
+  replies = options.replies.map(file => read_stream(file))
+  results = rehearsal.rehearse(bridge, options.framing, requests, replies)
   save(options.out.path(), options.framing, results)
   results
 }

@@ -4,6 +4,7 @@ import ./packing
 import ./samples { new_table, old_table }
 
 const requests: [u8] = embed "../example/requests.hex"
+const replies: [u8] = embed "../example/replies.hex"
 const tables = "--old old.csv --new new.csv"
 const command = "{tables} --requests requests.hex --framing hex --out out"
 
@@ -12,6 +13,7 @@ fn with_example(scene: fn()) {
     write_file("old.csv", old_table)
     write_file("new.csv", new_table)
     write_file("requests.hex", requests)
+    write_file("replies.hex", replies)
     scene()
   })
 }
@@ -66,6 +68,38 @@ test "translates the example's requests" with scenarios {
   })
 }
 
+test "translates the example's replies, and lists what didn't cross" with scenarios {
+  with_example(() => {
+    summary = "requests: 4 written, 1 refused\nreplies: 2 written, 2 refused\n"
+    expect run_command("{command} --replies replies.hex")
+      == CommandResult { exit_code: 1, stdout: summary }
+    expect read_file("out/replies.hex")
+      == """
+        0210 7220000006808010 164000001234567899 000000 000000012500 0107093000 000001
+        413030303137 3030 4341534130312020 0504 00054147303432;
+        0110 7220000002808000 164000005555666677 000000 000000060000 0107093000 000004
+        3130 4341534130312020 0504;
+        """
+        .replace(" ", "")
+        .replace("\n", "")
+        .replace(";", "\n")
+    expect read_file("out/report.txt")
+      == [
+        "request 2 (0200, card ************7899): held: field 60 (branch data) isn't in the new "
+          + "table, and is kept for the reply",
+        "request 4 (0200, card ************3219): refused: field 43 (merchant name) is too long: "
+          + "its length is 31, and there's room for 25",
+        "request 10 (0100, card ************6677): dropped: field 61 (operator note) isn't in the "
+          + "other table",
+        "reply 4 (0210): refused: it matches both request 6 and request 8",
+        "reply 6 (0110): dropped: field 44 (risk score) isn't in the other table",
+        "reply 6 (0110): changed: field 4 (amount) isn't what request 10 had",
+        "reply 8 (0210): refused: it matches no request that was written",
+        summary,
+      ].join("\n")
+  })
+}
+
 test "input that can't be used stops the run, and nothing is written" with scenarios {
   with_example(() => {
     expect run_command("{tables} --requests x --out out") == failure(2, "x: no such file or folder")
@@ -92,6 +126,7 @@ test "an existing folder is left alone" with scenarios {
 test "whatever fails, the folder is whole or missing" with scenarios {
   with_example(() => {
     write_file("requests.hex", requests.utf8_lossy().lines()[1])
-    check_all_or_nothing(command)
+    write_file("replies.hex", replies.utf8_lossy().lines()[1])
+    check_all_or_nothing("{command} --replies replies.hex")
   })
 }

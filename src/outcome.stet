@@ -5,6 +5,7 @@
 import ./card { MaskedCard }
 import ./carry { Misfit }
 import ./field { Field }
+import ./memory { NoMatch }
 import ./message { Damage, MessageType }
 import ./route { Obstacle }
 
@@ -26,9 +27,11 @@ pub type Refusal =
   | wrong_stream
   | blocked(Obstacle)
   | too_large(Size)
+  | no_matching_fields
+  | unmatched(NoMatch)
 
 // Something to know about a message that was written.
-pub type Remark = dropped(Field)
+pub type Remark = dropped(Field) | held(Field) | changed(Field, Size)
 
 pub Heading is Shown {
   fn text(self) -> Text {
@@ -49,6 +52,12 @@ pub Refusal is Shown {
       :blocked(:misfit(from, to, misfit)) => "{from.label()} {describe_misfit(misfit, to)}"
       :blocked(:stranded_amount(field)) => "{field.label()} is an amount with nowhere to go"
       :too_large(size) => "it would take {size} bytes, which is more than a message can"
+      :no_matching_fields => "it has none of the fields that match a reply to its request"
+      :unmatched(:unknown) => "it matches no request that was written"
+      :unmatched(:ambiguous(first, second)) =>
+        "it matches both request {first} and request {second}"
+      :unmatched(:answered(reply)) => "reply {reply} has already answered its request"
+      :unmatched(:other_card(request)) => "it matches request {request}, but names another card"
     }
   }
 }
@@ -57,6 +66,8 @@ pub Remark is Shown {
   fn text(self) -> Text {
     match self {
       :dropped(field) => "dropped: {field.label()} isn't in the other table"
+      :held(field) => "held: {field.label()} isn't in the new table, and is kept for the reply"
+      :changed(field, request) => "changed: {field.label()} isn't what request {request} had"
     }
   }
 }

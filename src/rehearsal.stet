@@ -1,14 +1,34 @@
 // Runs the traffic over a bridge, and collects the translated streams and the report.
 import ./bridge { Bridge }
+import ./outcome { Direction }
 import ./stream { Framing }
 
 pub data Output { bytes: List<u8> = [], written: Size = 0, refused: Size = 0 }
-pub data Rehearsal { requests: Output, report: Text }
+pub data Rehearsal { requests: Output, replies: Output?, report: Text }
 
-pub fn rehearse(bridge: Bridge, framing: Framing, requests: [u8]) -> Rehearsal {
-  var output = Output {}, report = ""
-  stream.each_frame(framing, requests, (position, frame) => {
-    (heading, outcome) = bridge.cross(position, frame)
+// There are no `replies` in a first run, whose requests have yet to reach the new system.
+pub fn rehearse(
+  take bridge: Bridge,
+  framing: Framing,
+  requests: [u8],
+  replies: [u8]?,
+) -> Rehearsal {
+  var report = ""
+  sent = cross_all(edit bridge, :request, framing, requests, edit report)
+  returned = replies.map(input => cross_all(edit bridge, :reply, framing, input, edit report))
+  Rehearsal { requests: sent, replies: returned, report }
+}
+
+fn cross_all(
+  edit bridge: Bridge,
+  direction: Direction,
+  framing: Framing,
+  input: [u8],
+  edit report: Text,
+) -> Output {
+  var output = Output {}
+  stream.each_frame(framing, input, (position, frame) => {
+    (heading, outcome) = bridge.cross(direction, position, frame)
     match outcome {
       :crossed(bytes, remarks) => {
         stream.append(framing, edit output.bytes, bytes)
@@ -22,11 +42,17 @@ pub fn rehearse(bridge: Bridge, framing: Framing, requests: [u8]) -> Rehearsal {
     }
   })
 
-  Rehearsal { requests: output, report }
+  output
 }
+
+fn Output.totals(self) -> Text { "{@written} written, {@refused} refused" }
 
 pub fn Rehearsal.summary(self) -> Text {
-  "requests: {@requests.written} written, {@requests.refused} refused\n"
+  var summary = "requests: {@requests.totals()}\n"
+  if @replies is some(replies) { summary.add("replies: {replies.totals()}\n") }
+  summary
 }
 
-pub fn Rehearsal.has_refusals(self) -> Bool { @requests.refused > 0 }
+pub fn Rehearsal.has_refusals(self) -> Bool {
+  @requests.refused > 0 or (@replies is some(replies) and replies.refused > 0)
+}
