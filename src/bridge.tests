@@ -1,0 +1,118 @@
+import ./field { Field, Packing, Padding, Prefix }
+import ./samples { dialect_with, message_of }
+
+const trace_row = "11,trace,digits,2,,,,matching\n"
+
+fn bridge_of(old_rows: Str, new_rows: Str) -> Bridge {
+  Bridge(dialect_with(old_rows), dialect_with(new_rows))
+}
+
+// Sends a message in its stream's dialect, as the stream's first.
+fn Bridge.send(edit self, message_type: MessageType, fields: [(Int, Str)]) -> Outcome {
+  direction = direction_of(message_type)
+  dialect = if direction is :request { @forward.from } else { @backward.from }
+  frame = Frame.whole(message.encode(dialect, message_of(message_type, fields)))
+  @cross(direction, 1, frame).1
+}
+
+fn Bridge.returned(self, outcome: Outcome) -> Message {
+  :crossed(bytes, _) = outcome else panic("the reply was refused")
+  message.decode(@forward.from, bytes)
+}
+
+test "a reply's type has to answer its request's" {
+  (asked, answered, fits) = each(
+    (100, 110, true),
+    (201, 210, true),
+    (421, 430, true),
+    (1804, 1814, true),
+    (200, 110, false),
+    (400, 430, false),
+    (200, 1210, false),
+    (402, 410, false),
+  )
+  var bridge = bridge_of(trace_row, trace_row)
+  expect bridge.send(asked, [(11, "01")]) is :crossed(_, _)
+  expect (bridge.send(answered, [(11, "01")]) is :crossed(_, _)) == fits
+}
+
+test "a message in the wrong stream is refused" {
+  var bridge = bridge_of(trace_row, trace_row)
+  expect bridge.cross(:request, 1, :whole(concat(["0210", [u8(0); 8]]))).1
+    is :refused(:wrong_stream)
+  expect bridge.cross(:reply, 1, :whole(concat(["0200", [u8(0); 8]]))).1 is :refused(:wrong_stream)
+}
+
+test "a message with no matching field is tied to nothing" {
+  var bridge = bridge_of("{trace_row}60,branch,text,1,,,,echo", trace_row)
+  expect bridge.send(800, [(60, "a")]) is :crossed(_, [:dropped(Field { number: 60, .. })])
+  expect bridge.send(810, []) is :refused(:no_matching_fields)
+}
+
+test "a matching field that's absent only matches one that's absent" {
+  rows = "{trace_row}41,terminal,text,2,ll,,,matching"
+  var bridge = bridge_of(rows, rows)
+  _ = bridge.send(200, [(11, "01"), (41, "")])
+  _ = bridge.send(200, [(11, "02")])
+  expect bridge.send(210, [(11, "01")]) is :refused(:unmatched(:unknown))
+  expect bridge.send(210, [(11, "02")]) is :crossed(_, [])
+}
+
+test "requests that differ only in the old dialect are ambiguous" {
+  var bridge = bridge_of("41,terminal,text,2,ll,,,matching", "41,terminal,text,2,,,spaces,")
+  _ = bridge.send(200, [(41, "A")])
+  _ = bridge.send(200, [(41, "A ")])
+  expect bridge.send(210, [(41, "A ")]) is :refused(:unmatched(:ambiguous(_, _)))
+}
+
+test "an unchanged echo comes back as the old system wrote it" {
+  var bridge =
+    bridge_of("{trace_row}4,sum,amount,6,ll,,,echo", "{trace_row}4,sum,amount,6,,,zeros,")
+  _ = bridge.send(200, [(4, "0125"), (11, "01")])
+  outcome = bridge.send(210, [(4, "000125"), (11, "01")])
+  expect outcome is :crossed(_, [])
+  expect bridge.returned(outcome) == message_of(210, [(4, "0125"), (11, "01")])
+}
+
+test "a card in a track is compared with the reply's" {
+  rows = "{trace_row}2,card,card,19,ll,,,\n35,track,track,37,ll,,,"
+  var bridge = bridge_of(rows, rows)
+  _ = bridge.send(200, [(11, "01"), (35, "41=2712")])
+  expect bridge.send(210, [(2, "42"), (11, "01")]) is :refused(:unmatched(:other_card(1)))
+  expect bridge.send(210, [(2, "41"), (11, "01")]) is :crossed(_, [])
+}
+
+test "a message that outgrows its frame is refused" {
+  var bridge = bridge_of("2,a,binary,40000,binary2,,,", "2,a,binary,40000,binary2,hex,,")
+  expect bridge.send(200, [(2, "x".repeat(32_760))]) is :crossed(_, [])
+  expect bridge.send(200, [(2, "x".repeat(32_761))]) is :refused(:too_large(65_536))
+}
+
+type Short = Int where 1 <= it <= 5
+type Digit = u8 where '0' <= it <= '2'
+type Layout = fixed(Padding) | variable(Prefix)
+data Column { length: Short, layout: Layout, packing: Packing }
+
+fn Column.row(self, number: Int) -> Text {
+  packing = if @packing is :hex { Packing.plain } else { @packing }
+  match @layout {
+    :fixed(padding) => "{number},account,digits,{@length},fixed,{packing},{padding},"
+    :variable(prefix) => "{number},account,digits,{@length},{prefix},{packing},,"
+  }
+}
+
+test "in any two layouts, digits that the new system returns reach the old one unchanged" (
+  digits: [Digit; 5],
+  size: Short,
+  a: Column,
+  b: Column,
+) {
+  var bridge = bridge_of(trace_row + a.row(2), trace_row + b.row(102))
+  account = bridge.forward.from.fields[2]
+  count = if account.is_fixed() { a.length } else { min(size, a.length) }
+  content = digits.first_items(count).map(digit => u8(digit)).utf8_lossy()
+  :crossed(sent, _) = bridge.send(200, [(2, content), (11, "01")]) else return
+
+  outcome = bridge.cross(:reply, 1, :whole(concat(["0210", sent[4..]]))).1
+  expect bridge.returned(outcome) == message_of(210, [(2, content), (11, "01")])
+}
