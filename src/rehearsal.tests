@@ -1,0 +1,173 @@
+// Compares whole rehearsals with a plain model, which writes its messages out by hand.
+import ./samples { dialect_with, from_hex, new_dialect, old_dialect }
+
+const old_rows = """
+  2,card,card,19,ll,,,echo
+  4,amount,amount,4,,,zeros,echo
+  11,trace,digits,2,,,,matching
+  43,shop,text,9,ll,,,
+  60,branch,text,3,,,,echo
+  """
+
+const new_rows = """
+  2,card,card,19,ll,,,
+  4,amount,amount,6,,,zeros,
+  11,trace,digits,4,,,zeros,
+  43,shop,text,4,ll,,,
+  """
+
+// There are few of each, so that messages often collide.
+type Trace = Int where 0 <= it <= 3
+type Class = Int where 1 <= it <= 2
+
+table Card | number: Str {
+  ann      | "4000001234567899"
+  bob      | "5100009876543219"
+}
+
+table Amount | value: Int {
+  nothing    | 0
+  small      | 120
+  largest    | 9_999
+  too_large  | 10_000
+}
+
+data Asked { class: Class, trace: Trace, card: Card, amount: u8, has_long_shop: Bool }
+data Answer { class: Class, trace: Trace, card: Card?, amount: Amount? }
+
+fn framed(message_type: Str, fields: [(Int, Text)]) -> List<u8> {
+  var bitmap = u64(0)
+  for (number, _) in fields { bitmap |= u64(1) << (64 - number) }
+  body = concat([message_type, bitmap.be_bytes(), fields.map(((_, text)) => text).join("")])
+  concat([u16(body.size).be_bytes(), body])
+}
+
+fn Asked.in_old(self, branch: Int) -> List<u8> {
+  framed("0{@class}00", [
+    (2, "16{@card.number}"),
+    (4, Int(@amount).zero_pad(4)),
+    (11, "0{@trace}"),
+    (43, if @has_long_shop { "05RABAT" } else { "04SAFI" }),
+    (60, branch.zero_pad(3)),
+  ])
+}
+
+fn Asked.in_new(self) -> List<u8> {
+  framed("0{@class}00", [
+    (2, "16{@card.number}"),
+    (4, Int(@amount).zero_pad(6)),
+    (11, "000{@trace}"),
+    (43, "04SAFI"),
+  ])
+}
+
+fn Answer.in_new(self) -> List<u8> {
+  var fields = List<(Int, Text)>()
+  if @card is some(card) { fields.push((2, "16{card.number}")) }
+  if @amount is some(amount) { fields.push((4, amount.value.zero_pad(6))) }
+  fields.push((11, "000{@trace}"))
+  framed("0{@class}10", fields)
+}
+
+fn Answer.in_old(self, asked: Asked, branch: Int) -> List<u8> {
+  framed("0{@class}10", [
+    (2, "16{asked.card.number}"),
+    (4, (@amount?.value else Int(asked.amount)).zero_pad(4)),
+    (11, "0{@trace}"),
+    (60, branch.zero_pad(3)),
+  ])
+}
+
+// Each request's branch is its index, which shows whose fields a reply has borrowed.
+test "matches a plain model" (requests: List<Asked>, replies: List<Answer>) {
+  var old_input = List<u8>(), sent = Output {}, refused = List<Text>()
+  for index, asked in requests {
+    old_input.extend(asked.in_old(index))
+    if asked.has_long_shop {
+      sent.refused += 1
+      refused.push("request {index + 1}")
+    } else {
+      sent.written += 1
+      sent.bytes.extend(asked.in_new())
+    }
+  }
+
+  var new_input = List<u8>(), returned = Output {}, answered = List<Int>()
+  for index, answer in replies {
+    new_input.extend(answer.in_new())
+    var fitting = List<Int>()
+    for i, asked in requests {
+      if not asked.has_long_shop and asked.class == answer.class and asked.trace == answer.trace {
+        fitting.push(i)
+      }
+    }
+
+    if fitting is [only]
+        and not answered.has(only)
+        and answer.amount != Amount.too_large
+        and (answer.card is none or answer.card == requests[only].card) {
+      answered.push(only)
+      returned.written += 1
+      returned.bytes.extend(answer.in_old(requests[only], only))
+    } else {
+      returned.refused += 1
+      refused.push("reply {index + 1}")
+    }
+  }
+
+  bridge = Bridge(dialect_with(old_rows), dialect_with(new_rows))
+  results = rehearse(bridge, :counted, old_input, new_input[..])
+  expect results.requests == sent and results.replies == returned
+  expect results.has_refusals() == not refused.is_empty()
+
+  lines = results.report.lines()
+  expect lines.filter(line => line.contains(": refused: ")).map(line => "{line.cut_text(" (").0}")
+    == refused
+  expect lines.count(line => line.contains(": held: field 60")) == sent.written
+  expect Card.all.all(card => not results.report.contains(card.number[..12]))
+}
+
+// The card number is also in the track and in a note, which the new dialect has no place for.
+const sample = "0200 5020000020000008 164000001234567899 000000012500 000001"
+  + "214000001234567899D2712F 0016 34303030303031323334353637383939"
+
+test "damage to a message is listed, and never shows its card number" (at: u8, new_byte: u8?) {
+  var bytes = from_hex(sample)
+  index = Int(at) % bytes.size
+  if new_byte is some(byte) { bytes[index] = byte } else { _ = bytes.remove(index) }
+  input = concat([u16(bytes.size).be_bytes(), bytes])
+
+  results = rehearse(Bridge(old_dialect(), new_dialect()), :counted, input, input[..])
+  expect results.requests.written + results.requests.refused == 1
+  expect results.report.count(": refused: ") == results.requests.refused + 1
+  expect results.report.bytes.split_where(c => not c.is_digit()).all(digits => digits.size <= 4)
+}
+
+test "each kind of damage has its words" {
+  lines = [
+    sample,
+    "02 0",
+    "0200 4000000000000000 16 4000",
+    "0200 4000000000000000 20 4000",
+    "0200 4000000000000000 04 400A",
+    "0200 0800000000000000",
+    "0200 0000000000000000 00",
+    "0210 0000000000000000",
+    "0200 0000001000000000 00000300",
+  ]
+  bridge = Bridge(old_dialect(), new_dialect())
+  expect rehearse(bridge, :hex, lines.join("\n"), none).report == """
+    request 1 (0200, card ************7899): dropped: field 61 (operator note) isn't in the other table
+    request 2: refused: the line isn't pairs of hex digits
+    request 3: refused: it ends inside field 2 (card number)
+    request 4: refused: field 2 (card number) has an unreadable length, or one above 19
+    request 5: refused: field 2 (card number) has a character that its table doesn't allow
+    request 6: refused: its bitmap has field 5, which isn't in its table
+    request 7: refused: it has bytes after its last field
+    request 8 (0210): refused: its type belongs in the other stream
+    request 9 (0200): refused: field 28 (fee) is an amount with nowhere to go
+
+    """
+  expect rehearse(bridge, :counted, "\u{0}", none).report
+    == "request 1: refused: the stream ends inside this message\n"
+}
