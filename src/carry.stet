@@ -1,5 +1,5 @@
 // Moves a value from a field of one dialect to its counterpart in the other.
-import ./field { Field }
+import ./field { Field, is_padded }
 
 // Why a value can't go in a field. The sizes are the value's.
 pub type Misfit = too_long(Size) | too_short(Size) | leading_zeros | wrong_characters
@@ -9,12 +9,85 @@ pub type Misfit = too_long(Size) | too_short(Size) | leading_zeros | wrong_chara
 // If either field is always full, its length says where the value ends and the padding begins. So
 // 000123 can go from six digits to a zero-padded twelve, and come back.
 pub fn carry(content: [u8], from: Field, to: Field) -> List<u8> {
+  // Nothing is cut or changed: apart from each table's own padding, the two contents are the same.
+  claim if succeeds {
+    any start in 0..=content.size {
+      any end in start..=content.size {
+        is_padded(content, content[start..end], from.padding)
+          and is_padded(result, content[start..end], to.padding)
+      }
+    }
+  }
+
+  // What's written fits its field.
+  claim if succeeds { result.size <= to.length }
+  claim if succeeds and to.is_fixed() { result.size == to.length }
+
+  // Where neither table speaks of padding, a value that fits crosses exactly, leading zeros and
+  // all, and one that's too long is refused.
+  claim if from.padding is :unpadded and to.padding is :unpadded and to.can_hold(content) {
+    succeeds and result == content
+  }
+
+  claim if from.padding is :unpadded and content.size > to.length { fails }
+
+  // An amount is worth the same on both sides.
+  claim if succeeds and from.padding is :unpadded | :zeros and to.padding is :unpadded | :zeros {
+    worth(result) == worth(content)
+  }
+
+  // An amount isn't refused if there's room for it.
+  claim if from.kind is :amount
+      and to.kind is :amount
+      and from.can_hold(content)
+      and not to.is_always_full()
+      and from.value_of(content).size <= to.length {
+    succeeds
+  }
+
   value = from.trim(content, if to.is_always_full() { to.length } else { 0 })
   if value.size > to.length { fail Misfit.too_long(value.size) }
   if value.size < shortest_value(to) { fail Misfit.too_short(value.size) }
   if not to.kind.allows(value) { fail Misfit.wrong_characters }
   if would_hide_zeros(value, from, to) { fail Misfit.leading_zeros }
-  pad(value, to)
+  padded = pad(value, to)
+  prove if from.padding is :unpadded | :zeros { worth(content) == worth(value) } by {
+    if from.padding is :zeros { zeros_are_worthless(content, value) }
+  }
+
+  prove if to.padding is :unpadded | :zeros { worth(padded) == worth(value) } by {
+    if to.padding is :zeros { zeros_are_worthless(padded, value) }
+  }
+
+  padded
+}
+
+// The number that these digits stand for.
+spec fn worth(digits: [u8]) -> Int {
+  last = digits.last() else return 0
+  10 * worth(digits[..digits.size - 1]) + Int(last) - 48
+}
+
+proof fn zeros_are_worthless(content: [u8], value: [u8]) {
+  require is_padded(content, value, :zeros)
+  claim worth(content) == worth(value)
+  decreases content.size
+
+  if content.size > 0 {
+    zeros_are_worthless(content[..content.size - 1], value[..max(value.size - 1, 0)])
+  }
+}
+
+// No digit is lost on the way, so two numbers never become one, even if they differ only by zeros.
+pub fn digits_come_back(content: [u8], from: Field, to: Field) -> Bool {
+  require from.kind is :digits and to.kind is :digits and from.can_hold(content)
+  require from.is_fixed() or from.padding is :unpadded
+  require to.is_fixed() or to.padding is :unpadded
+
+  claim succeeds and result
+
+  there = carry(content, from, to) catch _ { return true }
+  carry(there, to, from) == content
 }
 
 // Zeros would turn an empty value into 0.
@@ -32,6 +105,9 @@ fn would_hide_zeros(value: [u8], from: Field, to: Field) -> Bool {
 }
 
 fn pad(value: [u8], to: Field) -> List<u8> {
+  claim is_padded(result, value, to.padding)
+  claim result.size == if to.padding is :unpadded { value.size } else { to.length }
+
   gap = to.length - value.size
   match to.padding {
     :unpadded => value

@@ -68,6 +68,8 @@ pub fn Field.value_of(self, content: [u8]) -> [u8] { @trim(content, 0) }
 // Removes padding, but stops at `min_size` characters. A field of nothing but zeros has the value
 // 0, so the last zero is never padding.
 pub fn Field.trim(self, content: [u8], min_size: Size) -> [u8] {
+  claim is_padded(content, result, @padding)
+
   var start: Size = 0, end = content.size
   match @padding {
     :unpadded => {}
@@ -77,6 +79,18 @@ pub fn Field.trim(self, content: [u8], min_size: Size) -> [u8] {
   }
 
   content[start..end]
+}
+
+// Whether `content` is `value` with nothing added but this padding.
+pub spec fn is_padded(content: [u8], value: [u8], padding: Padding) -> Bool {
+  gap = content.size - value.size
+  gap >= 0 and match padding {
+    :unpadded => content == value
+    :zeros => content[gap..] == value and every i in 0..gap { content[i] == '0' }
+    :leading_spaces => content[gap..] == value and every i in 0..gap { content[i] == ' ' }
+    :spaces => content[..value.size] == value
+      and every i in value.size..content.size { content[i] == ' ' }
+  }
 }
 
 pub fn Field.can_hold(self, content: [u8]) -> Bool {
