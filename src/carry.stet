@@ -10,14 +10,7 @@ pub type Misfit = too_long(Size) | too_short(Size) | leading_zeros | wrong_chara
 // 000123 can go from six digits to a zero-padded twelve, and come back.
 pub fn carry(content: [u8], from: Field, to: Field) -> List<u8> {
   // Nothing is cut or changed: apart from each table's own padding, the two contents are the same.
-  claim if succeeds {
-    any start in 0..=content.size {
-      any end in start..=content.size {
-        is_padded(content, content[start..end], from.padding)
-          and is_padded(result, content[start..end], to.padding)
-      }
-    }
-  }
+  claim if succeeds { is_same_value(content, from, result, to) }
 
   // What's written fits its field.
   claim if succeeds { result.size <= to.length }
@@ -60,6 +53,15 @@ pub fn carry(content: [u8], from: Field, to: Field) -> List<u8> {
   }
 
   padded
+}
+
+pub spec fn is_same_value(before: [u8], from: Field, after: [u8], to: Field) -> Bool {
+  any start in 0..=before.size {
+    any end in start..=before.size {
+      is_padded(before, before[start..end], from.padding)
+        and is_padded(after, before[start..end], to.padding)
+    }
+  }
 }
 
 // The number that these digits stand for.

@@ -12,15 +12,46 @@ pub data Request { position: Size, card_number: List<u8>?, echoes: Map<Int, List
 pub type NoMatch = unknown | ambiguous(Size, Size) | answered(Size) | other_card(Size)
 
 pub type Memory { requests: Map<Key, List<Request>>, answered_by: Map<Key, Size> }
+  claim every _, sent in @requests { sent.size > 0 }
 
-pub fn Memory.new() -> Memory { Memory { requests: Map(), answered_by: Map() } }
+pub fn Memory.new() -> Memory {
+  claim every key: Key { result.sent_with(key).size == 0 }
+
+  Memory { requests: Map(), answered_by: Map() }
+}
+
+spec fn Memory.sent_with(self, key: Key) -> [Request] { @requests.get(key) else [] }
 
 pub fn Memory.remember(edit self, key: Key, take request: Request) {
+  // A request never takes the place of another.
+  claim identical(@sent_with(key), (old self).sent_with(key) + [old request])
+  claim every other: Key {
+    other == key or identical(@sent_with(other), (old self).sent_with(other))
+  }
+
   @requests.get_or_insert(key, []).push(request)
 }
 
 // Returns the request that a reply with this key and card may borrow from.
 pub fn Memory.find(self, key: Key, card_number: [u8]?) -> read Request {
+  claim if succeeds {
+    @sent_with(key).size == 1 and identical(result, @sent_with(key)[0])
+  }
+
+  // One cardholder's fields never go into another's reply, and no request is answered twice.
+  claim if succeeds and card_number is some(theirs) and result.card_number is some(ours) {
+    theirs == ours
+  }
+
+  claim if @answered_by.has(key) { fails }
+
+  // Nothing else stops a reply.
+  claim if @sent_with(key) is [only]
+      and not @answered_by.has(key)
+      and (card_number is none or only.card_number is none or card_number == only.card_number) {
+    succeeds
+  }
+
   candidates = @requests.get(key) else fail NoMatch.unknown
   if candidates.size > 1 {
     fail NoMatch.ambiguous(candidates[0].position, candidates[1].position)
@@ -37,5 +68,7 @@ pub fn Memory.find(self, key: Key, card_number: [u8]?) -> read Request {
 }
 
 pub fn Memory.mark_answered(edit self, key: Key, reply_position: Size) {
+  claim @answered_by.has(key) and identical(@requests, old @requests)
+
   @answered_by[key] = reply_position
 }

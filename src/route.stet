@@ -63,6 +63,22 @@ pub data Translation { message: Message, left_behind: List<Int> }
 pub type Obstacle = misfit(Field, Field, Misfit) | stranded_amount(Field)
 
 pub fn Route.translate(self, message: Message) -> Translation {
+  // Every field is carried to its counterpart or listed, and an amount is always carried.
+  claim if succeeds {
+    every number, content in message.fields {
+      @from.fields.get(number) is some(from) and match @counterparts.get(number) {
+        some(to) => result.message.fields.get(to.number) is some(after)
+          and carry.is_same_value(content, from, after, to)
+        none => result.left_behind.has(number) and from.kind is not :amount
+      }
+    }
+  }
+
+  // No field is made up.
+  claim if succeeds {
+    result.message.fields.size + result.left_behind.size == message.fields.size
+  }
+
   var fields = Map<Int, List<u8>>(), left_behind = List<Int>()
   for number, content in message.fields {
     from = @from.fields[number]
