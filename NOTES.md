@@ -15,5 +15,21 @@ SPEC.md is a brief, so these are decisions that the owner may want to overturn.
 2. A value keeps its leading zeros. Only what the tables call padding is added or removed.
 3. A value that's too long for its new field is refused, and never cut short.
 4. A reply borrows fields only from the one request that it answers. If there could be two, it borrows from neither.
-5. No report or error message shows a whole card number.
+5. No report or error message shows a whole card number from the traffic.
 6. Nothing is lost in silence. Every message is written or listed as refused, and every field that's left behind is listed.
+
+## Other rules
+- A value that's too short for an unpadded fixed field is refused.
+- An unpadded fixed field can be paired with a longer padded one. Its length then says how much of the other is padding, so 000123 goes out as 000000000123 and comes back as 000123.
+- Any other value with a leading zero of its own is refused by a zero-padded field, where 0123 and 123 would become the same. An amount isn't, since it's worth the same.
+- An empty value is never padded into 0, and an empty amount is damage. So is a wrong filler in an odd count of packed digits.
+- Spaces at the edge of a text may merge with the new field's padding. Text is otherwise carried byte for byte, and its length counts bytes.
+- An amount has no sign. A field such as C00000300 has to be declared as text.
+- A field that's in a bitmap but not in its own table refuses the message, since nothing after it can be found.
+- A type whose third digit is even is a request, and one in the wrong stream is refused. A repeat is answered like its original, so 0430 answers 0420 or 0421.
+- Matching fields are compared as the new system sees them, and one that's absent matches only one that's absent. A request with none of them is sent, but can't be answered.
+- A refused request was never sent, so it lends nothing and makes no other request ambiguous.
+- A request is answered by its first reply that's written, and later ones are refused. A request with no reply isn't listed.
+- An echoed or matching field that comes back as it was sent is restored exactly as the old system wrote it.
+- A message's card number is its `card` field, or else the start of its `track`. A table has at most one of each. A number of fewer than 12 digits is masked completely.
+- The new table may repeat the old one's roles, but can't give others.
