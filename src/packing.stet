@@ -13,8 +13,9 @@ pub fn packed_size(packing: Packing, count: Size) -> Int {
   }
 }
 
-// For a `bcd` packing, the content may hold only digits, separators and spaces.
 pub fn pack(packing: Packing, content: [u8]) -> List<u8> {
+  require packing is :plain | :hex or content.all(c => c is '0'..='9' | '=' | ' ')
+
   is_odd = content.size % 2 == 1
   match packing {
     :plain => content
