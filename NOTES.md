@@ -3,7 +3,7 @@
 ## Open questions
 SPEC.md is a brief, so these are decisions that the owner may want to overturn.
 
-- **Which leading zeros have to be preserved?** All that the field's own table doesn't call padding. An amount in a zero-padded field of 12 digits can go to one of 16 and back, or to a variable field without its padding. To have every zero count, give the field the padding `none`.
+- **Which leading zeros have to be preserved?** All that the field's own table doesn't call padding. An amount in a zero-padded field of 12 digits can go to one of 16 and back, or to a variable field without its padding. To have every zero count, give the field the padding `unpadded`.
 - **Should a message cross if one of its fields has no place in the other table?** It crosses without that field, which is listed. If the field is an amount, the message is refused.
 - **What becomes of a reply without exactly one request?** It's refused, since the old system expects fields that nobody can supply.
 - **Is a repeated request (0201 after 0200) the same request?** Not here. Both are sent, and a reply that fits both is refused, even if they're identical. The two streams have no common clock, so the order of the requests doesn't break a tie either.
