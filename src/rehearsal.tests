@@ -1,4 +1,7 @@
 // Compares whole rehearsals with a plain model, which writes its messages out by hand.
+import ./dialect
+import ./invented
+import ./model { Model }
 import ./samples { dialect_with, from_hex, new_dialect, old_dialect }
 
 const old_rows = """
@@ -125,6 +128,39 @@ test "matches a plain model" (requests: List<Asked>, replies: List<Answer>) {
     == refused
   expect lines.count(line => line.contains(": held: field 60")) == sent.written
   expect Card.all.all(card => not results.report.contains(card.number[..12]))
+}
+
+// Compares the streams and every word of the report with the model's, and returns the report.
+fn rehearse_invented(seed: u64) -> Text {
+  invented.Traffic { old_table, new_table, requests } = invented.traffic(seed)
+  var model = Model { old_table, new_table }
+  for index, request in requests { model.request(index + 1, request) }
+
+  bridge = Bridge(dialect.parse(invented.csv(old_table)), dialect.parse(invented.csv(new_table)))
+  results = rehearse(bridge, :hex, requests.map(request => old_table.line(request)).join(""), none)
+  expect results.report == model.report
+  expect results.requests.bytes.utf8_lossy() == model.requests
+  expect results.requests.written == model.requests.count("\n")
+  expect results.requests.written + results.requests.refused == requests.size
+  results.report
+}
+
+test "matches the model in any two tables" (seed: u64) { _ = rehearse_invented(seed) }
+
+test "invented traffic meets every rule of the model" {
+  var reports = ""
+  for seed in 0..300 { reports.add(rehearse_invented(u64(seed))) }
+  for words in [
+    "is too long",
+    "is too short",
+    "has a leading zero",
+    "has a character",
+    "nowhere to go",
+    "held",
+    "dropped",
+  ] {
+    expect reports.contains(words)
+  }
 }
 
 // The card number is also in the track and in a note, which the new dialect has no place for.

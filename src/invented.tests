@@ -1,0 +1,156 @@
+// Invents two tables and their traffic from a seed. Values are short and have few characters, so
+// that they often collide, fill their fields and look like padding.
+import random { Rng }
+import ./field { Field, Kind, Length, Packing, Padding, Prefix, Role }
+import ./model { Letter, Table }
+
+pub data Traffic { old_table: Table, new_table: Table, requests: List<Letter> }
+
+const names: List<(Text, Kind)> = [
+  ("card", :card),
+  ("track", :track),
+  ("amount", :amount),
+  ("fee", :amount),
+  ("trace", :digits),
+  ("account", :digits),
+  ("terminal", :text),
+  ("branch", :text),
+  ("pin", :binary),
+]
+
+// Both tables draw on these, so one number often means two things. They include the ends of each
+// bitmap, and of a byte in it.
+const numbers: List<Int> = [2, 3, 8, 9, 35, 63, 64, 65, 66, 128]
+
+const cards: List<Text> = ["4000001234567899", "5100009876547899", "0400001234567899"]
+
+pub fn traffic(seed: u64) -> Traffic {
+  var rng = random.new(seed)
+  (old_table, new_table) = tables(edit rng)
+  var requests = List<Letter>()
+  for _ in 0..8 { requests.push(request(edit rng, old_table, requests)) }
+  Traffic { old_table, new_table, requests }
+}
+
+pub fn csv(table: Table) -> Text {
+  var text = "field,name,kind,length,prefix,packing,padding,role\n"
+  text.add("0,type,digits,4,,{table.type_packing},,\n1,bitmap,binary,8,,{table.bitmap_packing},,\n")
+  for row in table.rows {
+    text.add("{row.number},{row.name},{row.kind},{row.length},")
+    text.add("{row.prefix},{row.packing},{row.padding},{row.role}\n")
+  }
+
+  text
+}
+
+fn pick<T: Copy>(edit rng: Rng, choices: [T]) -> T { rng.choice(choices) else never }
+
+fn tables(edit rng: Rng) -> (Table, Table) {
+  old_numbers = rng.sample(numbers, names.size)
+  new_numbers = rng.sample(numbers, names.size)
+  var old_rows = List<Field>(), new_rows = List<Field>()
+  for i, (name, kind) in names {
+    length = match kind {
+      :card => 16
+      :track => 19
+      else => rng.between(2, 4)
+    }
+
+    var old_row = row(edit rng, old_numbers[i], name, kind, length)
+    new_kind = if kind is :digits | :text and rng.chance(0.2) {
+      pick(edit rng, [Kind.digits, :text])
+    } else {
+      kind
+    }
+
+    new_row =
+      row(edit rng, new_numbers[i], name, new_kind, length + pick(edit rng, [-1, 0, 0, 1, 1, 2]))
+    is_in_old = rng.chance(0.9)
+    is_in_new = rng.chance(0.85)
+    old_row.role =
+      pick(edit rng, [Role.ordinary, :echo, :echo, if is_in_new { :matching } else { :echo }])
+    if is_in_old { old_rows.push(old_row) }
+    if is_in_new { new_rows.push(new_row) }
+  }
+
+  (table_of(edit rng, old_rows), table_of(edit rng, new_rows))
+}
+
+fn table_of(edit rng: Rng, take rows: List<Field>) -> Table {
+  rng.shuffle(edit rows)
+  Table {
+    type_packing: pick(edit rng, packings(:digits)),
+    bitmap_packing: pick(edit rng, packings(:binary)),
+    rows,
+  }
+}
+
+fn packings(kind: Kind) -> List<Packing> {
+  match kind {
+    :text => [:plain]
+    :binary => [:plain, :hex]
+    else => [:plain, :bcd, :bcd_f, :bcd_0]
+  }
+}
+
+fn paddings(kind: Kind) -> List<Padding> {
+  match kind {
+    :binary => [:unpadded]
+    :card | :track => [:unpadded, :spaces, :leading_spaces]
+    else => [:unpadded, :zeros, :zeros, :spaces, :leading_spaces]
+  }
+}
+
+fn row(edit rng: Rng, number: Int, name: Str, kind: Kind, length: Int) -> Field {
+  prefix = if rng.chance(0.5) { Prefix.fixed } else { pick(edit rng, Prefix.all) }
+  padding = if prefix is :fixed { pick(edit rng, paddings(kind)) } else { Padding.unpadded }
+  Field { number, name, kind, length, prefix, packing: pick(edit rng, packings(kind)), padding }
+}
+
+fn content(edit rng: Rng, row: Field) -> Text {
+  characters = match row.kind {
+    :text => "01 A"
+    :binary => "0 \u{0}\u{7f}"
+    else => "0019"
+  }
+
+  var value = match row.kind {
+    :card => if rng.chance(0.1) { "" } else { pick(edit rng, cards) }
+    :track => pick(edit rng, cards) + "=27"
+    else => ""
+  }
+
+  size = if model.is_always_full(row) {
+    row.length
+  } else if row.kind is :card | :track {
+    min(value.size, row.length)
+  } else {
+    rng.between(if row.kind is :amount { 1 } else { 0 }, row.length)
+  }
+
+  while value.size < size { value.push_char(Char(pick(edit rng, characters.bytes))) }
+  model.padded(value[..size], row)
+}
+
+// Keeps each of the table's fields as it is in `letter`, or else redraws it or leaves it out.
+fn redraw(edit rng: Rng, edit letter: Letter, table: Table, chance: fn(Field) -> F64) {
+  for row in table.rows {
+    if not rng.chance(chance(row)) { continue }
+    _ = letter.contents.swap_remove(row.name)
+    if rng.chance(0.5) { letter.contents[row.name] = content(edit rng, row) }
+  }
+}
+
+// Some requests repeat an earlier one, exactly or nearly.
+fn request(edit rng: Rng, table: Table, earlier: [Letter]) -> Letter {
+  var letter = Letter { message_type: pick(edit rng, [100, 200, 200, 420, 1200]), contents: Map() }
+  var chance = 1.0
+  if rng.chance(0.3) and rng.choice(earlier) is some(original) {
+    letter = original
+    letter.message_type |= rng.below(2)
+    chance = pick(edit rng, [0.0, 0.2])
+  }
+
+  redraw(edit rng, edit letter, table, _ => chance)
+  letter
+}

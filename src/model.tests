@@ -1,0 +1,172 @@
+// A slow, plain model of a whole rehearsal, for any two tables.
+//
+// It follows README.md and NOTES.md, and shares no function with the program, so that one slip
+// can't change both. It knows fields by their names, and writes messages as lines of hex.
+import ./field { Field, Packing }
+
+pub data Table { type_packing: Packing, bitmap_packing: Packing, rows: List<Field> }
+
+// `contents` has each field's content by its name.
+pub data Letter { message_type: Int, contents: Map<Text, Text> }
+
+pub fn Table.row(self, name: Str) -> Field? { @rows.first_where(row => row.name == name) }
+
+// The rows of the fields that `letter` has, in the order that they're written.
+fn Table.rows_in(self, letter: Letter) -> List<Field> {
+  @rows.filter(row => letter.contents.has(row.name)).sorted_by(row => row.number)
+}
+
+pub fn Table.line(self, letter: Letter) -> Text {
+  rows = @rows_in(letter)
+  is_long = rows.any(row => row.number > 64)
+  var bits = if is_long { "1" } else { "0" }
+  for number in 2..=(if is_long { 128 } else { 64 }) {
+    bits.add(if rows.any(row => row.number == number) { "1" } else { "0" })
+  }
+
+  bitmap = bits.bytes.chunks(4).map(four => (four.parse_digits(2) else never).hex(1)).join("")
+  var line = packed(letter.message_type.zero_pad(4), @type_packing)
+  line.add(if @bitmap_packing is :hex { in_hex(bitmap.upper_ascii()) } else { bitmap })
+  for row in rows {
+    content = letter.contents[row.name]
+    line.add(prefix(row, content.size) + packed(content, row.packing))
+  }
+
+  line.upper_ascii() + "\n"
+}
+
+fn in_hex(text: Str) -> Text { text.bytes.map(byte => Int(byte).hex(2)).join("") }
+
+fn packed(content: Str, packing: Packing) -> Text {
+  halves = content.replace("=", "D").replace(" ", "F")
+  odd = content.size % 2
+  match packing {
+    :plain => in_hex(content)
+    :hex => in_hex(in_hex(content).upper_ascii())
+    :bcd => "0".repeat(odd) + halves
+    :bcd_f => halves + "F".repeat(odd)
+    :bcd_0 => halves + "0".repeat(odd)
+  }
+}
+
+fn prefix(row: Field, size: Int) -> Text {
+  match row.prefix {
+    :fixed => ""
+    :ll => in_hex(size.zero_pad(2))
+    :lll => in_hex(size.zero_pad(3))
+    :llll => in_hex(size.zero_pad(4))
+    :ll_bcd => size.zero_pad(2)
+    :lll_bcd | :llll_bcd => size.zero_pad(4)
+    :binary1 => size.hex(2)
+    :binary2 => size.hex(4)
+  }
+}
+
+pub fn is_always_full(row: Field) -> Bool { row.prefix is :fixed and row.padding is :unpadded }
+
+pub fn padded(value: Str, row: Field) -> Text {
+  match row.padding {
+    :unpadded => value
+    :zeros => value.pad_start(row.length, '0')
+    :leading_spaces => value.pad_start(row.length, ' ')
+    :spaces => value.pad_end(row.length, ' ')
+  }
+}
+
+// Takes off the padding a character at a time, while there are more than `keep`.
+fn unpadded(content: Str, row: Field, keep: Int = 0) -> Text {
+  if content.size <= keep or (content == "0" and row.padding is :zeros) { return content }
+  shorter = match row.padding {
+    :unpadded => none
+    :zeros => content.strip_prefix("0")
+    :leading_spaces => content.strip_prefix(" ")
+    :spaces => content.strip_suffix(" ")
+  }
+
+  unpadded(shorter else return content, row, keep)
+}
+
+// The report's words for why a message wasn't written.
+pub data Refused { why: Text }
+
+fn label(row: Field) -> Text { "field {row.number} ({row.name})" }
+
+pub fn carried(content: Str, from: Field, to: Field) -> Text {
+  value = unpadded(content, from, if is_always_full(to) { to.length } else { 0 })
+  size = "its length is {value.size}"
+  problem = if value.size > to.length {
+    "is too long: {size}, and there's room for {to.length}"
+  } else if (is_always_full(to) and value.size < to.length)
+      or (to.padding is :zeros and value == "") {
+    "is too short: {size}, and has to be {to.length}"
+  } else if to.kind is :amount | :digits | :card | :track
+      and value.bytes.any(c => not c.is_digit() and (c != '=' or to.kind is not :track)) {
+    "has a character that the other dialect doesn't allow"
+  } else if to.padding is :zeros
+      and to.kind is not :amount
+      and not is_always_full(from)
+      and value.starts_with("0")
+      and value != "0" {
+    "has a leading zero that the other dialect would take for padding"
+  } else {
+    return padded(value, to)
+  }
+
+  fail Refused { why: "{label(from)} {problem}" }
+}
+
+fn translated(letter: Letter, from: Table, to: Table) -> Letter {
+  var contents = Map<Text, Text>()
+  for row in from.rows_in(letter) {
+    if to.row(row.name) is some(other) {
+      contents[row.name] = carried(letter.contents[row.name], row, other)
+    } else if row.kind is :amount {
+      fail Refused { why: "{label(row)} is an amount with nowhere to go" }
+    }
+  }
+
+  Letter { message_type: letter.message_type, contents }
+}
+
+fn card_number(letter: Letter, table: Table) -> Text? {
+  for kind in [field.Kind.card, :track] {
+    row = table.rows_in(letter).first_where(row => row.kind == kind) else continue
+    number = "{unpadded(letter.contents[row.name], row).cut('=').0}"
+    if number != "" { return number }
+  }
+
+  none
+}
+
+fn heading(stream: Str, position: Int, letter: Letter, table: Table) -> Text {
+  name = "{stream} {position} ({letter.message_type.zero_pad(4)}"
+  number = card_number(letter, table) else return "{name})"
+  shown = if number.size < 12 { "" } else { number.last_bytes(4) }
+  "{name}, card {shown.pad_start(number.size, '*')})"
+}
+
+// The streams are in hex.
+pub data Model { old_table: Table, new_table: Table, requests: Text = "", report: Text = "" }
+
+fn Model.has_matching_field(self, letter: Letter) -> Bool {
+  @old_table.rows_in(letter).any(row => row.role is :matching)
+}
+
+pub fn Model.request(edit self, position: Int, request: Letter) {
+  name = heading("request", position, request, @old_table)
+  in_new = translated(request, @old_table, @new_table) catch refused {
+    @report.add("{name}: refused: {refused.why}\n")
+    return
+  }
+
+  @requests.add(@new_table.line(in_new))
+  for row in @old_table.rows_in(request).filter(row => not in_new.contents.has(row.name)) {
+    @report.add(
+      if row.role is :echo and @has_matching_field(request) {
+        "{name}: held: {label(row)} isn't in the new table, and is kept for the reply\n"
+      } else {
+        "{name}: dropped: {label(row)} isn't in the other table\n"
+      }
+    )
+  }
+}
