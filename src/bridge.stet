@@ -83,18 +83,21 @@ fn Bridge.cross_request(
 fn Bridge.cross_reply(
   edit self,
   position: Size,
-  reply: Message,
+  take reply: Message,
   card_number: List<u8>?,
 ) -> Outcome {
   key = @key_of(reply) else fail Refusal.no_matching_fields
   request = @memory.find(key, card_number) catch why { fail Refusal.unmatched(why) }
+
+  // An echo isn't carried back, since it's restored even where the old field would refuse it.
+  reply.fields.retain((number, content) => not @is_echo(request, number, content))
   var back = translate(@backward, reply)
   var remarks = back.left_behind.map(number => Remark.dropped(@backward.from.fields[number]))
   for number, asked in request.echoes {
-    if not back.message.fields.has(number) or @is_echoed(number, asked, reply) {
-      back.message.fields[number] = asked
-    } else {
+    if back.message.fields.has(number) {
       remarks.push(:changed(@forward.from.fields[number], request.position))
+    } else {
+      back.message.fields[number] = asked
     }
   }
 
@@ -103,14 +106,15 @@ fn Bridge.cross_reply(
   :crossed(bytes, remarks)
 }
 
-// Whether the reply has this field of its request just as the new system received it.
-fn Bridge.is_echoed(self, number: Int, asked: [u8], reply: Message) -> Bool {
-  to = @forward.counterparts[number]
-  sent = carry.carry(asked, @forward.from.fields[number], to) catch _ {
+// Whether a reply's field is one that its request lends, just as the new system received it.
+fn Bridge.is_echo(self, request: Request, number: Int, content: [u8]) -> Bool {
+  in_old = @backward.counterparts.get(number) else return false
+  asked = request.echoes.get(in_old.number) else return false
+  sent = carry.carry(asked, in_old, @backward.from.fields[number]) catch _ {
     panic("a request is only remembered once it has crossed")
   }
 
-  reply.fields[to.number] == sent
+  content == sent
 }
 
 // Returns the key of a request or a reply in the new dialect. A type alone is too little to go by,

@@ -74,6 +74,15 @@ test "an unchanged echo comes back as the old system wrote it" {
   expect bridge.returned(outcome) == message_of(210, [(4, "0125"), (11, "01")])
 }
 
+test "an unchanged echo is restored even if it couldn't be carried back" {
+  var bridge =
+    bridge_of("{trace_row}60,branch,text,4,,,zeros,echo", "{trace_row}60,branch,text,4,,,spaces,")
+  _ = bridge.send(200, [(11, "01"), (60, "000 ")])
+  outcome = bridge.send(210, [(11, "01"), (60, "    ")])
+  expect outcome is :crossed(_, [])
+  expect bridge.returned(outcome) == message_of(210, [(11, "01"), (60, "000 ")])
+}
+
 test "a card in a track is compared with the reply's" {
   rows = "{trace_row}2,card,card,19,ll,,,\n35,track,track,37,ll,,,"
   var bridge = bridge_of(rows, rows)

@@ -4,7 +4,12 @@ import random { Rng }
 import ./field { Field, Kind, Length, Packing, Padding, Prefix, Role }
 import ./model { Letter, Table }
 
-pub data Traffic { old_table: Table, new_table: Table, requests: List<Letter> }
+pub data Traffic {
+  old_table: Table,
+  new_table: Table,
+  requests: List<Letter>,
+  replies: List<Letter>,
+}
 
 const names: List<(Text, Kind)> = [
   ("card", :card),
@@ -29,7 +34,12 @@ pub fn traffic(seed: u64) -> Traffic {
   (old_table, new_table) = tables(edit rng)
   var requests = List<Letter>()
   for _ in 0..8 { requests.push(request(edit rng, old_table, requests)) }
-  Traffic { old_table, new_table, requests }
+  var replies = List<Letter>()
+  for _ in 0..10 {
+    replies.push(reply(edit rng, old_table, new_table, pick(edit rng, requests)))
+  }
+
+  Traffic { old_table, new_table, requests, replies }
 }
 
 pub fn csv(table: Table) -> Text {
@@ -45,6 +55,7 @@ pub fn csv(table: Table) -> Text {
 
 fn pick<T: Copy>(edit rng: Rng, choices: [T]) -> T { rng.choice(choices) else never }
 
+// The trace is always a matching field, so that most replies get as far as looking for a request.
 fn tables(edit rng: Rng) -> (Table, Table) {
   old_numbers = rng.sample(numbers, names.size)
   new_numbers = rng.sample(numbers, names.size)
@@ -65,10 +76,11 @@ fn tables(edit rng: Rng) -> (Table, Table) {
 
     new_row =
       row(edit rng, new_numbers[i], name, new_kind, length + pick(edit rng, [-1, 0, 0, 1, 1, 2]))
-    is_in_old = rng.chance(0.9)
-    is_in_new = rng.chance(0.85)
+    is_in_old = name == "trace" or rng.chance(0.9)
+    is_in_new = name == "trace" or rng.chance(0.85)
     old_row.role =
       pick(edit rng, [Role.ordinary, :echo, :echo, if is_in_new { :matching } else { :echo }])
+    if name == "trace" { old_row.role = :matching }
     if is_in_old { old_rows.push(old_row) }
     if is_in_new { new_rows.push(new_row) }
   }
@@ -137,7 +149,9 @@ fn redraw(edit rng: Rng, edit letter: Letter, table: Table, chance: fn(Field) ->
   for row in table.rows {
     if not rng.chance(chance(row)) { continue }
     _ = letter.contents.swap_remove(row.name)
-    if rng.chance(0.5) { letter.contents[row.name] = content(edit rng, row) }
+    if rng.chance(if row.name == "trace" { 0.9 } else { 0.5 }) {
+      letter.contents[row.name] = content(edit rng, row)
+    }
   }
 }
 
@@ -152,5 +166,23 @@ fn request(edit rng: Rng, table: Table, earlier: [Letter]) -> Letter {
   }
 
   redraw(edit rng, edit letter, table, _ => chance)
+  letter
+}
+
+// A reply echoes what it can of its request, even of one that was refused. Then it changes or
+// leaves out some fields, though seldom a matching one.
+fn reply(edit rng: Rng, old_table: Table, new_table: Table, request: Letter) -> Letter {
+  original = if rng.chance(0.1) { 200 } else { request.message_type / 2 * 2 }
+  var letter = Letter { message_type: original + pick(edit rng, [10, 10, 11]), contents: Map() }
+  for from in old_table.rows {
+    asked = request.contents.get(from.name) else continue
+    to = new_table.row(from.name) else continue
+    letter.contents[from.name] = model.carried(asked, from, to) catch _ { continue }
+  }
+
+  redraw(edit rng, edit letter, new_table, row => {
+    if old_table.row(row.name)?.role == Role.matching { 0.05 } else { 0.4 }
+  })
+
   letter
 }

@@ -145,11 +145,25 @@ fn heading(stream: Str, position: Int, letter: Letter, table: Table) -> Text {
   "{name}, card {shown.pad_start(number.size, '*')})"
 }
 
+// A request that was written, and the position of the reply that has answered it.
+pub data Sent { position: Int, in_old: Letter, in_new: Letter, answered_by: Int? = none }
+
 // The streams are in hex.
-pub data Model { old_table: Table, new_table: Table, requests: Text = "", report: Text = "" }
+pub data Model {
+  old_table: Table,
+  new_table: Table,
+  sent: List<Sent> = [],
+  requests: Text = "",
+  replies: Text = "",
+  report: Text = "",
+}
+
+fn Model.matching_contents(self, letter: Letter) -> List<Text?> {
+  @old_table.rows.filter(row => row.role is :matching).map(row => letter.contents.get(row.name))
+}
 
 fn Model.has_matching_field(self, letter: Letter) -> Bool {
-  @old_table.rows_in(letter).any(row => row.role is :matching)
+  @matching_contents(letter).any(content => content is not none)
 }
 
 pub fn Model.request(edit self, position: Int, request: Letter) {
@@ -159,6 +173,7 @@ pub fn Model.request(edit self, position: Int, request: Letter) {
     return
   }
 
+  @sent.push(Sent { position, in_old: request, in_new })
   @requests.add(@new_table.line(in_new))
   for row in @old_table.rows_in(request).filter(row => not in_new.contents.has(row.name)) {
     @report.add(
@@ -169,4 +184,69 @@ pub fn Model.request(edit self, position: Int, request: Letter) {
       }
     )
   }
+}
+
+// Returns the index in `sent` of the request that this reply answers.
+fn Model.request_for(self, reply: Letter) -> Int {
+  if not @has_matching_field(reply) {
+    fail Refused { why: "it has none of the fields that match a reply to its request" }
+  }
+
+  var fitting = List<Int>()
+  for index, sent in @sent {
+    if sent.in_new.message_type / 2 + 5 == reply.message_type / 2
+        and @matching_contents(sent.in_new) == @matching_contents(reply) {
+      fitting.push(index)
+    }
+  }
+
+  index = fitting.first() else fail Refused { why: "it matches no request that was written" }
+  sent = @sent[index]
+  if fitting.get(1) is some(other) {
+    both = "request {sent.position} and request {@sent[other].position}"
+    fail Refused { why: "it matches both {both}" }
+  }
+
+  if sent.answered_by is some(earlier) {
+    fail Refused { why: "reply {earlier} has already answered its request" }
+  }
+
+  if card_number(sent.in_old, @old_table) is some(asked)
+      and card_number(reply, @new_table) is some(answered)
+      and asked != answered {
+    fail Refused { why: "it matches request {sent.position}, but names another card" }
+  }
+
+  index
+}
+
+fn Model.answer(edit self, position: Int, reply: Letter, name: Str) {
+  edit sent = @sent[@request_for(reply)]
+  var own = copy reply, restored = Map<Text, Text>(), changed = List<Field>()
+  for row in @old_table.rows_in(sent.in_old).filter(row => row.role is not :ordinary) {
+    answered = reply.contents.get(row.name)
+    if answered is none or answered == sent.in_new.contents.get(row.name) {
+      _ = own.contents.swap_remove(row.name)
+      restored[row.name] = sent.in_old.contents[row.name]
+    } else {
+      changed.push(row)
+    }
+  }
+
+  var in_old = translated(own, @new_table, @old_table)
+  for field_name, content in restored { in_old.contents[field_name] = content }
+  sent.answered_by = position
+  @replies.add(@old_table.line(in_old))
+  for row in @new_table.rows_in(reply).filter(row => @old_table.row(row.name) is none) {
+    @report.add("{name}: dropped: {label(row)} isn't in the other table\n")
+  }
+
+  for row in changed {
+    @report.add("{name}: changed: {label(row)} isn't what request {sent.position} had\n")
+  }
+}
+
+pub fn Model.reply(edit self, position: Int, reply: Letter) {
+  name = heading("reply", position, reply, @new_table)
+  @answer(position, reply, name) catch refused { @report.add("{name}: refused: {refused.why}\n") }
 }

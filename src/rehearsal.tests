@@ -132,33 +132,40 @@ test "matches a plain model" (requests: List<Asked>, replies: List<Answer>) {
 
 // Compares the streams and every word of the report with the model's, and returns the report.
 fn rehearse_invented(seed: u64) -> Text {
-  invented.Traffic { old_table, new_table, requests } = invented.traffic(seed)
+  invented.Traffic { old_table, new_table, requests, replies } = invented.traffic(seed)
   var model = Model { old_table, new_table }
   for index, request in requests { model.request(index + 1, request) }
+  for index, reply in replies { model.reply(index + 1, reply) }
 
   bridge = Bridge(dialect.parse(invented.csv(old_table)), dialect.parse(invented.csv(new_table)))
-  results = rehearse(bridge, :hex, requests.map(request => old_table.line(request)).join(""), none)
+  old_input = requests.map(request => old_table.line(request)).join("")
+  new_input = replies.map(reply => new_table.line(reply)).join("")
+  results = rehearse(bridge, :hex, old_input, new_input.bytes)
   expect results.report == model.report
-  expect results.requests.bytes.utf8_lossy() == model.requests
-  expect results.requests.written == model.requests.count("\n")
-  expect results.requests.written + results.requests.refused == requests.size
+  expect results.requests == output_of(model.requests, requests.size)
+  expect results.replies == output_of(model.replies, replies.size)
   results.report
+}
+
+fn output_of(lines: Str, received: Size) -> Output {
+  written = lines.count("\n")
+  Output { bytes: lines.bytes, written, refused: received - written }
 }
 
 test "matches the model in any two tables" (seed: u64) { _ = rehearse_invented(seed) }
 
 test "invented traffic meets every rule of the model" {
   var reports = ""
-  for seed in 0..300 { reports.add(rehearse_invented(u64(seed))) }
+  for seed in 0..1000 { reports.add(rehearse_invented(u64(seed))) }
+  lines = reports.lines()
   for words in [
-    "is too long",
-    "is too short",
-    "has a leading zero",
-    "has a character",
-    "nowhere to go",
-    "held",
-    "dropped",
+    "too long", "too short", "leading zero", "a character", "nowhere to go", "dropped",
   ] {
+    expect lines.any(line => line.starts_with("request") and line.contains(words))
+    expect lines.any(line => line.starts_with("reply") and line.contains(words))
+  }
+
+  for words in ["held", "changed", "none of", "no request", "both", "already", "another card"] {
     expect reports.contains(words)
   }
 }
