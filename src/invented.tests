@@ -27,7 +27,7 @@ const names: List<(Text, Kind)> = [
 // bitmap, and of a byte in it.
 const numbers: List<Int> = [2, 3, 8, 9, 35, 63, 64, 65, 66, 128]
 
-const cards: List<Text> = ["4000001234567899", "5100009876547899", "0400001234567899"]
+pub const cards: List<Text> = ["4000001234567899", "5100009876547899", "0400001234567899"]
 
 pub fn traffic(seed: u64) -> Traffic {
   var rng = random.new(seed)
