@@ -23,8 +23,12 @@ pub fn Route.new(from: Dialect, to: Dialect) -> Route {
   Route { from, to, counterparts }
 }
 
-// Why two tables can't be used together. Each case has the old table's field.
-pub type Mismatch = kinds_differ(Field) | roles_differ(Field) | cannot_match(Field)
+// Why two tables can't be used together. Each case has the old table's field, if there is one.
+pub type Mismatch =
+  | kinds_differ(Field)
+  | roles_differ(Field)
+  | cannot_match(Field)
+  | role_only_in_new(Field)
 
 pub Mismatch is Shown {
   fn text(self) -> Text {
@@ -32,6 +36,8 @@ pub Mismatch is Shown {
       :kinds_differ(field) => "{field.label()} is of another kind in the new table"
       :roles_differ(field) => "{field.label()} has another role in the new table"
       :cannot_match(field) => "{field.label()} matches replies, but the new table doesn't have it"
+      :role_only_in_new(field) =>
+        "{field.label()} has a role in the new table, but the old table doesn't have it"
     }
   }
 }
@@ -48,6 +54,13 @@ pub fn Route.check_tables(self) {
     if not are_compatible(field.kind, other.kind) { fail Mismatch.kinds_differ(field) }
     if other.role is not :ordinary and other.role != field.role {
       fail Mismatch.roles_differ(field)
+    }
+  }
+
+  for _, field in @to.fields {
+    if field.role is not :ordinary
+        and not @from.fields.any((_, other) => other.name == field.name) {
+      fail Mismatch.role_only_in_new(field)
     }
   }
 }

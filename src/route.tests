@@ -49,3 +49,9 @@ test "tables have to agree on what each field is" {
   expect mismatch("2,a,text,3,,,,matching", "2,b,text,3,,,,")
     == "field 2 (a) matches replies, but the new table doesn't have it"
 }
+
+test "a field that only the new table has can't have a role" {
+  role = each("matching", "echo")
+  expect mismatch("2,a,text,3,,,,", "2,a,text,3,,,,\n3,b,text,3,,,,{role}")
+    == "field 3 (b) has a role in the new table, but the old table doesn't have it"
+}
