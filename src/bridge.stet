@@ -147,6 +147,7 @@ fn direction_of(message_type: MessageType) -> Direction {
 
 fn read_frame(dialect: Dialect, frame: Frame) -> Message {
   match frame {
+    :whole(bytes) if bytes.size > stream.max_message_bytes => fail Refusal.too_large(bytes.size)
     :whole(bytes) => message.decode(dialect, bytes) catch damage { fail Refusal.damaged(damage) }
     :cut_off => fail Refusal.cut_off
     :not_hex => fail Refusal.not_hex

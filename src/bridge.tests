@@ -97,6 +97,12 @@ test "a message that outgrows its frame is refused" {
   expect bridge.send(200, [(2, "x".repeat(32_761))]) is :refused(:too_large(65_536))
 }
 
+test "a line of hex that's longer than a message is refused, even if it would shrink" {
+  var bridge = bridge_of("2,a,binary,40000,binary2,hex,,", "2,a,binary,40000,binary2,,,")
+  expect bridge.send(200, [(2, "x".repeat(32_760))]) is :crossed(_, [])
+  expect bridge.send(200, [(2, "x".repeat(32_761))]) is :refused(:too_large(65_536))
+}
+
 type Short = Int where 1 <= it <= 5
 type Digit = u8 where '0' <= it <= '2'
 type Layout = fixed(Padding) | variable(Prefix)
