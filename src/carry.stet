@@ -55,6 +55,11 @@ pub fn carry(content: [u8], from: Field, to: Field) -> List<u8> {
   padded
 }
 
+// Whether `carry` turns `before` into `after`, so that all of its claims hold of the two.
+pub spec fn is_carried(before: [u8], from: Field, after: [u8], to: Field) -> Bool {
+  carry(before, from, to) returns content and content == after
+}
+
 pub spec fn is_same_value(before: [u8], from: Field, after: [u8], to: Field) -> Bool {
   any start in 0..=before.size {
     any end in start..=before.size {

@@ -8,6 +8,20 @@ pub type Dialect {
   pub readonly bitmap: Field,
   pub readonly fields: Map<Int, Field>,
 }
+  claim every number, field in @fields { field.number == number and number >= 2 }
+  claim has_unique_names(@fields)
+
+pub spec fn has_unique_names(fields: Map<Int, Field>) -> Bool {
+  every number, field in fields {
+    every other_number, other in fields {
+      if field.name == other.name { number == other_number }
+    }
+  }
+}
+
+pub spec fn Dialect.has_name(self, name: Str) -> Bool {
+  any _, field in @fields { field.name == name }
+}
 
 // A problem never quotes a cell, in case a file of traffic was given as a table by mistake.
 pub data BadTable { line: Size?, problem: Text }
@@ -33,6 +47,10 @@ pub fn parse(text: Str) -> Dialect {
 }
 
 fn parse_rows(text: Str) -> Map<Int, Field> {
+  claim if succeeds {
+    has_unique_names(result) and every number, field in result { field.number == number }
+  }
+
   var reader = csv.named_reader(text, ',')
   for column in columns {
     if not reader.names.any(name => name == column) {
@@ -137,6 +155,10 @@ fn is_header(row: Field, kind: Kind, length: Int) -> Bool {
 }
 
 fn clash_with(earlier: Map<Int, Field>, row: Field) -> Str? {
+  claim if result is none {
+    every _, other in earlier { other.name != row.name }
+  }
+
   for _, other in earlier {
     if other.number == row.number { return "an earlier row has the same field number" }
     if other.name == row.name { return "an earlier row has the same name" }

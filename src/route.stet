@@ -11,8 +11,21 @@ pub type Route {
   pub readonly to: Dialect,
   pub readonly counterparts: Map<Int, Field>,
 }
+  // A field is paired with the one of the same name, and with no other.
+  claim every number, field in @from.fields {
+    every _, other in @to.fields {
+      if other.name == field.name { @counterparts.get(number) == other }
+    }
+  }
+  claim every number, other in @counterparts {
+    @from.fields.get(number) is some(field)
+      and field.name == other.name
+      and @to.fields.get(other.number) == other
+  }
 
 pub fn Route.new(from: Dialect, to: Dialect) -> Route {
+  claim identical(result.from, from) and identical(result.to, to)
+
   var counterparts = Map<Int, Field>()
   for number, field in from.fields {
     for _, other in to.fields {
@@ -92,6 +105,19 @@ pub fn Route.translate(self, message: Message) -> Translation {
     result.message.fields.size + result.left_behind.size == message.fields.size
   }
 
+  // No value goes into a field of another name, and what's listed is just what has no place.
+  claim if succeeds { is_translation(@from, message, @to, result.message) }
+  claim if succeeds {
+    every number: Int {
+      result.left_behind.has(number) == has_no_place(@from, message, number, @to)
+    }
+  }
+
+  // Nothing stops a message but a value that doesn't fit, or an amount with no place.
+  claim if every number, content in message.fields { can_cross(@from, number, content, @to) } {
+    succeeds
+  }
+
   var fields = Map<Int, List<u8>>(), left_behind = List<Int>()
   for number, content in message.fields {
     from = @from.fields[number]
@@ -110,4 +136,55 @@ pub fn Route.translate(self, message: Message) -> Translation {
   }
 
   Translation { message: Message { message_type: message.message_type, fields }, left_behind }
+}
+
+// Whether `after` has just those fields of `before` that `to` has names for.
+pub spec fn is_translation(from: Dialect, before: Message, to: Dialect, after: Message) -> Bool {
+  after.message_type == before.message_type
+    and (every number, content in before.fields { arrives(from, number, content, to, after) })
+    and (every number, content in after.fields { comes_from(from, before, to, number, content) })
+}
+
+// Whether a field's content is carried into `after` under the same name, if `to` has that name.
+pub spec fn arrives(
+  from: Dialect,
+  number: Int,
+  content: [u8],
+  to: Dialect,
+  after: Message,
+) -> Bool {
+  from.fields.get(number) is some(field) and every target, other in to.fields {
+    if other.name == field.name {
+      after.fields.get(target) is some(carried) and carry.is_carried(content, field, carried, other)
+    }
+  }
+}
+
+// Whether a field's content was carried from the field of `before` that has the same name.
+pub spec fn comes_from(
+  from: Dialect,
+  before: Message,
+  to: Dialect,
+  target: Int,
+  carried: [u8],
+) -> Bool {
+  to.fields.get(target) is some(other) and any number, content in before.fields {
+    from.fields.get(number) is some(field)
+      and field.name == other.name
+      and carry.is_carried(content, field, carried, other)
+  }
+}
+
+pub spec fn has_no_place(from: Dialect, message: Message, number: Int, to: Dialect) -> Bool {
+  message.fields.has(number)
+    and from.fields.get(number) is some(field)
+    and not to.has_name(field.name)
+}
+
+spec fn can_cross(from: Dialect, number: Int, content: [u8], to: Dialect) -> Bool {
+  from.fields.get(number) is some(field)
+    and (field.kind is not :amount or to.has_name(field.name))
+    and every _, other in to.fields {
+      if other.name == field.name { carry.carry(content, field, other) succeeds }
+    }
 }
