@@ -1,5 +1,5 @@
 // Moves a value from a field of one dialect to its counterpart in the other.
-import ./field { Field, is_padded }
+import ./field { Field, Padding, is_padded }
 
 // Why a value can't go in a field. The sizes are the value's.
 pub type Misfit = too_long(Size) | too_short(Size) | leading_zeros | wrong_characters
@@ -13,6 +13,7 @@ pub fn carry(content: [u8], from: Field, to: Field) -> List<u8> {
   claim if succeeds { is_same_value(content, from, result, to) }
 
   // What's written fits its field.
+  claim if succeeds { to.can_hold(result) }
   claim if succeeds { result.size <= to.length }
   claim if succeeds and to.is_fixed() { result.size == to.length }
 
@@ -24,10 +25,8 @@ pub fn carry(content: [u8], from: Field, to: Field) -> List<u8> {
 
   claim if from.padding is :unpadded and content.size > to.length { fails }
 
-  // An amount is worth the same on both sides.
-  claim if succeeds and from.padding is :unpadded | :zeros and to.padding is :unpadded | :zeros {
-    worth(result) == worth(content)
-  }
+  // An amount is worth the same on both sides, however each is padded.
+  claim if succeeds { worth(result) == worth(content) }
 
   // An amount isn't refused if there's room for it.
   claim if from.kind is :amount
@@ -44,14 +43,8 @@ pub fn carry(content: [u8], from: Field, to: Field) -> List<u8> {
   if not to.kind.allows(value) { fail Misfit.wrong_characters }
   if would_hide_zeros(value, from, to) { fail Misfit.leading_zeros }
   padded = pad(value, to)
-  prove if from.padding is :unpadded | :zeros { worth(content) == worth(value) } by {
-    if from.padding is :zeros { zeros_are_worthless(content, value) }
-  }
-
-  prove if to.padding is :unpadded | :zeros { worth(padded) == worth(value) } by {
-    if to.padding is :zeros { zeros_are_worthless(padded, value) }
-  }
-
+  proof padding_is_worthless(content, value, from.padding)
+  proof padding_is_worthless(padded, value, to.padding)
   padded
 }
 
@@ -69,19 +62,21 @@ pub spec fn is_same_value(before: [u8], from: Field, after: [u8], to: Field) -> 
   }
 }
 
-// The number that these digits stand for.
-spec fn worth(digits: [u8]) -> Int {
+// The number that these digits stand for. Spaces count for nothing.
+pub spec fn worth(digits: [u8]) -> Int {
   last = digits.last() else return 0
-  10 * worth(digits[..digits.size - 1]) + Int(last) - 48
+  before = worth(digits[..digits.size - 1])
+  if last == ' ' { before } else { 10 * before + Int(last) - 48 }
 }
 
-proof fn zeros_are_worthless(content: [u8], value: [u8]) {
-  require is_padded(content, value, :zeros)
+proof fn padding_is_worthless(content: [u8], value: [u8], padding: Padding) {
+  require is_padded(content, value, padding)
   claim worth(content) == worth(value)
   decreases content.size
 
-  if content.size > 0 {
-    zeros_are_worthless(content[..content.size - 1], value[..max(value.size - 1, 0)])
+  if content.size > value.size {
+    shorter = if padding is :spaces { value } else { value[..max(value.size - 1, 0)] }
+    padding_is_worthless(content[..content.size - 1], shorter, padding)
   }
 }
 

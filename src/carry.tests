@@ -1,4 +1,4 @@
-import ./field { Kind, Length, Padding }
+import ./field { Kind, Length }
 
 fn fixed(kind: Kind, length: Length, padding: Padding = :unpadded) -> Field {
   Field { number: 2, name: "field", kind, length, padding }

@@ -69,6 +69,18 @@ pub fn Field.value_of(self, content: [u8]) -> [u8] { @trim(content, 0) }
 // 0, so the last zero is never padding.
 pub fn Field.trim(self, content: [u8], min_size: Size) -> [u8] {
   claim is_padded(content, result, @padding)
+  claim result.size
+    >= min(content.size, if @padding is :zeros { max(min_size, 1) } else { min_size })
+
+  // No padding is left, unless it's needed to reach that size.
+  claim if result.size > min_size {
+    match @padding {
+      :unpadded => true
+      :zeros => result.size == 1 or result[0] != '0'
+      :leading_spaces => result[0] != ' '
+      :spaces => result[result.size - 1] != ' '
+    }
+  }
 
   var start: Size = 0, end = content.size
   match @padding {
