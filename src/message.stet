@@ -3,6 +3,7 @@ import cursor { Cursor }
 import ./dialect { Dialect }
 import ./field { Field, Kind, Packing, Prefix }
 import ./packing
+import ./wire { field_bytes, fits, prefix_bytes }
 
 // The four digits are the version, the class, the function and the origin, as in 0200.
 pub type MessageType = Int where 0 <= it <= 9999
@@ -93,6 +94,12 @@ table counter(prefix: Prefix) -> Counter {
 }
 
 fn read_field(edit input: Cursor, field: Field) -> List<u8> {
+  claim every content: List<u8> {
+    if fits(field, content) and (old input.rest).starts_with(field_bytes(field, content)) {
+      succeeds and result == content and old input.rest == field_bytes(field, content) + input.rest
+    }
+  }
+
   {
     length = read_length(edit input, field) else fail Damage.bad_length(field)
     if length > field.length { fail Damage.bad_length(field) }
@@ -105,6 +112,16 @@ fn read_field(edit input: Cursor, field: Field) -> List<u8> {
 }
 
 fn read_length(edit input: Cursor, field: Field) -> Size? {
+  claim every size: Size {
+    if size <= field.prefix.max_length
+        and (size == field.length or not field.is_fixed())
+        and (old input.rest).starts_with(prefix_bytes(field.prefix, size)) {
+      succeeds
+        and result == size
+        and old input.rest == prefix_bytes(field.prefix, size) + input.rest
+    }
+  }
+
   match counter(field.prefix) {
     :absent => field.length
     :decimal(packed_as, count) =>
@@ -114,11 +131,24 @@ fn read_length(edit input: Cursor, field: Field) -> Size? {
 }
 
 fn read_packed(edit input: Cursor, packed_as: Packing, count: Size) -> List<u8>? {
+  claim every content: List<u8> {
+    if content.size == count
+        and packing.can_be_packed(packed_as, content)
+        and (old input.rest).starts_with(packing.packed(packed_as, content)) {
+      succeeds
+        and result == content
+        and old input.rest == packing.packed(packed_as, content) + input.rest
+    }
+  }
+
   packing.unpack(packed_as, input.bytes(packing.packed_size(packed_as, count)), count)
 }
 
 fn write_field(edit output: List<u8>, field: Field, content: [u8]) {
   require field.can_hold(content)
+  claim if field.length <= field.prefix.max_length {
+    fits(field, content) and output == old output + field_bytes(field, content)
+  }
 
   match counter(field.prefix) {
     :absent => {}
@@ -128,4 +158,16 @@ fn write_field(edit output: List<u8>, field: Field, content: [u8]) {
   }
 
   output.extend(packing.pack(field.packing, content))
+}
+
+// A field that's written reads back as the same content, and the reader stops just at its end.
+pub fn field_reads_back(field: Field, content: [u8], following: [u8]) -> Bool {
+  require field.length <= field.prefix.max_length
+  claim succeeds and result
+
+  var bytes = List<u8>()
+  write_field(edit bytes, field, content)
+  bytes.extend(following)
+  var input = cursor.new(bytes)
+  read_field(edit input, field) == content and input.rest == following
 }
