@@ -11,6 +11,11 @@ pub type Dialect {
   claim every number, field in @fields { field.number == number and number >= 2 }
   claim has_unique_names(@fields)
 
+  // A prefix can say any length that its field allows.
+  claim every _, field in @fields { field.length <= field.prefix.max_length }
+  claim @message_type.length <= @message_type.prefix.max_length
+    and @bitmap.length <= @bitmap.prefix.max_length
+
 pub spec fn has_unique_names(fields: Map<Int, Field>) -> Bool {
   every number, field in fields {
     every other_number, other in fields {
@@ -48,7 +53,9 @@ pub fn parse(text: Str) -> Dialect {
 
 fn parse_rows(text: Str) -> Map<Int, Field> {
   claim if succeeds {
-    has_unique_names(result) and every number, field in result { field.number == number }
+    has_unique_names(result) and every number, field in result {
+      field.number == number and field.length <= field.prefix.max_length
+    }
   }
 
   var reader = csv.named_reader(text, ',')
@@ -127,6 +134,8 @@ table can_pad(kind: Kind, padding: Padding) -> Bool {
 }
 
 fn problem_in(row: Field) -> Str? {
+  claim if result is none { row.length <= row.prefix.max_length }
+
   if row.name.is_empty() or row.name.char_list().any(c => c.is_unsafe_to_print()) {
     return "the name is blank or has a control character"
   }

@@ -41,6 +41,10 @@ fn bitmap_byte(number: Int) -> Int { (number - 1) / 8 }
 fn bitmap_mask(number: Int) -> u8 { u8(0x80) >> ((number - 1) % 8) }
 
 pub fn decode(dialect: Dialect, bytes: [u8]) -> Message {
+  claim every message: Message {
+    if wire.spells(dialect, message, bytes) { succeeds and result == message }
+  }
+
   var input = cursor.new(bytes)
   digits = read_field(edit input, dialect.message_type)
   message_type = digits.parse_digits(10) else panic("the message type's field holds four digits")
@@ -48,12 +52,29 @@ pub fn decode(dialect: Dialect, bytes: [u8]) -> Message {
   if bitmap[0] & bitmap_mask(1) != 0 { bitmap.extend(read_field(edit input, dialect.bitmap)) }
 
   var fields = Map<Int, List<u8>>()
-  for number in 2..=8 * bitmap.size {
+  for number in 2..8 * bitmap.size + 1 {
+    invariant every earlier, _ in fields { 2 <= earlier < number }
+    invariant every message: Message {
+      if wire.spells(dialect, message, bytes) {
+        message.message_type == message_type
+          and wire.announces(bitmap, message.fields)
+          and wire.all_fit(dialect, message.fields)
+          and input.rest == wire.fields_from(dialect, message.fields, number)
+          and every earlier in 2..number { fields.get(earlier) == message.fields.get(earlier) }
+      }
+    }
+
     if bitmap[bitmap_byte(number)] & bitmap_mask(number) == 0 { continue }
 
     // Without its length, nothing after an unknown field can be found either.
     field = dialect.fields.get(number) else fail Damage.unknown_field(number)
     fields[number] = read_field(edit input, field)
+  }
+
+  prove every message: Message {
+    if wire.spells(dialect, message, bytes) { input.rest.size == 0 }
+  } by {
+    wire.absent_fields_are_skipped(dialect, message.fields, 8 * bitmap.size + 1, 129)
   }
 
   if not input.is_at_end() { fail Damage.trailing_bytes }
@@ -62,20 +83,62 @@ pub fn decode(dialect: Dialect, bytes: [u8]) -> Message {
 
 // Each of the message's fields has to be in the dialect, and able to hold its content.
 pub fn encode(dialect: Dialect, message: Message) -> List<u8> {
-  numbers = message.fields.keys().sorted()
-  has_second_bitmap = numbers.any(number => number > 64)
-  var bitmap = List.filled(if has_second_bitmap { 16 } else { 8 }, u8(0))
-  if has_second_bitmap { bitmap[0] = bitmap_mask(1) }
-  for number in numbers { bitmap[bitmap_byte(number)] |= bitmap_mask(number) }
+  claim wire.spells(dialect, message, result)
 
+  numbers = message.fields.keys().sorted()
+  bitmap = bitmap_of(numbers)
+  prove wire.announces(bitmap, message.fields)
   var output = List<u8>()
   write_field(edit output, dialect.message_type, message.message_type.zero_pad(4))
-  for half in bitmap.chunks(8) { write_field(edit output, dialect.bitmap, half) }
-  for number in numbers {
+  write_field(edit output, dialect.bitmap, bitmap[..8])
+  if bitmap.size > 8 { write_field(edit output, dialect.bitmap, bitmap[8..]) }
+  spec whole = output + wire.fields_from(dialect, message.fields, 2)
+  spec var next = 2
+  for at, number in numbers {
+    invariant output + wire.fields_from(dialect, message.fields, next) == whole
+    invariant next == if at == 0 { 2 } else { numbers[at - 1] + 1 }
+    invariant every done in numbers[..at] {
+      dialect.fields.get(done) is some(field) and fits(field, message.fields[done])
+    }
+
+    proof wire.absent_fields_are_skipped(dialect, message.fields, next, number)
     write_field(edit output, dialect.fields[number], message.fields[number])
+    spec next = number + 1
   }
 
+  proof wire.absent_fields_are_skipped(dialect, message.fields, next, 129)
+  prove wire.spells_with(dialect, message, bitmap, output)
   output
+}
+
+fn bitmap_of(numbers: [Int]) -> List<u8> {
+  require every number in numbers { 2 <= number <= 128 }
+  claim result.size == (if wire.is_set(result, 1) { 16 } else { 8 })
+  claim every number in numbers { number <= 8 * result.size }
+  claim every number in 2..=8 * result.size { wire.is_set(result, number) == numbers.has(number) }
+
+  has_second_bitmap = numbers.any(number => number > 64)
+  var bitmap = List.filled(if has_second_bitmap { 16 } else { 8 }, u8(0))
+  if has_second_bitmap { set_bit(edit bitmap, 1) }
+  for at, number in numbers {
+    invariant wire.is_set(bitmap, 1) == has_second_bitmap
+    invariant every bit in 2..=8 * bitmap.size {
+      wire.is_set(bitmap, bit) == numbers[..at].has(bit)
+    }
+
+    set_bit(edit bitmap, number)
+  }
+
+  bitmap
+}
+
+fn set_bit(edit bitmap: [u8], number: Int) {
+  require 1 <= number <= 8 * bitmap.size
+  claim every bit in 1..=8 * bitmap.size {
+    wire.is_set(bitmap, bit) == (bit == number or wire.is_set(old bitmap, bit))
+  }
+
+  bitmap[bitmap_byte(number)] |= bitmap_mask(number)
 }
 
 // How a prefix writes a length.
@@ -170,4 +233,11 @@ pub fn field_reads_back(field: Field, content: [u8], following: [u8]) -> Bool {
   bytes.extend(following)
   var input = cursor.new(bytes)
   read_field(edit input, field) == content and input.rest == following
+}
+
+// A message that's written reads back with the same type, and the same content in each field.
+pub fn message_reads_back(dialect: Dialect, message: Message) -> Bool {
+  claim succeeds and result
+
+  decode(dialect, encode(dialect, message)) == message
 }
