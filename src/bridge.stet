@@ -1,4 +1,6 @@
 // Decides what becomes of each message: it's translated whole, or it's refused.
+part bridge_rules
+
 import ./card
 import ./carry
 import ./dialect { Dialect }
@@ -7,13 +9,30 @@ import ./message { Message, MessageType }
 import ./outcome { Direction, Heading, Refusal, Remark }
 import ./route { Route, Translation }
 import ./stream { Frame }
+import ./wire
 
 // `matching_numbers` has the new dialect's numbers for the fields that match replies to requests.
 pub type Bridge { forward: Route, backward: Route, matching_numbers: List<Int>, memory: Memory }
+  claim identical(@backward.from, @forward.to) and identical(@backward.to, @forward.from)
+  claim every number: Int {
+    @matching_numbers.has(number) == is_matching(@forward.from, @forward.to, number)
+  }
+  // Only `new` chooses the tables.
+  claim every method { identical(self, Bridge { ..old self, memory: @memory }) }
 
 pub type Outcome = crossed(List<u8>, List<Remark>) | refused(Refusal)
 
 pub fn Bridge.new(old_dialect: Dialect, new_dialect: Dialect) -> Bridge {
+  claim if succeeds {
+    identical(result.forward.from, old_dialect) and identical(result.forward.to, new_dialect)
+  }
+
+  claim if succeeds {
+    every key: Key {
+      result.memory.sent_with(key).size == 0 and not result.memory.is_answered(key)
+    }
+  }
+
   forward = Route(old_dialect, new_dialect)
   forward.check_tables()
   matching_numbers = old_dialect.fields.filter_map((number, field) => {
@@ -30,6 +49,23 @@ pub fn Bridge.cross(
   position: Size,
   frame: Frame,
 ) -> (Heading, Outcome) {
+  // A refused request lends nothing, and a refused reply doesn't use up its request.
+  claim if result.1 is :refused(_) { identical(self, old self) }
+
+  claim if direction is :request and result.1 is :crossed(bytes, remarks) {
+    frame is :whole(input)
+      and message.decode(@forward.from, input) returns request
+      and is_sent(
+        old self,
+        self,
+        position,
+        request,
+        request.card_number(@forward.from),
+        bytes,
+        remarks,
+      )
+  }
+
   dialect = if direction is :request { @forward.from } else { @backward.from }
   received = read_frame(dialect, frame) catch refusal {
     return (Heading { direction, position }, :refused(refusal))
@@ -62,6 +98,12 @@ fn Bridge.cross_request(
   request: Message,
   card_number: List<u8>?,
 ) -> Outcome {
+  claim if fails { identical(self, old self) }
+  claim if succeeds {
+    result is :crossed(bytes, remarks)
+      and is_sent(old self, self, position, request, card_number, bytes, remarks)
+  }
+
   sent = translate(@forward, request)
   bytes = encode(@forward.to, sent.message)
 
@@ -77,6 +119,8 @@ fn Bridge.cross_request(
     if field.role is :echo and key is not none { Remark.held(field) } else { Remark.dropped(field) }
   })
 
+  prove lists_losses(@forward, request, remarks)
+  prove is_sent_as(old self, self, position, request, card_number, sent.message, remarks)
   :crossed(bytes, remarks)
 }
 
@@ -86,6 +130,9 @@ fn Bridge.cross_reply(
   take reply: Message,
   card_number: List<u8>?,
 ) -> Outcome {
+  claim if fails { identical(self, old self) }
+  claim if succeeds { result is :crossed(_, _) }
+
   key = @key_of(reply) else fail Refusal.no_matching_fields
   request = @memory.find(key, card_number) catch why { fail Refusal.unmatched(why) }
 
@@ -120,12 +167,17 @@ fn Bridge.is_echo(self, request: Request, number: Int, content: [u8]) -> Bool {
 // Returns the key of a request or a reply in the new dialect. A type alone is too little to go by,
 // so a message with no matching field has none.
 fn Bridge.key_of(self, in_new_dialect: Message) -> Key? {
+  claim (result is not none) == @has_key(in_new_dialect)
+  claim if result is some(key) { @is_key_of(in_new_dialect, key) }
+
   values: List<List<u8>?> = @matching_numbers.map(number => in_new_dialect.fields.get(number))
   if values.all(value => value is none) { return none }
   Key { reply_type: reply_type(in_new_dialect.message_type), values }
 }
 
 fn echoes_in(old_dialect: Dialect, request: Message) -> Map<Int, List<u8>> {
+  claim are_echoes_of(old_dialect, request, result)
+
   var echoes = Map<Int, List<u8>>()
   for number, content in request.fields {
     if old_dialect.fields[number].role is :echo | :matching { echoes[number] = content }

@@ -15,19 +15,29 @@ pub type Memory { requests: Map<Key, List<Request>>, answered_by: Map<Key, Size>
   claim every _, sent in @requests { sent.size > 0 }
 
 pub fn Memory.new() -> Memory {
-  claim every key: Key { result.sent_with(key).size == 0 }
+  claim every key: Key {
+    result.sent_with(key).size == 0 and not result.is_answered(key)
+  }
 
   Memory { requests: Map(), answered_by: Map() }
 }
 
-spec fn Memory.sent_with(self, key: Key) -> [Request] { @requests.get(key) else [] }
+pub spec fn Memory.sent_with(self, key: Key) -> [Request] { @requests.get(key) else [] }
+
+pub spec fn Memory.is_answered(self, key: Key) -> Bool { @answered_by.has(key) }
+
+// Whether `after` is `before` with one more request under this key, and no other change.
+pub spec fn adds_request(before: Memory, after: Memory, key: Key, request: Request) -> Bool {
+  identical(after.sent_with(key), before.sent_with(key) + [request])
+    and (every other: Key {
+      other == key or identical(after.sent_with(other), before.sent_with(other))
+    })
+    and identical(after.answered_by, before.answered_by)
+}
 
 pub fn Memory.remember(edit self, key: Key, take request: Request) {
   // A request never takes the place of another.
-  claim identical(@sent_with(key), (old self).sent_with(key) + [old request])
-  claim every other: Key {
-    other == key or identical(@sent_with(other), (old self).sent_with(other))
-  }
+  claim adds_request(old self, self, key, old request)
 
   @requests.get_or_insert(key, []).push(request)
 }

@@ -1,0 +1,99 @@
+// What the claims in bridge.stet mean by a message that has crossed. Fields are known by their
+// names in the two tables, and what's written is known by its bytes.
+part of bridge
+
+// Whether `bytes` are the request's translation, its losses are listed, and it's now remembered.
+spec fn is_sent(
+  before: Bridge,
+  after: Bridge,
+  position: Int,
+  request: Message,
+  card_number: List<u8>?,
+  bytes: [u8],
+  remarks: [Remark],
+) -> Bool {
+  any sent: Message {
+    is_sent_as(before, after, position, request, card_number, sent, remarks)
+      and wire.spells(before.forward.to, sent, bytes)
+  }
+}
+
+spec fn is_sent_as(
+  before: Bridge,
+  after: Bridge,
+  position: Int,
+  request: Message,
+  card_number: List<u8>?,
+  sent: Message,
+  remarks: [Remark],
+) -> Bool {
+  route.is_translation(before.forward.from, request, before.forward.to, sent)
+    and lists_losses(before.forward, request, remarks)
+    and if before.has_key(sent) {
+      any key: Key {
+        before.is_key_of(sent, key) and any entry: Request {
+          entry.position == position
+            and entry.card_number == card_number
+            and are_echoes_of(before.forward.from, request, entry.echoes)
+            and memory.adds_request(before.memory, after.memory, key, entry)
+        }
+      }
+    } else {
+      identical(after.memory, before.memory) and not remarks.any(remark => remark is :held(_))
+    }
+}
+
+// Whether each field that has no place in the other table is listed, and none is an amount.
+spec fn lists_losses(way: Route, received: Message, remarks: [Remark]) -> Bool {
+  every number, _ in received.fields {
+    way.from.fields.get(number) is some(field)
+      and if not way.to.has_name(field.name) {
+        field.kind is not :amount
+          and (remarks.has(:dropped(field)) or (field.role is :echo and remarks.has(:held(field))))
+      }
+  }
+}
+
+// Whether `echoes` are just the request's echoed and matching fields, as the old system wrote them.
+spec fn are_echoes_of(old_dialect: Dialect, request: Message, echoes: Map<Int, List<u8>>) -> Bool {
+  every number: Int {
+    is_lent = old_dialect.fields.get(number) is some(field) and field.role is not :ordinary
+    echoes.get(number) == if is_lent { request.fields.get(number) } else { none }
+  }
+}
+
+// Whether the old table gives the role `matching` to the new table's field of this number.
+spec fn is_matching(old_dialect: Dialect, new_dialect: Dialect, number: Int) -> Bool {
+  new_dialect.fields.get(number) is some(other)
+    and any _, field in old_dialect.fields { field.name == other.name and field.role is :matching }
+}
+
+spec fn Bridge.has_key(self, in_new_dialect: Message) -> Bool {
+  any number, _ in in_new_dialect.fields { is_matching(@forward.from, @forward.to, number) }
+}
+
+spec fn Bridge.is_key_of(self, in_new_dialect: Message, key: Key) -> Bool {
+  code = in_new_dialect.message_type
+  key.reply_type == code / 2 * 2 + (if code / 10 % 2 == 0 { 10 } else { 0 })
+    and key.values.size == @matching_numbers.size
+    and every i, number in @matching_numbers { key.values[i] == in_new_dialect.fields.get(number) }
+}
+
+// A request and a reply have the same key just if their types correspond, and each matching field
+// is the same in both or absent from both.
+pub proof fn keys_agree(
+  bridge: Bridge,
+  sent: Message,
+  reply: Message,
+  sent_key: Key,
+  reply_key: Key,
+) {
+  require direction_of(sent.message_type) is :request, bridge.is_key_of(sent, sent_key)
+  require direction_of(reply.message_type) is :reply, bridge.is_key_of(reply, reply_key)
+  claim (sent_key == reply_key)
+    == (reply.message_type / 2 == sent.message_type / 2 + 5 and every number: Int {
+      if is_matching(bridge.forward.from, bridge.forward.to, number) {
+        sent.fields.get(number) == reply.fields.get(number)
+      }
+    })
+}
