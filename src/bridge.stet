@@ -66,6 +66,12 @@ pub fn Bridge.cross(
       )
   }
 
+  claim if direction is :reply and result.1 is :crossed(bytes, remarks) {
+    frame is :whole(input)
+      and message.decode(@backward.from, input) returns reply
+      and is_returned(old self, self, reply, reply.card_number(@backward.from), bytes, remarks)
+  }
+
   dialect = if direction is :request { @forward.from } else { @backward.from }
   received = read_frame(dialect, frame) catch refusal {
     return (Heading { direction, position }, :refused(refusal))
@@ -131,16 +137,37 @@ fn Bridge.cross_reply(
   card_number: List<u8>?,
 ) -> Outcome {
   claim if fails { identical(self, old self) }
-  claim if succeeds { result is :crossed(_, _) }
+  claim if succeeds {
+    result is :crossed(bytes, remarks)
+      and is_returned(old self, self, old reply, card_number, bytes, remarks)
+  }
 
   key = @key_of(reply) else fail Refusal.no_matching_fields
   request = @memory.find(key, card_number) catch why { fail Refusal.unmatched(why) }
 
   // An echo isn't carried back, since it's restored even where the old field would refuse it.
   reply.fields.retain((number, content) => not @is_echo(request, number, content))
+  prove every number, content in (old reply).fields {
+    reply.fields.has(number) != is_echo_of(@backward, request, number, content)
+  }
+
+  prove every number, content in reply.fields { (old reply).fields.get(number) == content }
   var back = translate(@backward, reply)
+  spec own = back.message
   var remarks = back.left_behind.map(number => Remark.dropped(@backward.from.fields[number]))
+  prove lists_losses(@backward, old reply, remarks)
   for number, asked in request.echoes {
+    invariant lists_losses(@backward, old reply, remarks)
+    invariant back.message.message_type == own.message_type
+    invariant every target: Int {
+      back.message.fields.get(target)
+        == if own.fields.has(target) or _rest.has(target) {
+          own.fields.get(target)
+        } else {
+          request.echoes.get(target)
+        }
+    }
+
     if back.message.fields.has(number) {
       remarks.push(:changed(@forward.from.fields[number], request.position))
     } else {
@@ -148,13 +175,29 @@ fn Bridge.cross_reply(
     }
   }
 
+  prove every number, content in own.fields {
+    route.comes_from(@backward.from, old reply, @backward.to, number, content)
+  }
+
+  prove every number, content in reply.fields {
+    route.arrives(@backward.from, number, content, @backward.to, back.message)
+  }
+
+  prove every number, content in (old reply).fields {
+    if is_echo_of(@backward, request, number, content) {
+      @backward.counterparts.get(number) is some(in_old) and not own.fields.has(in_old.number)
+    }
+  }
+
+  prove is_answer(@backward, request, old reply, back.message)
   bytes = encode(@backward.to, back.message)
   @memory.mark_answered(key, position)
   :crossed(bytes, remarks)
 }
 
-// Whether a reply's field is one that its request lends, just as the new system received it.
 fn Bridge.is_echo(self, request: Request, number: Int, content: [u8]) -> Bool {
+  claim result == is_echo_of(@backward, request, number, content)
+
   in_old = @backward.counterparts.get(number) else return false
   asked = request.echoes.get(in_old.number) else return false
   sent = carry.carry(asked, in_old, @backward.from.fields[number]) catch _ {

@@ -43,6 +43,56 @@ spec fn is_sent_as(
     }
 }
 
+// Whether just one request was remembered under the reply's key, it's now answered for the first
+// time, and `bytes` have the reply's fields and that request's.
+spec fn is_returned(
+  before: Bridge,
+  after: Bridge,
+  reply: Message,
+  card_number: List<u8>?,
+  bytes: [u8],
+  remarks: [Remark],
+) -> Bool {
+  before.has_key(reply) and lists_losses(before.backward, reply, remarks) and any key: Key {
+    before.is_key_of(reply, key)
+      and before.memory.sent_with(key) is [request]
+      and (card_number is none or request.card_number is none or card_number == request.card_number)
+      and memory.marks_answered(before.memory, after.memory, key)
+      and any written: Message {
+        is_answer(before.backward, request, reply, written)
+          and wire.spells(before.backward.to, written, bytes)
+      }
+  }
+}
+
+spec fn is_answer(way: Route, request: Request, reply: Message, written: Message) -> Bool {
+  written.message_type == reply.message_type
+    // Each field that's written is the reply's own, or else this request's.
+    and (every number, content in written.fields {
+      request.echoes.get(number) == content
+        or route.comes_from(way.from, reply, way.to, number, content)
+    })
+    // The old system gets every field that it expects.
+    and (every number, _ in request.echoes { written.fields.has(number) })
+    // The request's field takes the place of the reply's own only where they're the same.
+    and (every number, content in reply.fields {
+      if is_echo_of(way, request, number, content) {
+        way.counterparts.get(number) is some(in_old)
+          and written.fields.get(in_old.number) == request.echoes.get(in_old.number)
+      } else {
+        route.arrives(way.from, number, content, way.to, written)
+      }
+    })
+}
+
+// Whether a reply's field is one that its request lends, just as the new system received it.
+spec fn is_echo_of(way: Route, request: Request, number: Int, content: [u8]) -> Bool {
+  way.from.fields.get(number) is some(in_new)
+    and way.counterparts.get(number) is some(in_old)
+    and request.echoes.get(in_old.number) is some(asked)
+    and carry.is_carried(asked, in_old, content, in_new)
+}
+
 // Whether each field that has no place in the other table is listed, and none is an amount.
 spec fn lists_losses(way: Route, received: Message, remarks: [Remark]) -> Bool {
   every number, _ in received.fields {

@@ -35,6 +35,13 @@ pub spec fn adds_request(before: Memory, after: Memory, key: Key, request: Reque
     and identical(after.answered_by, before.answered_by)
 }
 
+// Whether `after` is `before` with this key answered for the first time, and no other change.
+pub spec fn marks_answered(before: Memory, after: Memory, key: Key) -> Bool {
+  not before.is_answered(key) and identical(after.requests, before.requests) and every other: Key {
+    after.is_answered(other) == (other == key or before.is_answered(other))
+  }
+}
+
 pub fn Memory.remember(edit self, key: Key, take request: Request) {
   // A request never takes the place of another.
   claim adds_request(old self, self, key, old request)
@@ -79,6 +86,7 @@ pub fn Memory.find(self, key: Key, card_number: [u8]?) -> read Request {
 
 pub fn Memory.mark_answered(edit self, key: Key, reply_position: Size) {
   claim @answered_by.has(key) and identical(@requests, old @requests)
+  claim if not (old self).is_answered(key) { marks_answered(old self, self, key) }
 
   @answered_by[key] = reply_position
 }
