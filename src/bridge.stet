@@ -72,6 +72,14 @@ pub fn Bridge.cross(
       and is_returned(old self, self, reply, reply.card_number(@backward.from), bytes, remarks)
   }
 
+  // Nobody is charged or paid another sum, or none, because a message crossed.
+  claim if result.1 is :crossed(bytes, _) {
+    way = if direction is :request { @forward } else { @backward }
+    frame is :whole(input)
+      and message.decode(way.from, input) returns received
+      and delivers_amounts(way, received, bytes)
+  }
+
   dialect = if direction is :request { @forward.from } else { @backward.from }
   received = read_frame(dialect, frame) catch refusal {
     return (Heading { direction, position }, :refused(refusal))
@@ -110,6 +118,15 @@ fn Bridge.cross_request(
       and is_sent(old self, self, position, request, card_number, bytes, remarks)
   }
 
+  claim if succeeds {
+    result is :crossed(bytes, _) and delivers_amounts(@forward, request, bytes)
+  }
+
+  // A request that fits the new table is only refused if it outgrows a frame.
+  claim if route.can_cross(@forward.from, request, @forward.to) {
+    succeeds or fails Refusal.too_large(_)
+  }
+
   sent = translate(@forward, request)
   bytes = encode(@forward.to, sent.message)
 
@@ -126,6 +143,7 @@ fn Bridge.cross_request(
   })
 
   prove lists_losses(@forward, request, remarks)
+  proof translation_keeps_amounts(@forward, request, sent.message, remarks)
   prove is_sent_as(old self, self, position, request, card_number, sent.message, remarks)
   :crossed(bytes, remarks)
 }
@@ -140,6 +158,10 @@ fn Bridge.cross_reply(
   claim if succeeds {
     result is :crossed(bytes, remarks)
       and is_returned(old self, self, old reply, card_number, bytes, remarks)
+  }
+
+  claim if succeeds {
+    result is :crossed(bytes, _) and delivers_amounts(@backward, old reply, bytes)
   }
 
   key = @key_of(reply) else fail Refusal.no_matching_fields
@@ -190,6 +212,7 @@ fn Bridge.cross_reply(
   }
 
   prove is_answer(@backward, request, old reply, back.message)
+  proof answer_keeps_amounts(@backward, request, old reply, back.message, remarks)
   bytes = encode(@backward.to, back.message)
   @memory.mark_answered(key, position)
   :crossed(bytes, remarks)

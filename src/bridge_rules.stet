@@ -93,6 +93,27 @@ spec fn is_echo_of(way: Route, request: Request, number: Int, content: [u8]) -> 
     and carry.is_carried(asked, in_old, content, in_new)
 }
 
+// Whether whoever reads `bytes` finds each amount that was received, under its name and worth the
+// same.
+spec fn delivers_amounts(way: Route, received: Message, bytes: [u8]) -> Bool {
+  any written: Message {
+    keeps_amounts(way, received, written) and wire.spells(way.to, written, bytes)
+  }
+}
+
+spec fn keeps_amounts(way: Route, received: Message, written: Message) -> Bool {
+  every number, before in received.fields {
+    way.from.fields.get(number) is some(field)
+      and if field.kind is :amount {
+        any target, after in written.fields {
+          way.to.fields.get(target) is some(other)
+            and other.name == field.name
+            and carry.worth(after) == carry.worth(before)
+        }
+      }
+  }
+}
+
 // Whether each field that has no place in the other table is listed, and none is an amount.
 spec fn lists_losses(way: Route, received: Message, remarks: [Remark]) -> Bool {
   every number, _ in received.fields {
@@ -146,4 +167,20 @@ pub proof fn keys_agree(
         sent.fields.get(number) == reply.fields.get(number)
       }
     })
+}
+
+proof fn translation_keeps_amounts(way: Route, request: Message, sent: Message, remarks: [Remark]) {
+  require route.is_translation(way.from, request, way.to, sent), lists_losses(way, request, remarks)
+  claim keeps_amounts(way, request, sent)
+}
+
+proof fn answer_keeps_amounts(
+  way: Route,
+  request: Request,
+  reply: Message,
+  written: Message,
+  remarks: [Remark],
+) {
+  require is_answer(way, request, reply, written), lists_losses(way, reply, remarks)
+  claim keeps_amounts(way, reply, written)
 }

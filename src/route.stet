@@ -114,9 +114,7 @@ pub fn Route.translate(self, message: Message) -> Translation {
   }
 
   // Nothing stops a message but a value that doesn't fit, or an amount with no place.
-  claim if every number, content in message.fields { can_cross(@from, number, content, @to) } {
-    succeeds
-  }
+  claim if can_cross(@from, message, @to) { succeeds }
 
   var fields = Map<Int, List<u8>>(), left_behind = List<Int>()
   for number, content in message.fields {
@@ -181,10 +179,13 @@ pub spec fn has_no_place(from: Dialect, message: Message, number: Int, to: Diale
     and not to.has_name(field.name)
 }
 
-spec fn can_cross(from: Dialect, number: Int, content: [u8], to: Dialect) -> Bool {
-  from.fields.get(number) is some(field)
-    and (field.kind is not :amount or to.has_name(field.name))
-    and every _, other in to.fields {
-      if other.name == field.name { carry.carry(content, field, other) succeeds }
-    }
+// Whether each value fits the field of its name, and each amount has such a field.
+pub spec fn can_cross(from: Dialect, message: Message, to: Dialect) -> Bool {
+  every number, content in message.fields {
+    from.fields.get(number) is some(field)
+      and (field.kind is not :amount or to.has_name(field.name))
+      and every _, other in to.fields {
+        if other.name == field.name { carry.carry(content, field, other) succeeds }
+      }
+  }
 }
