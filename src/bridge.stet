@@ -164,7 +164,17 @@ fn Bridge.cross_reply(
     result is :crossed(bytes, _) and delivers_amounts(@backward, old reply, bytes)
   }
 
+  // A reply that's awaited and fits the old table is only refused if it outgrows a frame.
+  claim if (old self).awaits(old reply, card_number)
+      and route.can_cross(@backward.from, old reply, @backward.to) {
+    succeeds or fails Refusal.too_large(_)
+  }
+
   key = @key_of(reply) else fail Refusal.no_matching_fields
+  prove every other: Key {
+    if @is_key_of(reply, other) { other == key }
+  }
+
   request = @memory.find(key, card_number) catch why { fail Refusal.unmatched(why) }
 
   // An echo isn't carried back, since it's restored even where the old field would refuse it.

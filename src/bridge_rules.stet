@@ -65,6 +65,16 @@ spec fn is_returned(
   }
 }
 
+// Whether the reply has just one request, which is unanswered and isn't about another card.
+spec fn Bridge.awaits(self, reply: Message, card_number: List<u8>?) -> Bool {
+  @has_key(reply) and any key: Key {
+    @is_key_of(reply, key)
+      and @memory.sent_with(key) is [request]
+      and not @memory.is_answered(key)
+      and (card_number is none or request.card_number is none or card_number == request.card_number)
+  }
+}
+
 spec fn is_answer(way: Route, request: Request, reply: Message, written: Message) -> Bool {
   written.message_type == reply.message_type
     // Each field that's written is the reply's own, or else this request's.

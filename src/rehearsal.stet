@@ -13,6 +13,11 @@ pub fn rehearse(
   requests: [u8],
   replies: [u8]?,
 ) -> Rehearsal {
+  // No request comes too late to make a reply ambiguous.
+  claim before Bridge.cross(_, direction, _, _) {
+    direction is :reply or not Bridge.cross(_, :reply, _, _) called
+  }
+
   var report = ""
   sent = cross_all(edit bridge, :request, framing, requests, edit report)
   returned = replies.map(input => cross_all(edit bridge, :reply, framing, input, edit report))
