@@ -142,7 +142,6 @@ fn Bridge.cross_request(
     if field.role is :echo and key is not none { Remark.held(field) } else { Remark.dropped(field) }
   })
 
-  prove lists_losses(@forward, request, remarks)
   proof translation_keeps_amounts(@forward, request, sent.message, remarks)
   prove is_sent_as(old self, self, position, request, card_number, sent.message, remarks)
   :crossed(bytes, remarks)
@@ -179,15 +178,11 @@ fn Bridge.cross_reply(
 
   // An echo isn't carried back, since it's restored even where the old field would refuse it.
   reply.fields.retain((number, content) => not @is_echo(request, number, content))
-  prove every number, content in (old reply).fields {
-    reply.fields.has(number) != is_echo_of(@backward, request, number, content)
-  }
-
-  prove every number, content in reply.fields { (old reply).fields.get(number) == content }
+  prove is_without_echoes(@backward, request, old reply, reply)
   var back = translate(@backward, reply)
   spec own = back.message
   var remarks = back.left_behind.map(number => Remark.dropped(@backward.from.fields[number]))
-  prove lists_losses(@backward, old reply, remarks)
+  proof echoes_have_places(@backward, request, old reply, reply, remarks)
   for number, asked in request.echoes {
     invariant lists_losses(@backward, old reply, remarks)
     invariant back.message.message_type == own.message_type
@@ -207,21 +202,7 @@ fn Bridge.cross_reply(
     }
   }
 
-  prove every number, content in own.fields {
-    route.comes_from(@backward.from, old reply, @backward.to, number, content)
-  }
-
-  prove every number, content in reply.fields {
-    route.arrives(@backward.from, number, content, @backward.to, back.message)
-  }
-
-  prove every number, content in (old reply).fields {
-    if is_echo_of(@backward, request, number, content) {
-      @backward.counterparts.get(number) is some(in_old) and not own.fields.has(in_old.number)
-    }
-  }
-
-  prove is_answer(@backward, request, old reply, back.message)
+  proof filling_gives_answer(@backward, request, old reply, reply, own, back.message)
   proof answer_keeps_amounts(@backward, request, old reply, back.message, remarks)
   bytes = encode(@backward.to, back.message)
   @memory.mark_answered(key, position)

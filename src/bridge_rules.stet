@@ -194,3 +194,56 @@ proof fn answer_keeps_amounts(
   require is_answer(way, request, reply, written), lists_losses(way, reply, remarks)
   claim keeps_amounts(way, reply, written)
 }
+
+spec fn is_without_echoes(way: Route, request: Request, reply: Message, rest: Message) -> Bool {
+  rest.message_type == reply.message_type
+    and (every number, content in rest.fields { reply.fields.get(number) == content })
+    and every number, content in reply.fields {
+      rest.fields.has(number) != is_echo_of(way, request, number, content)
+    }
+}
+
+proof fn echoes_have_places(
+  way: Route,
+  request: Request,
+  reply: Message,
+  rest: Message,
+  remarks: [Remark],
+) {
+  require is_without_echoes(way, request, reply, rest), lists_losses(way, rest, remarks)
+  claim lists_losses(way, reply, remarks)
+}
+
+// Translating all of a reply but its echoes, and filling the gaps from its request, gives its
+// answer.
+proof fn filling_gives_answer(
+  way: Route,
+  request: Request,
+  reply: Message,
+  rest: Message,
+  own: Message,
+  written: Message,
+) {
+  require is_without_echoes(way, request, reply, rest)
+  require route.is_translation(way.from, rest, way.to, own)
+  require written.message_type == own.message_type
+  require every number: Int {
+    written.fields.get(number) == (own.fields.get(number) else request.echoes.get(number))
+  }
+
+  claim is_answer(way, request, reply, written)
+
+  prove every number, content in own.fields {
+    route.comes_from(way.from, reply, way.to, number, content)
+  }
+
+  prove every number, content in rest.fields {
+    route.arrives(way.from, number, content, way.to, written)
+  }
+
+  prove every number, content in reply.fields {
+    if is_echo_of(way, request, number, content) {
+      way.counterparts.get(number) is some(in_old) and not own.fields.has(in_old.number)
+    }
+  }
+}

@@ -121,7 +121,6 @@ fn bitmap_of(numbers: [Int]) -> List<u8> {
   var bitmap = List.filled(if has_second_bitmap { 16 } else { 8 }, u8(0))
   if has_second_bitmap { set_bit(edit bitmap, 1) }
   for at, number in numbers {
-    invariant wire.is_set(bitmap, 1) == has_second_bitmap
     invariant every bit in 2..=8 * bitmap.size {
       wire.is_set(bitmap, bit) == numbers[..at].has(bit)
     }

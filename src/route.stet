@@ -118,6 +118,16 @@ pub fn Route.translate(self, message: Message) -> Translation {
 
   var fields = Map<Int, List<u8>>(), left_behind = List<Int>()
   for number, content in message.fields {
+    // Each field so far has arrived, and each that has arrived has a source.
+    invariant every done, value in message.fields {
+      _rest.has(done) or arrives(@from, done, value, @to, Message { ..message, fields })
+    }
+
+    invariant every target, carried in fields { comes_from(@from, message, @to, target, carried) }
+
+    // This makes the proof much quicker.
+    invariant every listed in left_behind { has_no_place(@from, message, listed, @to) }
+
     from = @from.fields[number]
     if @counterparts.get(number) is some(to) {
       if fields.has(to.number) {
