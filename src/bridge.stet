@@ -55,6 +55,7 @@ pub fn Bridge.cross(
   claim if direction is :request and result.1 is :crossed(bytes, remarks) {
     frame is :whole(input)
       and message.decode(@forward.from, input) returns request
+      and is_request(request)
       and is_sent(
         old self,
         self,
@@ -69,6 +70,7 @@ pub fn Bridge.cross(
   claim if direction is :reply and result.1 is :crossed(bytes, remarks) {
     frame is :whole(input)
       and message.decode(@backward.from, input) returns reply
+      and not is_request(reply)
       and is_returned(old self, self, reply, reply.card_number(@backward.from), bytes, remarks)
   }
 
@@ -78,6 +80,11 @@ pub fn Bridge.cross(
     frame is :whole(input)
       and message.decode(way.from, input) returns received
       and delivers_amounts(way, received, bytes)
+  }
+
+  // A good message is only refused if it outgrows a frame.
+  claim if frame is :whole(input) and (old self).is_good(direction, input) {
+    result.1 is :crossed(_, _) | :refused(:too_large(_))
   }
 
   dialect = if direction is :request { @forward.from } else { @backward.from }
@@ -122,7 +129,6 @@ fn Bridge.cross_request(
     result is :crossed(bytes, _) and delivers_amounts(@forward, request, bytes)
   }
 
-  // A request that fits the new table is only refused if it outgrows a frame.
   claim if route.can_cross(@forward.from, request, @forward.to) {
     succeeds or fails Refusal.too_large(_)
   }
@@ -163,7 +169,6 @@ fn Bridge.cross_reply(
     result is :crossed(bytes, _) and delivers_amounts(@backward, old reply, bytes)
   }
 
-  // A reply that's awaited and fits the old table is only refused if it outgrows a frame.
   claim if (old self).awaits(old reply, card_number)
       and route.can_cross(@backward.from, old reply, @backward.to) {
     succeeds or fails Refusal.too_large(_)
@@ -268,6 +273,8 @@ fn translate(route: Route, received: Message) -> Translation {
 }
 
 fn encode(dialect: Dialect, translated: Message) -> List<u8> {
+  claim fails == (message.encode(dialect, translated).size > 65_535)
+
   bytes = message.encode(dialect, translated)
   if bytes.size > stream.max_message_bytes { fail Refusal.too_large(bytes.size) }
   bytes

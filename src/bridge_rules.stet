@@ -65,6 +65,18 @@ spec fn is_returned(
   }
 }
 
+spec fn is_request(received: Message) -> Bool { received.message_type / 10 % 2 == 0 }
+
+// Whether a message can be read, is in its own stream, fits the other table, and is awaited if it's
+// a reply.
+spec fn Bridge.is_good(self, direction: Direction, input: [u8]) -> Bool {
+  way = if direction is :request { @forward } else { @backward }
+  message.decode(way.from, input) returns received
+    and is_request(received) == (direction is :request)
+    and route.can_cross(way.from, received, way.to)
+    and (direction is :request or @awaits(received, received.card_number(way.from)))
+}
+
 // Whether the reply has just one request, which is unanswered and isn't about another card.
 spec fn Bridge.awaits(self, reply: Message, card_number: List<u8>?) -> Bool {
   @has_key(reply) and any key: Key {
@@ -154,8 +166,8 @@ spec fn Bridge.has_key(self, in_new_dialect: Message) -> Bool {
 }
 
 spec fn Bridge.is_key_of(self, in_new_dialect: Message, key: Key) -> Bool {
-  code = in_new_dialect.message_type
-  key.reply_type == code / 2 * 2 + (if code / 10 % 2 == 0 { 10 } else { 0 })
+  key.reply_type
+      == in_new_dialect.message_type / 2 * 2 + (if is_request(in_new_dialect) { 10 } else { 0 })
     and key.values.size == @matching_numbers.size
     and every i, number in @matching_numbers { key.values[i] == in_new_dialect.fields.get(number) }
 }
@@ -169,8 +181,8 @@ pub proof fn keys_agree(
   sent_key: Key,
   reply_key: Key,
 ) {
-  require direction_of(sent.message_type) is :request, bridge.is_key_of(sent, sent_key)
-  require direction_of(reply.message_type) is :reply, bridge.is_key_of(reply, reply_key)
+  require is_request(sent), bridge.is_key_of(sent, sent_key)
+  require not is_request(reply), bridge.is_key_of(reply, reply_key)
   claim (sent_key == reply_key)
     == (reply.message_type / 2 == sent.message_type / 2 + 5 and every number: Int {
       if is_matching(bridge.forward.from, bridge.forward.to, number) {
