@@ -13,8 +13,7 @@ pub type Dialect {
 
   // A prefix can say any length that its field allows.
   claim every _, field in @fields { field.length <= field.prefix.max_length }
-  claim @message_type.length <= @message_type.prefix.max_length
-    and @bitmap.length <= @bitmap.prefix.max_length
+  claim is_header(@message_type, :digits, 4) and is_header(@bitmap, :binary, 8)
 
 pub spec fn has_unique_names(fields: Map<Int, Field>) -> Bool {
   every number, field in fields {
@@ -53,9 +52,8 @@ pub fn parse(text: Str) -> Dialect {
 
 fn parse_rows(text: Str) -> Map<Int, Field> {
   claim if succeeds {
-    has_unique_names(result) and every number, field in result {
-      field.number == number and field.length <= field.prefix.max_length
-    }
+    has_unique_names(result)
+      and every number, field in result { field.number == number and is_sound(field) }
   }
 
   var reader = csv.named_reader(text, ',')
@@ -133,8 +131,14 @@ table can_pad(kind: Kind, padding: Padding) -> Bool {
   _               | _         => true
 }
 
+spec fn is_sound(row: Field) -> Bool {
+  row.length <= row.prefix.max_length
+    and (row.number != 0 or is_header(row, :digits, 4))
+    and (row.number != 1 or is_header(row, :binary, 8))
+}
+
 fn problem_in(row: Field) -> Str? {
-  claim if result is none { row.length <= row.prefix.max_length }
+  claim if result is none { is_sound(row) }
 
   if row.name.is_empty() or row.name.char_list().any(c => c.is_unsafe_to_print()) {
     return "the name is blank or has a control character"

@@ -41,6 +41,7 @@ fn bitmap_byte(number: Int) -> Int { (number - 1) / 8 }
 fn bitmap_mask(number: Int) -> u8 { u8(0x80) >> ((number - 1) % 8) }
 
 pub fn decode(dialect: Dialect, bytes: [u8]) -> Message {
+  claim never panics
   claim every message: Message {
     if wire.spells(dialect, message, bytes) { succeeds and result == message }
   }
@@ -113,6 +114,7 @@ pub fn encode(dialect: Dialect, message: Message) -> List<u8> {
 
 fn bitmap_of(numbers: [Int]) -> List<u8> {
   require every number in numbers { 2 <= number <= 128 }
+  claim never panics
   claim result.size == (if wire.is_set(result, 1) { 16 } else { 8 })
   claim every number in numbers { number <= 8 * result.size }
   claim every number in 2..=8 * result.size { wire.is_set(result, number) == numbers.has(number) }
@@ -156,6 +158,7 @@ table counter(prefix: Prefix) -> Counter {
 }
 
 fn read_field(edit input: Cursor, field: Field) -> List<u8> {
+  claim if succeeds { field.can_hold(result) }
   claim every content: List<u8> {
     if fits(field, content) and (old input.rest).starts_with(field_bytes(field, content)) {
       succeeds and result == content and old input.rest == field_bytes(field, content) + input.rest
