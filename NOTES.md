@@ -30,6 +30,6 @@ SPEC.md is a brief, so these are decisions that the owner may want to overturn.
 - Matching fields are compared as the new system sees them, and one that's absent matches only one that's absent. A request with none of them is sent, but can't be answered.
 - A refused request was never sent, so it lends nothing and makes no other request ambiguous.
 - A request is answered by its first reply that's written, and later ones are refused. A request with no reply isn't listed.
-- An echoed or matching field that comes back as it was sent is restored exactly as the old system wrote it.
+- An echoed or matching field that comes back as it was sent is restored exactly as the old system wrote it, even if the same value would be refused as a reply's own.
 - A message's card number is its `card` field, or else the start of its `track`. A table has at most one of each. A number of fewer than 12 digits is masked completely.
-- The new table may repeat the old one's roles, but can't give others.
+- The new table may repeat the old one's roles, but can't give others, even to a field that only it has.

@@ -53,15 +53,34 @@ A reply answers the request that has the corresponding type, such as 0200 for 02
 
 ## What's proved
 
-These are about fields once they've been read, and before they're written.
+The proofs follow one message at a time, from the bytes of its frame to the bytes that are written for it, in any two tables that can be read.
 
-- A value that crosses differs only by the padding that each table names. It's never cut, and never longer than its new field.
-- An amount that's unpadded or padded with zeros is worth the same on both sides. An amount isn't refused if a padded or variable field has room for it.
-- Between unpadded fields, every value that fits crosses exactly, leading zeros included. A `digits` value that crosses, however it's padded, can be carried back to exactly what it was.
-- When a message is translated, each field goes to its counterpart or is noted as left behind, and an amount is never left behind.
-- Looking up a reply's key gives a request only if it's the only one remembered under that key, isn't marked as answered, and doesn't name another card.
+**Values**
+- A value that crosses differs only by the padding that each table names. It's never cut, and its new field can hold it.
+- Between unpadded fields, every value that fits crosses exactly, leading zeros included. A value that crosses between two `digits` fields, however they're padded, can be carried back to exactly what it was.
+- Every amount in a request or a reply that crosses is in the written bytes, under the same name and worth the same. An amount isn't refused if a padded or variable field has room for it.
+
+**Messages**
+- A field goes to the field of the same name and to no other, and the message type is unchanged. A field with no such place gets a remark for the report, and is never an amount.
+- A field or a message that's written reads back as the same, in every packing and with every prefix. What's written is laid out as [src/wire.stet](src/wire.stet) says. No bytes can crash the reading of a message.
+- A message crosses if it can be read, is in its own stream, fits the other table and, as a reply, has its one request waiting. The only exception is that it's too large for a frame.
+
+**Borrowing**
+- Every written request that has a matching field is remembered, with just its own echoed and matching fields. Nothing else is remembered, nothing is forgotten, and a refused message changes nothing.
+- A reply is written only if exactly one remembered request has the corresponding type and the same matching fields, hasn't been answered, and isn't about another card. No request crosses after a reply.
+- Each field of a written reply is its own or comes from that request, and it has every field that the request lends. The request's field replaces the reply's only if it came back as it was sent.
+
+**Card numbers**
 - A masked card number shows at most its last four digits.
+
+## What's checked as it runs
+
+A message's fields have to be in the table that it's written with, and able to hold their contents. That's checked at each write. If a bug broke it, the run would stop with nothing saved. Apart from reading a message, the proofs don't rule out such a stop.
 
 ## What's only tested
 
-Reading tables and pairing their fields, packing, bitmaps, framing, making a message's key, finding its card number, copying the echoed fields and writing the report are tested, by examples, on generated and damaged traffic, and against a plain model of a whole rehearsal. That includes the rule that no whole card number reaches the report. Saving the folder whole or not at all is tested under simulated crashes and disk faults. That a field can hold what's written in it is checked at each write.
+- **That no whole card number reaches the report,** and finding a message's card number. The tests put one in every field, reach every remark, change its hidden digits, damage each byte of each request and reply, and use the wrong tables.
+- **That every message and remark reaches a stream or the report,** the report's words, and the remark `changed`. A plain model gives both streams and the whole report for invented tables, which vary in numbering, packing, prefixes, padding and roles, and for traffic with repeats.
+- **Reading a table's cells, refusing tables that disagree, and splitting and joining streams.** So is what becomes of bytes that the program wouldn't write itself, such as damage or lowercase hex.
+- **That src/wire.stet describes the usual layout,** against bytes that were worked out by hand.
+- **Saving the folder whole or not at all,** under simulated crashes and disk faults.
