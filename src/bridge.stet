@@ -260,6 +260,8 @@ fn direction_of(message_type: MessageType) -> Direction {
 }
 
 fn read_frame(dialect: Dialect, frame: Frame) -> Message {
+  claim if fails Refusal.too_large(_) { frame is :whole(bytes) and bytes.size > 65_535 }
+
   match frame {
     :whole(bytes) if bytes.size > stream.max_message_bytes => fail Refusal.too_large(bytes.size)
     :whole(bytes) => message.decode(dialect, bytes) catch damage { fail Refusal.damaged(damage) }

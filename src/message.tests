@@ -23,6 +23,11 @@ test "reads and writes a plain message with a hex bitmap" {
   expect encode(new_dialect(), message) == bytes.bytes
 }
 
+test "lowercase hex and an empty second bitmap are read, though they're never written" {
+  bytes = "0210" + "c000000000001000" + "0000000000000000" + "014" + "4a4b4c4d4e4f5051"
+  expect decode(new_dialect(), bytes) == message_of(210, [(2, "4"), (52, "JKLMNOPQ")])
+}
+
 table Counted | prefix: Str | length: Int | bytes: Str {
   ll          | "ll"        | 99          | "3939"
   lll         | "lll"       | 12          | "303132"
