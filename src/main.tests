@@ -115,6 +115,16 @@ test "input that can't be used stops the run, and nothing is written" with scena
   })
 }
 
+test "a second file of traffic is refused, and doesn't take the first one's place" with scenarios {
+  option = each("--requests", "--replies")
+  with_example(() => {
+    write_file("more.hex", "")
+    expect run_command("{command} --replies replies.hex {option} more.hex")
+      == failure(2, "{option} was given twice (see --help)")
+    expect read_file("out/report.txt") is none
+  })
+}
+
 test "an existing folder is left alone" with scenarios {
   with_example(() => {
     write_file("out/report.txt", "earlier")
