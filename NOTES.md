@@ -33,3 +33,4 @@ SPEC.md is a brief, so these are decisions that the owner may want to overturn.
 - An echoed or matching field that comes back as it was sent is restored exactly as the old system wrote it, even if the same value would be refused as a reply's own.
 - A message's card number is its `card` field, or else the start of its `track`. A table has at most one of each. A number of fewer than 12 digits is masked completely.
 - The new table may repeat the old one's roles, but can't give others, even to a field that only it has.
+- An option that's given twice stops the run, so a second file of traffic can't take the first one's place.
