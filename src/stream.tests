@@ -22,6 +22,10 @@ test "a hex stream numbers messages by line, and goes on after a bad one" {
     == [(2, whole("ajk")), (4, :not_hex), (5, :not_hex), (6, whole("b"))]
 }
 
+test "a comment ends at a carriage return, and doesn't swallow the messages after it" {
+  expect frames(:hex, "# Monday\r61\r62 # last\r") == [(2, whole("a")), (3, whole("b"))]
+}
+
 test "the longest message reads back" {
   framing = each(Framing.all)
   longest = "x".repeat(65_535)
