@@ -26,6 +26,42 @@ test "a comment ends at a carriage return, and doesn't swallow the messages afte
   expect frames(:hex, "# Monday\r61\r62 # last\r") == [(2, whole("a")), (3, whole("b"))]
 }
 
+table Ending | text: Str {
+  lf         | "\n"
+  cr_lf      | "\r\n"
+  cr         | "\r"
+}
+
+// A line with no message is blank, or only a comment.
+data Line { message: List<u8>, spaces: Bool, comment: List<u8>?, ending: Ending }
+
+fn Line.bytes(self) -> List<u8> {
+  digits = @message.map(byte => Int(byte).hex(2)).join(if @spaces { " " } else { "" })
+  comment = @comment else return concat([digits, @ending.text])
+  concat([digits, "#", comment.filter(c => c is not '\r' | '\n'), @ending.text])
+}
+
+test "every message in a hex file is found on its line, whatever is around it" (
+  lines: List<Line>,
+  ends_last_line: Bool,
+) {
+  var input = List<u8>(), expected = List<(Size, Frame)>(), line_number: Size = 0
+  for line in lines {
+    bytes = line.bytes()
+
+    // After a CR, an LF by itself is the rest of that line's ending.
+    if not (input.ends_with("\r") and bytes.starts_with("\n")) { line_number += 1 }
+    input.extend(bytes)
+    if not line.message.is_empty() { expected.push((line_number, :whole(line.message))) }
+  }
+
+  if not ends_last_line and lines.last() is some(last) {
+    input.truncate(input.size - last.ending.text.size)
+  }
+
+  expect frames(:hex, input) == expected
+}
+
 test "the longest message reads back" {
   framing = each(Framing.all)
   longest = "x".repeat(65_535)
