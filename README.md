@@ -32,7 +32,7 @@ All the traffic is held in memory. A million requests and their replies took 7 s
 
 ## Streams
 
-By default, each message follows a two-byte size, high byte first, and the output files end in .bin. The report numbers the messages from 1. With `--framing hex`, each line is a message in hex, with any spaces and `#` comments, and the report gives line numbers. Either way, a message has at most 65,535 bytes.
+By default, each message follows a two-byte size, high byte first, and the output files end in .bin. The report numbers the messages from 1. With `--framing hex`, each line is a message in hex, with any spaces and `#` comments, and the report gives line numbers. A line ends with LF, CR LF or CR. Either way, a message has at most 65,535 bytes.
 
 ## Tables
 

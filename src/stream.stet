@@ -39,10 +39,15 @@ fn each_counted_frame(input: [u8], visit: fn(Size, Frame)) {
 
 fn first_message(input: [u8]) -> [u8]? { input.slice(2, 2 + Int(try input.be16(0))) }
 
+const line_ends = ascii_set("\r\n")
+
+// A line ends with LF, CR LF or CR.
 fn each_hex_frame(input: [u8], visit: fn(Size, Frame)) {
-  var line_number: Size = 0
-  for line in (input.strip_prefix("\u{feff}") else input).split('\n') {
+  var rest = input.strip_prefix("\u{feff}") else input, line_number: Size = 0
+  while not rest.is_empty() {
     line_number += 1
+    (line, after) = rest.cut_in(line_ends)
+    rest = rest[line.size..].strip_prefix("\r\n") else after else []
     digits = line.cut('#').0.filter(c => not c.is_space())
     if digits.is_empty() { continue }
     visit(line_number, if codec.from_hex(digits) is some(bytes) { :whole(bytes) } else { :not_hex })
