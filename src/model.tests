@@ -128,19 +128,20 @@ fn translated(letter: Letter, from: Table, to: Table) -> Letter {
   Letter { message_type: letter.message_type, contents }
 }
 
-fn card_number(letter: Letter, table: Table) -> Text? {
+fn card_numbers(letter: Letter, table: Table) -> List<Text> {
+  var numbers = List<Text>()
   for kind in [field.Kind.card, :track] {
     row = table.rows_in(letter).first_where(row => row.kind == kind) else continue
     number = "{unpadded(letter.contents[row.name], row).cut('=').0}"
-    if number != "" { return number }
+    if number != "" { numbers.push(number) }
   }
 
-  none
+  numbers
 }
 
 fn heading(stream: Str, position: Int, letter: Letter, table: Table) -> Text {
   name = "{stream} {position} ({letter.message_type.zero_pad(4)}"
-  number = card_number(letter, table) else return "{name})"
+  number = card_numbers(letter, table).first() else return "{name})"
   shown = if number.size < 12 { "" } else { number.last_bytes(4) }
   "{name}, card {shown.pad_start(number.size, '*')})"
 }
@@ -211,9 +212,8 @@ fn Model.request_for(self, reply: Letter) -> Int {
     fail Refused { why: "reply {earlier} has already answered its request" }
   }
 
-  if card_number(sent.in_old, @old_table) is some(asked)
-      and card_number(reply, @new_table) is some(answered)
-      and asked != answered {
+  asked = Set.of(card_numbers(sent.in_old, @old_table))
+  if asked.size > 0 and not asked.has_all(Set.of(card_numbers(reply, @new_table))) {
     fail Refused { why: "it matches request {sent.position}, but names another card" }
   }
 
