@@ -31,6 +31,6 @@ SPEC.md is a brief, so these are decisions that the owner may want to overturn.
 - A refused request was never sent, so it lends nothing and makes no other request ambiguous.
 - A request is answered by its first reply that's written, and later ones are refused. A request with no reply isn't listed.
 - An echoed or matching field that comes back as it was sent is restored exactly as the old system wrote it, even if the same value would be refused as a reply's own.
-- A message's card number is its `card` field, or else the start of its `track`. A table has at most one of each. A number of fewer than 12 digits is masked completely.
+- A message names the cards in its `card` field and at the start of its `track`, and the report shows the first. If a request names any, its reply may name only those. A table has at most one `card` and one `track`. A number of fewer than 12 digits is masked completely.
 - The new table may repeat the old one's roles, but can't give others, even to a field that only it has.
 - An option that's given twice stops the run, so a second file of traffic can't take the first one's place.

@@ -61,7 +61,7 @@ pub fn Bridge.cross(
         self,
         position,
         request,
-        request.card_number(@forward.from),
+        request.card_numbers(@forward.from),
         bytes,
         remarks,
       )
@@ -71,7 +71,7 @@ pub fn Bridge.cross(
     frame is :whole(input)
       and message.decode(@backward.from, input) returns reply
       and not is_request(reply)
-      and is_returned(old self, self, reply, reply.card_number(@backward.from), bytes, remarks)
+      and is_returned(old self, self, reply, reply.card_numbers(@backward.from), bytes, remarks)
   }
 
   // Nobody is charged or paid another sum, or none, because a message crossed.
@@ -92,19 +92,19 @@ pub fn Bridge.cross(
     return (Heading { direction, position }, :refused(refusal))
   }
 
-  card_number = received.card_number(dialect)
+  card_numbers = received.card_numbers(dialect)
   heading = Heading {
     direction,
     position,
     message_type: received.message_type,
-    card: card_number.map(number => card.mask(number)),
+    card: card_numbers.first().map(number => card.mask(number)),
   }
 
   if direction_of(received.message_type) != direction { return (heading, :refused(:wrong_stream)) }
   outcome = {
     match direction {
-      :request => @cross_request(position, received, card_number)
-      :reply => @cross_reply(position, received, card_number)
+      :request => @cross_request(position, received, card_numbers)
+      :reply => @cross_reply(position, received, card_numbers)
     }
   } catch refusal {
     Outcome.refused(refusal)
@@ -117,12 +117,12 @@ fn Bridge.cross_request(
   edit self,
   position: Size,
   request: Message,
-  card_number: List<u8>?,
+  card_numbers: [List<u8>],
 ) -> Outcome {
   claim if fails { identical(self, old self) }
   claim if succeeds {
     result is :crossed(bytes, remarks)
-      and is_sent(old self, self, position, request, card_number, bytes, remarks)
+      and is_sent(old self, self, position, request, card_numbers, bytes, remarks)
   }
 
   claim if succeeds {
@@ -140,7 +140,7 @@ fn Bridge.cross_request(
   key = @key_of(sent.message)
   if key is some(known) {
     echoes = echoes_in(@forward.from, request)
-    @memory.remember(known, Request { position, card_number, echoes })
+    @memory.remember(known, Request { position, card_numbers, echoes })
   }
 
   remarks = sent.left_behind.map(number => {
@@ -149,7 +149,7 @@ fn Bridge.cross_request(
   })
 
   proof translation_keeps_amounts(@forward, request, sent.message, remarks)
-  prove is_sent_as(old self, self, position, request, card_number, sent.message, remarks)
+  prove is_sent_as(old self, self, position, request, card_numbers, sent.message, remarks)
   :crossed(bytes, remarks)
 }
 
@@ -157,19 +157,19 @@ fn Bridge.cross_reply(
   edit self,
   position: Size,
   take reply: Message,
-  card_number: List<u8>?,
+  card_numbers: [List<u8>],
 ) -> Outcome {
   claim if fails { identical(self, old self) }
   claim if succeeds {
     result is :crossed(bytes, remarks)
-      and is_returned(old self, self, old reply, card_number, bytes, remarks)
+      and is_returned(old self, self, old reply, card_numbers, bytes, remarks)
   }
 
   claim if succeeds {
     result is :crossed(bytes, _) and delivers_amounts(@backward, old reply, bytes)
   }
 
-  claim if (old self).awaits(old reply, card_number)
+  claim if (old self).awaits(old reply, card_numbers)
       and route.can_cross(@backward.from, old reply, @backward.to) {
     succeeds or fails Refusal.too_large(_)
   }
@@ -179,7 +179,7 @@ fn Bridge.cross_reply(
     if @is_key_of(reply, other) { other == key }
   }
 
-  request = @memory.find(key, card_number) catch why { fail Refusal.unmatched(why) }
+  request = @memory.find(key, card_numbers) catch why { fail Refusal.unmatched(why) }
 
   // An echo isn't carried back, since it's restored even where the old field would refuse it.
   reply.fields.retain((number, content) => not @is_echo(request, number, content))

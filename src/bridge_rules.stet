@@ -8,12 +8,12 @@ spec fn is_sent(
   after: Bridge,
   position: Int,
   request: Message,
-  card_number: List<u8>?,
+  card_numbers: [List<u8>],
   bytes: [u8],
   remarks: [Remark],
 ) -> Bool {
   any sent: Message {
-    is_sent_as(before, after, position, request, card_number, sent, remarks)
+    is_sent_as(before, after, position, request, card_numbers, sent, remarks)
       and wire.spells(before.forward.to, sent, bytes)
   }
 }
@@ -23,7 +23,7 @@ spec fn is_sent_as(
   after: Bridge,
   position: Int,
   request: Message,
-  card_number: List<u8>?,
+  card_numbers: [List<u8>],
   sent: Message,
   remarks: [Remark],
 ) -> Bool {
@@ -33,7 +33,7 @@ spec fn is_sent_as(
       any key: Key {
         before.is_key_of(sent, key) and any entry: Request {
           entry.position == position
-            and entry.card_number == card_number
+            and entry.card_numbers == card_numbers
             and are_echoes_of(before.forward.from, request, entry.echoes)
             and memory.adds_request(before.memory, after.memory, key, entry)
         }
@@ -49,14 +49,14 @@ spec fn is_returned(
   before: Bridge,
   after: Bridge,
   reply: Message,
-  card_number: List<u8>?,
+  card_numbers: [List<u8>],
   bytes: [u8],
   remarks: [Remark],
 ) -> Bool {
   before.has_key(reply) and lists_losses(before.backward, reply, remarks) and any key: Key {
     before.is_key_of(reply, key)
       and before.memory.sent_with(key) is [request]
-      and (card_number is none or request.card_number is none or card_number == request.card_number)
+      and request.covers(card_numbers)
       and memory.marks_answered(before.memory, after.memory, key)
       and any written: Message {
         is_answer(before.backward, request, reply, written)
@@ -74,16 +74,16 @@ spec fn Bridge.is_good(self, direction: Direction, input: [u8]) -> Bool {
   message.decode(way.from, input) returns received
     and is_request(received) == (direction is :request)
     and route.can_cross(way.from, received, way.to)
-    and (direction is :request or @awaits(received, received.card_number(way.from)))
+    and (direction is :request or @awaits(received, received.card_numbers(way.from)))
 }
 
 // Whether the reply has just one request, which is unanswered and isn't about another card.
-spec fn Bridge.awaits(self, reply: Message, card_number: List<u8>?) -> Bool {
+spec fn Bridge.awaits(self, reply: Message, card_numbers: [List<u8>]) -> Bool {
   @has_key(reply) and any key: Key {
     @is_key_of(reply, key)
       and @memory.sent_with(key) is [request]
       and not @memory.is_answered(key)
-      and (card_number is none or request.card_number is none or card_number == request.card_number)
+      and request.covers(card_numbers)
   }
 }
 

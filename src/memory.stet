@@ -5,7 +5,12 @@
 pub data Key { reply_type: Int, values: List<List<u8>?> }
 
 // `echoes` has the fields that a reply may borrow, by their numbers in the old dialect.
-pub data Request { position: Size, card_number: List<u8>?, echoes: Map<Int, List<u8>> }
+pub data Request { position: Size, card_numbers: List<List<u8>>, echoes: Map<Int, List<u8>> }
+
+// Whether a reply with these card numbers names no other card. Any will do if the request had none.
+pub spec fn Request.covers(self, card_numbers: [List<u8>]) -> Bool {
+  @card_numbers.is_empty() or every number in card_numbers { @card_numbers.has(number) }
+}
 
 // Why a reply can't borrow. The numbers are positions: of requests, and after `answered` of a
 // reply.
@@ -49,23 +54,18 @@ pub fn Memory.remember(edit self, key: Key, take request: Request) {
   @requests.get_or_insert(key, []).push(request)
 }
 
-// Returns the request that a reply with this key and card may borrow from.
-pub fn Memory.find(self, key: Key, card_number: [u8]?) -> read Request {
+// Returns the request that a reply with this key and these cards may borrow from.
+pub fn Memory.find(self, key: Key, card_numbers: [List<u8>]) -> read Request {
   claim if succeeds {
     @sent_with(key).size == 1 and identical(result, @sent_with(key)[0])
   }
 
   // One cardholder's fields never go into another's reply, and no request is answered twice.
-  claim if succeeds and card_number is some(theirs) and result.card_number is some(ours) {
-    theirs == ours
-  }
-
+  claim if succeeds { result.covers(card_numbers) }
   claim if @answered_by.has(key) { fails }
 
   // Nothing else stops a reply.
-  claim if @sent_with(key) is [only]
-      and not @answered_by.has(key)
-      and (card_number is none or only.card_number is none or card_number == only.card_number) {
+  claim if @sent_with(key) is [only] and not @answered_by.has(key) and only.covers(card_numbers) {
     succeeds
   }
 
@@ -77,7 +77,8 @@ pub fn Memory.find(self, key: Key, card_number: [u8]?) -> read Request {
   if @answered_by.get(key) is some(reply) { fail NoMatch.answered(reply) }
 
   request = candidates[0]
-  if request.card_number is some(asked) and card_number is some(answered) and asked != answered {
+  if not request.card_numbers.is_empty()
+      and card_numbers.any(number => not request.card_numbers.has(number)) {
     fail NoMatch.other_card(request.position)
   }
 

@@ -11,11 +11,17 @@ pub type MessageType = Int where 0 <= it <= 9999
 // `fields` has each field's content, by its number in the message's dialect.
 pub data Message { message_type: MessageType, fields: Map<Int, List<u8>> }
 
-// Returns the card number from its own field, or else from the start of the track.
-pub fn Message.card_number(self, dialect: Dialect) -> List<u8>? {
-  if @value_of_kind(dialect, :card) is some(number) and not number.is_empty() { return number }
-  (number, _) = (try @value_of_kind(dialect, :track)).cut('=')
-  if number.is_empty() { none } else { number }
+// Returns the number in the card field, and then the one at the start of the track. A field that's
+// absent or blank gives none.
+pub fn Message.card_numbers(self, dialect: Dialect) -> List<List<u8>> {
+  var numbers = List<List<u8>>()
+  for kind in [Kind.card, :track] {
+    value = @value_of_kind(dialect, kind) else continue
+    (number, _) = value.cut('=')
+    if not number.is_empty() { numbers.push(number) }
+  }
+
+  numbers
 }
 
 fn Message.value_of_kind(self, dialect: Dialect, kind: Kind) -> [u8]? {

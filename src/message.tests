@@ -80,10 +80,11 @@ test "damage is refused, and its field is named" {
   ) fails Damage.bad_content(Field { number: 4, .. })
 }
 
-test "the card number is in its own field, or else in the track" {
+test "card numbers are in the card field, and then at the start of the track" {
   dialect = dialect_with("2,card,card,6,,,spaces,\n35,track,track,37,ll,,,")
-  expect message_of(200, [(35, "42=27"), (2, "041   ")]).card_number(dialect) == "041".bytes
-  expect message_of(200, [(35, "42=27"), (2, "      ")]).card_number(dialect) == "42".bytes
-  expect message_of(200, [(35, "=27")]).card_number(dialect) is none
-  expect message_of(200, []).card_number(dialect) is none
+  expect message_of(200, [(35, "42=27"), (2, "041   ")]).card_numbers(dialect)
+    == ["041".bytes, "42".bytes]
+  expect message_of(200, [(35, "42=27"), (2, "      ")]).card_numbers(dialect) == ["42".bytes]
+  expect message_of(200, [(35, "=27")]).card_numbers(dialect).is_empty()
+  expect message_of(200, []).card_numbers(dialect).is_empty()
 }
