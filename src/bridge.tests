@@ -83,6 +83,15 @@ test "an unchanged echo is restored even if it couldn't be carried back" {
   expect bridge.returned(outcome) == message_of(210, [(11, "01"), (60, "000 ")])
 }
 
+test "an echo that comes back with its old padding isn't called changed" {
+  var bridge =
+    bridge_of("{trace_row}4,sum,amount,6,,,zeros,echo", "{trace_row}4,sum,amount,6,ll,,,")
+  _ = bridge.send(200, [(4, "000125"), (11, "01")])
+  outcome = bridge.send(210, [(4, "000125"), (11, "01")])
+  expect bridge.returned(outcome) == message_of(210, [(4, "000125"), (11, "01")])
+  expect outcome is :crossed(_, [])
+}
+
 test "a card in a track is compared with the reply's" {
   rows = "{trace_row}2,card,card,19,ll,,,\n35,track,track,37,ll,,,"
   var bridge = bridge_of(rows, rows)
