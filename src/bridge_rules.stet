@@ -44,7 +44,7 @@ spec fn is_sent_as(
 }
 
 // Whether just one request was remembered under the reply's key, it's now answered for the first
-// time, and `bytes` have the reply's fields and that request's.
+// time, `bytes` have the reply's fields and that request's, and its losses and changes are listed.
 spec fn is_returned(
   before: Bridge,
   after: Bridge,
@@ -60,6 +60,7 @@ spec fn is_returned(
       and memory.marks_answered(before.memory, after.memory, key)
       and any written: Message {
         is_answer(before.backward, request, reply, written)
+          and lists_changes(before.forward.from, request, written, remarks)
           and wire.spells(before.backward.to, written, bytes)
       }
   }
@@ -144,6 +145,20 @@ spec fn lists_losses(way: Route, received: Message, remarks: [Remark]) -> Bool {
         field.kind is not :amount
           and (remarks.has(:dropped(field)) or (field.role is :echo and remarks.has(:held(field))))
       }
+  }
+}
+
+// Whether a field is listed as changed just if the request lends it, and the old system gets back
+// something other than it sent.
+spec fn lists_changes(
+  old_dialect: Dialect,
+  request: Request,
+  written: Message,
+  remarks: [Remark],
+) -> Bool {
+  every number, field in old_dialect.fields {
+    remarks.has(:changed(field, request.position))
+      == (request.echoes.get(number) is some(asked) and written.fields.get(number) != asked)
   }
 }
 

@@ -222,14 +222,13 @@ fn Model.request_for(self, reply: Letter) -> Int {
 
 fn Model.answer(edit self, position: Int, reply: Letter, name: Str) {
   edit sent = @sent[@request_for(reply)]
-  var own = copy reply, restored = Map<Text, Text>(), changed = List<Field>()
-  for row in @old_table.rows_in(sent.in_old).filter(row => row.role is not :ordinary) {
+  var own = copy reply, restored = Map<Text, Text>()
+  lent = @old_table.rows_in(sent.in_old).filter(row => row.role is not :ordinary)
+  for row in lent {
     answered = reply.contents.get(row.name)
     if answered is none or answered == sent.in_new.contents.get(row.name) {
       _ = own.contents.swap_remove(row.name)
       restored[row.name] = sent.in_old.contents[row.name]
-    } else {
-      changed.push(row)
     }
   }
 
@@ -241,7 +240,7 @@ fn Model.answer(edit self, position: Int, reply: Letter, name: Str) {
     @report.add("{name}: dropped: {label(row)} isn't in the other table\n")
   }
 
-  for row in changed {
+  for row in lent.filter(row => in_old.contents[row.name] != sent.in_old.contents[row.name]) {
     @report.add("{name}: changed: {label(row)} isn't what request {sent.position} had\n")
   }
 }
