@@ -22,7 +22,7 @@ If the new system hasn't replied yet, leave out `--replies`. Send it the transla
 | refused | The message wasn't written. |
 | dropped | It was written without a field that the other table doesn't have. |
 | held | The same, but the request's reply will regain the field. |
-| changed | The reply has its own value for an echoed field, and that value was kept. |
+| changed | An echoed field came back with another value than its request had, and that value was kept. |
 
 The report shows the last four digits of a card number, and no other field's value. The streams hold card numbers in full, so only you can read the folder.
 
@@ -69,6 +69,7 @@ The proofs follow one message at a time, from the bytes of its frame to the byte
 - Every written request that has a matching field is remembered, with just its own echoed and matching fields. Nothing else is remembered, nothing is forgotten, and a refused message changes nothing.
 - A reply is written only if exactly one remembered request has the corresponding type and the same matching fields, hasn't been answered, and isn't about another card. No request crosses after a reply.
 - Each field of a written reply is its own or comes from that request, and it has every field that the request lends. The request's field replaces the reply's only if it came back as it was sent.
+- A field gets the remark `changed` just if the request lends it, and the old system gets back something other than it sent.
 
 **Card numbers**
 - A masked card number shows at most its last four digits.
@@ -80,7 +81,7 @@ A message's fields have to be in the table that it's written with, and able to h
 ## What's only tested
 
 - **That no whole card number reaches the report,** and finding a message's card number. The tests put one in every field, reach every remark, change its hidden digits, damage each byte of each request and reply, and use the wrong tables.
-- **That every message and remark reaches a stream or the report,** the report's words, and the remark `changed`. A plain model gives both streams and the whole report for invented tables, which vary in numbering, packing, prefixes, padding and roles, and for traffic with repeats.
+- **That every message and remark reaches a stream or the report,** and the report's words. A plain model gives both streams and the whole report for invented tables, which vary in numbering, packing, prefixes, padding and roles, and for traffic with repeats.
 - **Reading a table's cells, refusing tables that disagree, and splitting and joining streams.** So is what becomes of bytes that the program wouldn't write itself, such as damage or lowercase hex.
 - **That src/wire.stet describes the usual layout,** against bytes that were worked out by hand.
 - **Saving the folder whole or not at all,** under simulated crashes and disk faults.

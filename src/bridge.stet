@@ -200,10 +200,17 @@ fn Bridge.cross_reply(
         }
     }
 
-    if back.message.fields.has(number) {
-      remarks.push(:changed(@forward.from.fields[number], request.position))
-    } else {
+    invariant every target, field in @forward.from.fields {
+      remarks.has(:changed(field, request.position))
+        == (not _rest.has(target)
+          and request.echoes.get(target) is some(sent)
+          and back.message.fields.get(target) != sent)
+    }
+
+    if not back.message.fields.has(number) {
       back.message.fields[number] = asked
+    } else if back.message.fields[number] != asked {
+      remarks.push(:changed(@forward.from.fields[number], request.position))
     }
   }
 
