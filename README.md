@@ -58,7 +58,7 @@ The proofs follow one message at a time, from the bytes of its frame to the byte
 **Values**
 - A value that crosses differs only by the padding that each table names. It's never cut, and its new field can hold it.
 - Between unpadded fields, every value that fits crosses exactly, leading zeros included. A value that crosses between two `digits` fields, however they're padded, can be carried back to exactly what it was.
-- Every amount in a request or a reply that crosses is in the written bytes, under the same name and worth the same. An amount isn't refused if a padded or variable field has room for it.
+- Every amount in a request or a reply that crosses is in the written bytes, under the same name and worth the same. An amount isn't refused if a padded or variable field has room for it, counting any leading zeros that aren't padding. These rules cover fields of the kind `amount`, and not a signed amount that's declared as `text`.
 
 **Messages**
 - A field goes to the field of the same name and to no other, and the message type is unchanged. A field with no such place gets a remark for the report, and is never an amount.
@@ -67,7 +67,7 @@ The proofs follow one message at a time, from the bytes of its frame to the byte
 
 **Borrowing**
 - Every written request that has a matching field is remembered, with just its own echoed and matching fields. Nothing else is remembered, nothing is forgotten, and a refused message changes nothing.
-- A reply is written only if exactly one remembered request has the corresponding type and the same matching fields, hasn't been answered, and isn't about another card. No request crosses after a reply.
+- A reply is written only if exactly one remembered request has the corresponding type and the same matching fields, hasn't been answered, and named either no card or every card that the reply names. A matching field that both lack counts as the same. No request crosses after a reply.
 - Each field of a written reply is its own or comes from that request, and it has every field that the request lends. The request's field replaces the reply's only if it came back as it was sent.
 - A field gets the remark `changed` just if the request lends it, and the old system gets back something other than it sent.
 
@@ -80,8 +80,9 @@ A message's fields have to be in the table that it's written with, and able to h
 
 ## What's only tested
 
-- **That no whole card number reaches the report,** and finding a message's card number. The tests put one in every field, reach every remark, change its hidden digits, damage each byte of each request and reply, and use the wrong tables.
+- **That no whole card number reaches the report,** and finding a message's card numbers. The tests put one in every field, reach every remark, change its hidden digits, damage each byte of each request and reply, and use the wrong tables.
 - **That every message and remark reaches a stream or the report,** and the report's words. A plain model gives both streams and the whole report for invented tables, which vary in numbering, packing, prefixes, padding and roles, and for traffic with repeats.
+- **Which values fit where either field is padded,** apart from amounts. The proofs would let such a value be refused without need. The same model checks each refusal.
 - **Reading a table's cells, refusing tables that disagree, and splitting and joining streams.** So is what becomes of bytes that the program wouldn't write itself, such as damage or lowercase hex.
 - **That src/wire.stet describes the usual layout,** against bytes that were worked out by hand.
 - **Saving the folder whole or not at all,** under simulated crashes and disk faults.
