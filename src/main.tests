@@ -133,6 +133,13 @@ test "an existing folder is left alone" with scenarios {
   })
 }
 
+test "a stream that's too large to save isn't taken for the input" with scenarios {
+  with_example(() => {
+    scenarios.main_host().edit_disk((edit disk) => { disk.max_file_size = 100 })
+    expect run_command(command) == failure(3, "out: requests.hex: it's too large")
+  })
+}
+
 test "whatever fails, the folder is whole or missing" with scenarios {
   with_example(() => {
     write_file("requests.hex", requests.utf8_lossy().lines()[1])
