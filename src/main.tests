@@ -6,7 +6,8 @@ import ./samples { new_table, old_table }
 const requests: [u8] = embed "../example/requests.hex"
 const replies: [u8] = embed "../example/replies.hex"
 const tables = "--old old.csv --new new.csv"
-const command = "{tables} --requests requests.hex --framing hex --out out"
+const inputs = "{tables} --requests requests.hex --framing hex"
+const command = "{inputs} --out out"
 
 fn with_example(scene: fn()) {
   scenarios.run(main, autostart: false, () => {
@@ -137,6 +138,36 @@ test "a stream that's too large to save isn't taken for the input" with scenario
   with_example(() => {
     scenarios.main_host().edit_disk((edit disk) => { disk.max_file_size = 100 })
     expect run_command(command) == failure(3, "out: requests.hex: it's too large")
+  })
+}
+
+type DiskTrouble = failing_change(Int) | room_for(Int) | file_limit(Int) | blocked | exists
+
+// Unless the save gets past the trouble, its one line of error begins with the folder as given.
+test "every error in saving names the output folder" with scenarios {
+  trouble = each(
+    DiskTrouble.failing_change(each(0..20)),
+    :room_for(each(0, 1000, 1500)),
+    :file_limit(0),
+    :blocked,
+    :exists,
+  )
+  with_example(() => {
+    write_file("runs/log", "")
+    scenarios.main_host().edit_disk((edit disk) => match trouble {
+      :failing_change(count) => disk.failing_changes = [count]
+      :room_for(size) => disk.free_bytes = size
+      :file_limit(size) => disk.max_file_size = size
+      :blocked => disk.files["runs/.partial-tree-of-monday"] = []
+      :exists => disk.files["runs/monday"] = []
+    })
+
+    result = run_command("{inputs} --replies replies.hex --out runs/monday")
+    if result.stderr.is_empty() {
+      expect trouble is :failing_change(_) and read_file("runs/monday/report.txt") is not none
+    } else {
+      expect result.exit_code == 3 and result.stderr.starts_with("card-bridge: runs/monday: ")
+    }
   })
 }
 
