@@ -1,5 +1,6 @@
 // The command: it reads the tables and the traffic, and saves the results in a new folder.
 import cli
+import error
 import file_trees
 import io
 import system
@@ -39,9 +40,9 @@ fn read_stream(file: cli.File) -> List<u8> {
 
 // The folder appears whole or not at all, so the report is always about the streams beside it. The
 // streams hold card numbers in full, so the files are private.
-fn save(folder: Path, framing: Framing, results: Rehearsal) {
+fn save(folder: cli.File, framing: Framing, results: Rehearsal) {
   options = system.TreeOptions { max_total_bytes: Size.largest(), mode: 0o600 }
-  file_trees.save_tree_with(folder, options, (edit tree) => {
+  file_trees.save_tree_with(folder.path(), options, (edit tree) => {
     tree.add_file("requests.{framing.extension}", add => add(results.requests.bytes))
     if results.replies is some(replies) {
       tree.add_file("replies.{framing.extension}", add => add(replies.bytes))
@@ -52,7 +53,18 @@ fn save(folder: Path, framing: Framing, results: Rehearsal) {
       add(results.summary())
     })
   }) catch e {
-    fail Failure.not_saved(e.operator_message())
+    fail Failure.not_saved("{folder.text()}: {describe_trouble(folder.text(), e)}")
+  }
+}
+
+// An error begins with its subject, which is left out if it's the folder, by its path or its name.
+fn describe_trouble(folder: Str, e: error.Error) -> Text {
+  name = folder.split('/').filter(part => not part.is_empty()).last()
+  message = e.operator_message()
+  if e.subject == folder or name == e.subject {
+    message.trim_prefix("{e.subject}: ")
+  } else {
+    message
   }
 }
 
@@ -66,7 +78,7 @@ fn run(options: Options) -> Rehearsal {
   requests = read_stream(options.requests)
   replies = options.replies.map(file => read_stream(file))
   results = rehearsal.rehearse(bridge, options.framing, requests, replies)
-  save(options.out.path(), options.framing, results)
+  save(options.out, options.framing, results)
   results
 }
 

@@ -130,6 +130,7 @@ test "an existing folder is left alone" with scenarios {
   with_example(() => {
     write_file("out/report.txt", "earlier")
     expect run_command(command) == failure(3, "out: it already exists")
+    expect run_command("{inputs} --out ./out/") == failure(3, "./out/: it already exists")
     expect read_file("out/report.txt") == "earlier"
   })
 }
