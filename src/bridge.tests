@@ -116,6 +116,16 @@ test "a reply may echo its request's track, even if the card field had another n
   expect bridge.send(210, [(11, "01"), (35, "42=2712")]) is :crossed(_, [])
 }
 
+test "a reply can't put its request's track number in the card field" {
+  rows = "{trace_row}2,card,card,19,ll,,,echo\n35,track,track,37,ll,,,"
+  var bridge = bridge_of(rows, rows)
+  _ = bridge.send(200, [(2, "41"), (11, "01"), (35, "42=2712")])
+  expect bridge.send(210, [(2, "42"), (11, "01")]) is :refused(:unmatched(:other_card(1)))
+
+  outcome = bridge.send(210, [(11, "01"), (35, "42=2712")])
+  expect bridge.returned(outcome) == message_of(210, [(2, "41"), (11, "01"), (35, "42=2712")])
+}
+
 test "a message that outgrows its frame is refused" {
   var bridge = bridge_of("2,a,binary,40000,binary2,,,", "2,a,binary,40000,binary2,hex,,")
   expect bridge.send(200, [(2, "x".repeat(32_760))]) is :crossed(_, [])
