@@ -1,7 +1,7 @@
 // Decides what becomes of each message: it's translated whole, or it's refused.
 part bridge_rules
 
-import ./card
+import ./card { CardNumbers }
 import ./carry
 import ./dialect { Dialect }
 import ./memory { Key, Memory, Request }
@@ -117,7 +117,7 @@ fn Bridge.cross_request(
   edit self,
   position: Size,
   request: Message,
-  card_numbers: [List<u8>],
+  card_numbers: CardNumbers,
 ) -> Outcome {
   claim if fails { identical(self, old self) }
   claim if succeeds {
@@ -157,7 +157,7 @@ fn Bridge.cross_reply(
   edit self,
   position: Size,
   take reply: Message,
-  card_numbers: [List<u8>],
+  card_numbers: CardNumbers,
 ) -> Outcome {
   claim if fails { identical(self, old self) }
   claim if succeeds {

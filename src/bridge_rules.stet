@@ -8,7 +8,7 @@ spec fn is_sent(
   after: Bridge,
   position: Int,
   request: Message,
-  card_numbers: [List<u8>],
+  card_numbers: CardNumbers,
   bytes: [u8],
   remarks: [Remark],
 ) -> Bool {
@@ -23,7 +23,7 @@ spec fn is_sent_as(
   after: Bridge,
   position: Int,
   request: Message,
-  card_numbers: [List<u8>],
+  card_numbers: CardNumbers,
   sent: Message,
   remarks: [Remark],
 ) -> Bool {
@@ -49,7 +49,7 @@ spec fn is_returned(
   before: Bridge,
   after: Bridge,
   reply: Message,
-  card_numbers: [List<u8>],
+  card_numbers: CardNumbers,
   bytes: [u8],
   remarks: [Remark],
 ) -> Bool {
@@ -79,7 +79,7 @@ spec fn Bridge.is_good(self, direction: Direction, input: [u8]) -> Bool {
 }
 
 // Whether the reply has just one request, which is unanswered and isn't about another card.
-spec fn Bridge.awaits(self, reply: Message, card_numbers: [List<u8>]) -> Bool {
+spec fn Bridge.awaits(self, reply: Message, card_numbers: CardNumbers) -> Bool {
   @has_key(reply) and any key: Key {
     @is_key_of(reply, key)
       and @memory.sent_with(key) is [request]

@@ -1,4 +1,12 @@
-// Masks card numbers. A report can hold a `MaskedCard`, which only this module can make.
+// A message's card numbers, and their masks. A report can hold a `MaskedCard`, which only this
+// module can make.
+
+// The numbers in a message's card field and at the start of its track.
+pub data CardNumbers { in_field: List<u8>? = none, in_track: List<u8>? = none }
+
+pub fn CardNumbers.first(self) -> [u8]? {
+  if @in_field is some(number) { number } else { try @in_track }
+}
 
 // A shorter number isn't a real card's, and four digits would give away too much of it.
 const min_partly_shown = 12

@@ -1,15 +1,19 @@
 // Remembers the requests that were sent, and finds the one that a reply answers.
+import ./card { CardNumbers }
 
 // What a reply and its request have in common. `values` has the content of each matching field in
 // the new dialect, since the new system can't tell apart two requests that reach it alike.
 pub data Key { reply_type: Int, values: List<List<u8>?> }
 
 // `echoes` has the fields that a reply may borrow, by their numbers in the old dialect.
-pub data Request { position: Size, card_numbers: List<List<u8>>, echoes: Map<Int, List<u8>> }
+pub data Request { position: Size, card_numbers: CardNumbers, echoes: Map<Int, List<u8>> }
 
 // Whether a reply with these card numbers names no other card. Any will do if the request had none.
-pub spec fn Request.covers(self, card_numbers: [List<u8>]) -> Bool {
-  @card_numbers.is_empty() or every number in card_numbers { @card_numbers.has(number) }
+pub spec fn Request.covers(self, card_numbers: CardNumbers) -> Bool {
+  named = [@card_numbers.in_field, @card_numbers.in_track]
+  named == [none, none] or every number in [card_numbers.in_field, card_numbers.in_track] {
+    number is none or named.has(number)
+  }
 }
 
 // Why a reply can't borrow. The numbers are positions: of requests, and after `answered` of a
@@ -55,7 +59,7 @@ pub fn Memory.remember(edit self, key: Key, take request: Request) {
 }
 
 // Returns the request that a reply with this key and these cards may borrow from.
-pub fn Memory.find(self, key: Key, card_numbers: [List<u8>]) -> read Request {
+pub fn Memory.find(self, key: Key, card_numbers: CardNumbers) -> read Request {
   claim if succeeds {
     @sent_with(key).size == 1 and identical(result, @sent_with(key)[0])
   }
@@ -63,6 +67,13 @@ pub fn Memory.find(self, key: Key, card_numbers: [List<u8>]) -> read Request {
   // One cardholder's fields never go into another's reply, and no request is answered twice.
   claim if succeeds { result.covers(card_numbers) }
   claim if @answered_by.has(key) { fails }
+
+  // The old system never gets back another number in the card field than the one that it sent.
+  claim if succeeds
+      and result.card_numbers.in_field is some(asked)
+      and card_numbers.in_field is some(answered) {
+    answered == asked
+  }
 
   // Nothing else stops a reply.
   claim if @sent_with(key) is [only] and not @answered_by.has(key) and only.covers(card_numbers) {
@@ -77,12 +88,20 @@ pub fn Memory.find(self, key: Key, card_numbers: [List<u8>]) -> read Request {
   if @answered_by.get(key) is some(reply) { fail NoMatch.answered(reply) }
 
   request = candidates[0]
-  if not request.card_numbers.is_empty()
-      and card_numbers.any(number => not request.card_numbers.has(number)) {
+  if names_other_card(card_numbers, request.card_numbers) {
     fail NoMatch.other_card(request.position)
   }
 
   request
+}
+
+fn names_other_card(reply: CardNumbers, request: CardNumbers) -> Bool {
+  request.first() is not none
+    and (is_foreign(reply.in_field, request) or is_foreign(reply.in_track, request))
+}
+
+fn is_foreign(number: List<u8>?, request: CardNumbers) -> Bool {
+  number is not none and number != request.in_field and number != request.in_track
 }
 
 pub fn Memory.mark_answered(edit self, key: Key, reply_position: Size) {

@@ -2,8 +2,12 @@ fn key(trace_number: Str, reply_type: Int = 210) -> Key {
   Key { reply_type, values: [copy trace_number.bytes, none] }
 }
 
+const no_card = CardNumbers {}
+
+fn card(number: Str) -> CardNumbers { CardNumbers { in_field: copy number.bytes } }
+
 fn request(position: Size, card_number: Str) -> Request {
-  Request { position, card_numbers: [copy card_number.bytes], echoes: Map() }
+  Request { position, card_numbers: card(card_number), echoes: Map() }
 }
 
 fn memory_of_two() -> Memory {
@@ -15,26 +19,26 @@ fn memory_of_two() -> Memory {
 
 test "a reply finds the request with its whole key" {
   memory = memory_of_two()
-  expect memory.find(key("02"), []).position == 2
-  expect memory.find(key("01"), [copy "41".bytes]).position == 1
-  expect memory.find(key("1"), []) fails NoMatch.unknown
-  expect memory.find(key("01", 110), []) fails NoMatch.unknown
+  expect memory.find(key("02"), no_card).position == 2
+  expect memory.find(key("01"), card("41")).position == 1
+  expect memory.find(key("1"), no_card) fails NoMatch.unknown
+  expect memory.find(key("01", 110), no_card) fails NoMatch.unknown
 }
 
 test "requests that share a key lend nothing, even if they're alike" {
   var memory = memory_of_two()
   memory.remember(key("01"), request(3, each("41", "43")))
-  expect memory.find(key("01"), [copy "41".bytes]) fails NoMatch.ambiguous(1, 3)
-  expect memory.find(key("02"), []).position == 2
+  expect memory.find(key("01"), card("41")) fails NoMatch.ambiguous(1, 3)
+  expect memory.find(key("02"), no_card).position == 2
 }
 
 test "a reply about another card borrows nothing" {
-  expect memory_of_two().find(key("01"), [copy "42".bytes]) fails NoMatch.other_card(1)
+  expect memory_of_two().find(key("01"), card("42")) fails NoMatch.other_card(1)
 }
 
 test "a request is answered once" {
   var memory = memory_of_two()
   memory.mark_answered(key("01"), 7)
-  expect memory.find(key("01"), []) fails NoMatch.answered(7)
-  expect memory.find(key("02"), []).position == 2
+  expect memory.find(key("01"), no_card) fails NoMatch.answered(7)
+  expect memory.find(key("02"), no_card).position == 2
 }

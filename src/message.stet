@@ -1,5 +1,6 @@
 // Reads and writes one message: its type, a bitmap, and the fields that the bitmap announces.
 import cursor { Cursor }
+import ./card { CardNumbers }
 import ./dialect { Dialect }
 import ./field { Field, Kind, Packing, Prefix }
 import ./packing
@@ -11,17 +12,14 @@ pub type MessageType = Int where 0 <= it <= 9999
 // `fields` has each field's content, by its number in the message's dialect.
 pub data Message { message_type: MessageType, fields: Map<Int, List<u8>> }
 
-// Returns the number in the card field, and then the one at the start of the track. A field that's
-// absent or blank gives none.
-pub fn Message.card_numbers(self, dialect: Dialect) -> List<List<u8>> {
-  var numbers = List<List<u8>>()
-  for kind in [Kind.card, :track] {
-    value = @value_of_kind(dialect, kind) else continue
-    (number, _) = value.cut('=')
-    if not number.is_empty() { numbers.push(number) }
-  }
+pub fn Message.card_numbers(self, dialect: Dialect) -> CardNumbers {
+  CardNumbers { in_field: @card_in(dialect, :card), in_track: @card_in(dialect, :track) }
+}
 
-  numbers
+// A field that's absent or blank has no number.
+fn Message.card_in(self, dialect: Dialect, kind: Kind) -> List<u8>? {
+  (number, _) = (try @value_of_kind(dialect, kind)).cut('=')
+  if number.is_empty() { none } else { number }
 }
 
 fn Message.value_of_kind(self, dialect: Dialect, kind: Kind) -> [u8]? {

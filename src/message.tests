@@ -83,8 +83,9 @@ test "damage is refused, and its field is named" {
 test "card numbers are in the card field, and then at the start of the track" {
   dialect = dialect_with("2,card,card,6,,,spaces,\n35,track,track,37,ll,,,")
   expect message_of(200, [(35, "42=27"), (2, "041   ")]).card_numbers(dialect)
-    == ["041".bytes, "42".bytes]
-  expect message_of(200, [(35, "42=27"), (2, "      ")]).card_numbers(dialect) == ["42".bytes]
-  expect message_of(200, [(35, "=27")]).card_numbers(dialect).is_empty()
-  expect message_of(200, []).card_numbers(dialect).is_empty()
+    == CardNumbers { in_field: copy "041".bytes, in_track: copy "42".bytes }
+  expect message_of(200, [(35, "42=27"), (2, "      ")]).card_numbers(dialect)
+    == CardNumbers { in_track: copy "42".bytes }
+  expect message_of(200, [(35, "=27")]).card_numbers(dialect) == CardNumbers {}
+  expect message_of(200, []).card_numbers(dialect) == CardNumbers {}
 }

@@ -2,7 +2,7 @@
 //
 // It follows README.md and NOTES.md, and shares no function with the program, so that one slip
 // can't change both. It knows fields by their names, and writes messages as lines of hex.
-import ./field { Field, Packing }
+import ./field { Field, Kind, Packing }
 
 pub data Table { type_packing: Packing, bitmap_packing: Packing, rows: List<Field> }
 
@@ -128,15 +128,14 @@ fn translated(letter: Letter, from: Table, to: Table) -> Letter {
   Letter { message_type: letter.message_type, contents }
 }
 
-fn card_numbers(letter: Letter, table: Table) -> List<Text> {
-  var numbers = List<Text>()
-  for kind in [field.Kind.card, :track] {
-    row = table.rows_in(letter).first_where(row => row.kind == kind) else continue
-    number = "{unpadded(letter.contents[row.name], row).cut('=').0}"
-    if number != "" { numbers.push(number) }
-  }
+fn card_in(letter: Letter, table: Table, kind: Kind) -> Text? {
+  row = try table.rows_in(letter).first_where(row => row.kind == kind)
+  number = "{unpadded(letter.contents[row.name], row).cut('=').0}"
+  if number == "" { none } else { number }
+}
 
-  numbers
+fn card_numbers(letter: Letter, table: Table) -> List<Text> {
+  [Kind.card, :track].filter_map(kind => card_in(letter, table, kind))
 }
 
 fn heading(stream: Str, position: Int, letter: Letter, table: Table) -> Text {
@@ -213,7 +212,10 @@ fn Model.request_for(self, reply: Letter) -> Int {
   }
 
   asked = Set.of(card_numbers(sent.in_old, @old_table))
-  if asked.size > 0 and not asked.has_all(Set.of(card_numbers(reply, @new_table))) {
+  is_swapped = card_in(sent.in_old, @old_table, :card) is some(ours)
+    and card_in(reply, @new_table, :card) is some(theirs)
+    and ours != theirs
+  if is_swapped or (asked.size > 0 and not asked.has_all(Set.of(card_numbers(reply, @new_table)))) {
     fail Refused { why: "it matches request {sent.position}, but names another card" }
   }
 
