@@ -11,9 +11,14 @@ pub data Request { position: Size, card_numbers: CardNumbers, echoes: Map<Int, L
 // Whether a reply with these card numbers names no other card. Any will do if the request had none.
 pub spec fn Request.covers(self, card_numbers: CardNumbers) -> Bool {
   named = [@card_numbers.in_field, @card_numbers.in_track]
-  named == [none, none] or every number in [card_numbers.in_field, card_numbers.in_track] {
+  is_named = every number in [card_numbers.in_field, card_numbers.in_track] {
     number is none or named.has(number)
   }
+
+  is_swapped = @card_numbers.in_field is some(asked)
+    and card_numbers.in_field is some(answered)
+    and answered != asked
+  named == [none, none] or (is_named and not is_swapped)
 }
 
 // Why a reply can't borrow. The numbers are positions: of requests, and after `answered` of a
@@ -96,6 +101,10 @@ pub fn Memory.find(self, key: Key, card_numbers: CardNumbers) -> read Request {
 }
 
 fn names_other_card(reply: CardNumbers, request: CardNumbers) -> Bool {
+  if reply.in_field is some(answered) and request.in_field is some(asked) and answered != asked {
+    return true
+  }
+
   request.first() is not none
     and (is_foreign(reply.in_field, request) or is_foreign(reply.in_track, request))
 }
