@@ -12,8 +12,10 @@ This creates the folder tmp/rehearsal, which mustn't exist yet, with requests.he
 
     reply 4 (0210): refused: it matches both request 6 and request 8
     reply 6 (0110): dropped: field 44 (risk score) isn't in the other table
+    request 6 (0200, card ************2233): unanswered: no reply was written for it
     requests: 4 written, 1 refused
     replies: 2 written, 2 refused
+    unanswered requests: 2
 
 If the new system hasn't replied yet, leave out `--replies`. Send it the translated requests, and then run again with the same requests and its replies.
 
@@ -23,10 +25,11 @@ If the new system hasn't replied yet, leave out `--replies`. Send it the transla
 | dropped | It was written without a field that the other table doesn't have. |
 | held | The same, but the request's reply will regain the field. |
 | changed | An echoed field came back with another value than its request had, and that value was kept. |
+| unanswered | The request was written, and no reply was written for it. These come last, and only with `--replies`. |
 
 The report shows the last four digits of a card number, and no other field's value. The streams hold card numbers in full, so only you can read the folder.
 
-The exit code is 0 if every message was written, 1 if any was refused, 2 if an option, a table or a file couldn't be used, and 3 if the folder couldn't be saved.
+The exit code is 0 if all went well, 1 if any message was refused or any request is listed as unanswered, 2 if an option, a table or a file couldn't be used, and 3 if the folder couldn't be saved.
 
 All the traffic is held in memory. A million requests and their replies took 7 seconds and 1.4 GB.
 

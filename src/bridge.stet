@@ -113,6 +113,14 @@ pub fn Bridge.cross(
   (heading, outcome)
 }
 
+// Returns those of the written requests that no written reply has answered.
+pub fn Bridge.unanswered(self, written: [Heading]) -> List<Heading> {
+  claim result == written.filter(request => not @memory.has_answer_to(request.position))
+
+  answered = @memory.answered_positions()
+  written.filter(request => not answered.has(request.position))
+}
+
 fn Bridge.cross_request(
   edit self,
   position: Size,

@@ -96,5 +96,5 @@ fn main() -> u8 {
   }
 
   Console.print(results.summary().trim_end())
-  if results.has_refusals() { 1 } else { 0 }
+  if results.is_complete() { 0 } else { 1 }
 }

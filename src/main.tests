@@ -1,7 +1,7 @@
 // These tests run the real main on a simulated machine.
 import server/scenarios { CommandResult, check_all_or_nothing, read_file, run_command, write_file }
 import ./packing
-import ./samples { new_table, old_table }
+import ./samples { new_table, old_table, table_with }
 
 const requests: [u8] = embed "../example/requests.hex"
 const replies: [u8] = embed "../example/replies.hex"
@@ -71,7 +71,8 @@ test "translates the example's requests" with scenarios {
 
 test "translates the example's replies, and lists what didn't cross" with scenarios {
   with_example(() => {
-    summary = "requests: 4 written, 1 refused\nreplies: 2 written, 2 refused\n"
+    summary =
+      "requests: 4 written, 1 refused\nreplies: 2 written, 2 refused\nunanswered requests: 2\n"
     expect run_command("{command} --replies replies.hex")
       == CommandResult { exit_code: 1, stdout: summary }
     expect read_file("out/replies.hex")
@@ -96,6 +97,8 @@ test "translates the example's replies, and lists what didn't cross" with scenar
         "reply 6 (0110): dropped: field 44 (risk score) isn't in the other table",
         "reply 6 (0110): changed: field 4 (amount) isn't what request 10 had",
         "reply 8 (0210): refused: it matches no request that was written",
+        "request 6 (0200, card ************2233): unanswered: no reply was written for it",
+        "request 8 (0200, card ************5566): unanswered: no reply was written for it",
         summary,
       ].join("\n")
   })
@@ -178,4 +181,96 @@ test "whatever fails, the folder is whole or missing" with scenarios {
     write_file("replies.hex", replies.utf8_lossy().lines()[1])
     check_all_or_nothing("{command} --replies replies.hex")
   })
+}
+
+// The new table has the same rows, without their roles.
+const purchase_rows = """
+  2,card number,card,19,ll,,,echo
+  4,amount,amount,12,,,zeros,echo
+  11,trace number,digits,6,,,,matching
+  32,acquirer,digits,11,ll,,,matching
+  35,track 2,track,37,ll,,,
+  39,response code,text,2,,,,
+  """
+
+const first_card = "164000001234567899"
+const second_card = "165100009876543219"
+
+// A message with a plain type and plain fields, and a bitmap that's given in hex.
+fn line(message_type: Str, bitmap: Str, fields: Str) -> Text {
+  hex_lines([message_type]).trim() + bitmap + hex_lines([fields])
+}
+
+// Rehearses purchases, and checks the exit code, the replies that are written, and the report.
+fn expect_rehearsal(sent: [Text], answers: [Text], exit_code: u8, written: [Text], report: Str) {
+  scenarios.run(main, autostart: false, () => {
+    write_file("old.csv", table_with(purchase_rows))
+    write_file("new.csv", table_with(purchase_rows.replace("echo", "").replace("matching", "")))
+    write_file("requests.hex", sent.join(""))
+    write_file("replies.hex", answers.join(""))
+    totals = report.lines().last_items(3).join("\n")
+    expect run_command("{command} --replies replies.hex")
+      == CommandResult { exit_code, stdout: "{totals}\n" }
+    expect read_file("out/replies.hex") == written.join("")
+    expect read_file("out/report.txt") == "{report}\n"
+  })
+}
+
+fn first_purchase() -> Text {
+  line("0200", "5020000000000000", "{first_card}000000012500000001")
+}
+
+fn bare_approval() -> Text { line("0210", "0020000002000000", "00000100") }
+
+fn first_approval() -> Text {
+  line("0210", "5020000002000000", "{first_card}00000001250000000100")
+}
+
+test "an empty file of replies leaves its requests unanswered" with scenarios {
+  report = """
+    request 1 (0200, card ************7899): unanswered: no reply was written for it
+    requests: 1 written, 0 refused
+    replies: 0 written, 0 refused
+    unanswered requests: 1
+    """
+  expect_rehearsal([first_purchase()], [], 1, [], report)
+}
+
+test "a request is unanswered if it has no reply or no matching field" with scenarios {
+  sent = [
+    first_purchase(),
+    line("0200", "4020000000000000", "{second_card}000002"),
+    line("0200", "4000000000000000", second_card),
+    line("0210", "0020000000000000", "000003"),
+  ]
+  report = """
+    request 4 (0210): refused: its type belongs in the other stream
+    request 2 (0200, card ************3219): unanswered: no reply was written for it
+    request 3 (0200, card ************3219): unanswered: no reply was written for it
+    requests: 3 written, 1 refused
+    replies: 1 written, 0 refused
+    unanswered requests: 2
+    """
+  expect_rehearsal(sent, [bare_approval()], 1, [first_approval()], report)
+}
+
+test "a reply that swaps the card field leaves its request unanswered" with scenarios {
+  track = "215100009876543219=2712"
+  sent = [
+    line("0200", "4020000020000000", "{first_card}000001{track}"),
+    line("0200", "4020000020000000", "{first_card}000002{track}"),
+  ]
+  answers = [
+    line("0210", "4020000002000000", "{second_card}00000100"),
+    line("0210", "0020000022000000", "000002{track}00"),
+  ]
+  written = line("0210", "4020000022000000", "{first_card}000002{track}00")
+  report = """
+    reply 1 (0210, card ************3219): refused: it matches request 1, but names another card
+    request 1 (0200, card ************7899): unanswered: no reply was written for it
+    requests: 2 written, 0 refused
+    replies: 1 written, 1 refused
+    unanswered requests: 1
+    """
+  expect_rehearsal(sent, answers, 1, [written], report)
 }

@@ -40,6 +40,12 @@ pub spec fn Memory.sent_with(self, key: Key) -> [Request] { @requests.get(key) e
 
 pub spec fn Memory.is_answered(self, key: Key) -> Bool { @answered_by.has(key) }
 
+pub spec fn Memory.has_answer_to(self, position: Int) -> Bool {
+  any key: Key {
+    @is_answered(key) and @sent_with(key) is [request, ..] and request.position == position
+  }
+}
+
 // Whether `after` is `before` with one more request under this key, and no other change.
 pub spec fn adds_request(before: Memory, after: Memory, key: Key, request: Request) -> Bool {
   identical(after.sent_with(key), before.sent_with(key) + [request])
@@ -118,4 +124,20 @@ pub fn Memory.mark_answered(edit self, key: Key, reply_position: Size) {
   claim if not (old self).is_answered(key) { marks_answered(old self, self, key) }
 
   @answered_by[key] = reply_position
+}
+
+pub fn Memory.answered_positions(self) -> Set<Size> {
+  claim every position: Size { result.has(position) == @has_answer_to(position) }
+
+  var positions = Set<Size>()
+  for key, sent in @requests {
+    invariant every position in positions { @has_answer_to(position) }
+    invariant every done, those in @requests {
+      if not _rest.has(done) and @is_answered(done) { positions.has(those[0].position) }
+    }
+
+    if @answered_by.has(key) { positions.add(sent[0].position) }
+  }
+
+  positions
 }

@@ -251,3 +251,14 @@ pub fn Model.reply(edit self, position: Int, reply: Letter) {
   name = heading("reply", position, reply, @new_table)
   @answer(position, reply, name) catch refused { @report.add("{name}: refused: {refused.why}\n") }
 }
+
+// Lists the requests that are still waiting once the replies have ended, and returns their count.
+pub fn Model.finish(edit self) -> Int {
+  waiting = @sent.filter(sent => sent.answered_by is none)
+  for sent in waiting {
+    name = heading("request", sent.position, sent.in_old, @old_table)
+    @report.add("{name}: unanswered: no reply was written for it\n")
+  }
+
+  waiting.size
+}

@@ -113,6 +113,8 @@ test "the report is the same whatever a card's hidden digits are" (ours: Hidden,
     reply 8 (0210, card ************7899): refused: it matches both request 2 and request 3
     reply 9 (0210, card ************7899): refused: it matches no request that was written
     reply 10 (0210, card ************7899): refused: it has none of the fields that match a reply to its request
+    request 2 (0200, card ************7899): unanswered: no reply was written for it
+    request 3 (0200, card ************3219): unanswered: no reply was written for it
 
     """
 }

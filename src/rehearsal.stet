@@ -1,10 +1,13 @@
 // Runs the traffic over a bridge, and collects the translated streams and the report.
 import ./bridge { Bridge }
-import ./outcome { Direction }
+import ./outcome { Direction, Heading }
 import ./stream { Framing }
 
 pub data Output { bytes: List<u8> = [], written: Size = 0, refused: Size = 0 }
-pub data Rehearsal { requests: Output, replies: Output?, report: Text }
+
+// `unanswered` counts the written requests that are listed as having no written reply.
+pub data Rehearsal { requests: Output, replies: Output?, unanswered: Size, report: Text }
+  where replies is none or replies?.written == requests.written - unanswered
 
 // There are no `replies` in a first run, whose requests have yet to reach the new system.
 pub fn rehearse(
@@ -18,10 +21,24 @@ pub fn rehearse(
     direction is :reply or not Bridge.cross(_, :reply, _, _) called
   }
 
-  var report = ""
-  sent = cross_all(edit bridge, :request, framing, requests, edit report)
-  returned = replies.map(input => cross_all(edit bridge, :reply, framing, input, edit report))
-  Rehearsal { requests: sent, replies: returned, report }
+  var report = "", written = List<Heading>()
+  sent = cross_all(
+    edit bridge,
+    :request,
+    framing,
+    requests,
+    edit report,
+    heading => written.push(heading),
+  )
+  input = replies else return Rehearsal { requests: sent, replies: none, unanswered: 0, report }
+
+  returned = cross_all(edit bridge, :reply, framing, input, edit report, _ => {})
+  unanswered = bridge.unanswered(written)
+  for heading in unanswered {
+    report.add("{heading}: unanswered: no reply was written for it\n")
+  }
+
+  Rehearsal { requests: sent, replies: returned, unanswered: unanswered.size, report }
 }
 
 fn cross_all(
@@ -30,6 +47,7 @@ fn cross_all(
   framing: Framing,
   input: [u8],
   edit report: Text,
+  on_written: fn(Heading),
 ) -> Output {
   var output = Output {}
   stream.each_frame(framing, input, (position, frame) => {
@@ -39,6 +57,7 @@ fn cross_all(
         stream.append(framing, edit output.bytes, bytes)
         output.written += 1
         for remark in remarks { report.add("{heading}: {remark}\n") }
+        on_written(heading)
       }
       :refused(refusal) => {
         output.refused += 1
@@ -54,10 +73,14 @@ fn Output.totals(self) -> Text { "{@written} written, {@refused} refused" }
 
 pub fn Rehearsal.summary(self) -> Text {
   var summary = "requests: {@requests.totals()}\n"
-  if @replies is some(replies) { summary.add("replies: {replies.totals()}\n") }
+  if @replies is some(replies) {
+    summary.add("replies: {replies.totals()}\nunanswered requests: {@unanswered}\n")
+  }
+
   summary
 }
 
-pub fn Rehearsal.has_refusals(self) -> Bool {
-  @requests.refused > 0 or (@replies is some(replies) and replies.refused > 0)
+// Whether nothing was refused or left unanswered.
+pub fn Rehearsal.is_complete(self) -> Bool {
+  @requests.refused == 0 and (@replies?.refused else 0) == 0 and @unanswered == 0
 }

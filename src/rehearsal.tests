@@ -121,11 +121,18 @@ test "matches a plain model" (requests: List<Asked>, replies: List<Answer>) {
   bridge = Bridge(dialect_with(old_rows), dialect_with(new_rows))
   results = rehearse(bridge, :counted, old_input, new_input[..])
   expect results.requests == sent and results.replies == returned
-  expect results.has_refusals() == not refused.is_empty()
+  expect results.is_complete() == (refused.is_empty() and answered.size == requests.size)
 
   lines = results.report.lines()
   expect lines.filter(line => line.contains(": refused: ")).map(line => "{line.cut_text(" (").0}")
     == refused
+  for index, asked in requests {
+    listings =
+      lines.count(line => line.starts_with("request {index + 1} ") and line.contains("unanswered"))
+    expect listings + answered.count(done => done == index)
+      == if asked.has_long_shop { 0 } else { 1 }
+  }
+
   expect lines.count(line => line.contains(": held: field 60")) == sent.written
   expect Card.all.all(card => not results.report.contains(card.number[..12]))
 }
@@ -136,12 +143,13 @@ fn rehearse_invented(seed: u64) -> Text {
   var model = Model { old_table, new_table }
   for index, request in requests { model.request(index + 1, request) }
   for index, reply in replies { model.reply(index + 1, reply) }
+  unanswered = model.finish()
 
   bridge = Bridge(dialect.parse(invented.csv(old_table)), dialect.parse(invented.csv(new_table)))
   old_input = requests.map(request => old_table.line(request)).join("")
   new_input = replies.map(reply => new_table.line(reply)).join("")
   results = rehearse(bridge, :hex, old_input, new_input.bytes)
-  expect results.report == model.report
+  expect results.report == model.report and results.unanswered == unanswered
   expect results.requests == output_of(model.requests, requests.size)
   expect results.replies == output_of(model.replies, replies.size)
   results.report
@@ -165,7 +173,9 @@ test "invented traffic meets every rule of the model" {
     expect lines.any(line => line.starts_with("reply") and line.contains(words))
   }
 
-  for words in ["held", "changed", "none of", "no request", "both", "already", "another card"] {
+  for words in [
+    "held", "changed", "none of", "no request", "both", "already", "another card", "unanswered",
+  ] {
     expect reports.contains(words)
   }
 }

@@ -9,11 +9,13 @@ pub const new_table: [u8] = embed "../example/new.csv"
 pub fn old_dialect() -> Dialect { dialect.parse(old_table.utf8_lossy()) }
 pub fn new_dialect() -> Dialect { dialect.parse(new_table.utf8_lossy()) }
 
-// A dialect with a plain message type and bitmap, and these rows.
-pub fn dialect_with(rows: Str) -> Dialect {
+// A table with a plain message type and bitmap, and these rows.
+pub fn table_with(rows: Str) -> Text {
   header = "field,name,kind,length,prefix,packing,padding,role"
-  dialect.parse("{header}\n0,type,digits,4,,,,\n1,bitmap,binary,8,,,,\n{rows}")
+  "{header}\n0,type,digits,4,,,,\n1,bitmap,binary,8,,,,\n{rows}"
 }
+
+pub fn dialect_with(rows: Str) -> Dialect { dialect.parse(table_with(rows)) }
 
 pub fn message_of(message_type: MessageType, fields: [(Int, Str)]) -> Message {
   Message { message_type, fields: Map.of(fields, ((number, text)) => (number, copy text.bytes)) }

@@ -13,7 +13,8 @@ rehearse() {
 }
 
 rehearse 1 --requests "$example/requests.hex" --replies "$example/replies.hex" --out out
-printf 'requests: 4 written, 1 refused\nreplies: 2 written, 2 refused\n' | diff - printed
+printf 'requests: 4 written, 1 refused\nreplies: 2 written, 2 refused\nunanswered requests: 2\n' |
+  diff - printed
 
 # The streams hold card numbers, so only their owner may read them.
 test "$(ls -l out/requests.hex | cut -c 1-10)" = -rw-------
@@ -43,3 +44,4 @@ make_traffic 0
 rehearse 1 --requests requests.hex --replies replies.hex --out ambiguous
 test ! -s ambiguous/replies.hex
 test "$(grep -c 'refused: it matches both request 1 and request 2$' ambiguous/report.txt)" = 200000
+test "$(grep -c ': unanswered: ' ambiguous/report.txt)" = 200000
