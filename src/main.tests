@@ -274,3 +274,57 @@ test "a reply that swaps the card field leaves its request unanswered" with scen
     """
   expect_rehearsal(sent, answers, 1, [written], report)
 }
+
+// A purchase of 990.00 with an acquirer.
+fn second_purchase(message_type: Str, trace: Str) -> Text {
+  line(message_type, "5020000100000000", "{second_card}000000099000{trace}06123456")
+}
+
+fn approval_with_acquirer(message_type: Str, trace: Str) -> Text {
+  line(message_type, "0020000102000000", "{trace}0612345600")
+}
+
+fn second_approval(message_type: Str, trace: Str) -> Text {
+  line(message_type, "5020000102000000", "{second_card}000000099000{trace}0612345600")
+}
+
+test "a reply that leaves out the acquirer doesn't get another purchase's card" with scenarios {
+  report = """
+    reply 1 (0210): refused: it matches both request 1 and request 2
+    request 1 (0200, card ************7899): unanswered: no reply was written for it
+    request 2 (0200, card ************3219): unanswered: no reply was written for it
+    requests: 2 written, 0 refused
+    replies: 0 written, 1 refused
+    unanswered requests: 2
+    """
+  sent = [first_purchase(), second_purchase("0200", "000001")]
+  expect_rehearsal(sent, [bare_approval()], 1, [], report)
+}
+
+test "no card number or earlier answer removes the doubt" with scenarios {
+  sent = [first_purchase(), second_purchase("0200", "000001")]
+  answers = [
+    approval_with_acquirer("0210", "000001"),
+    line("0210", "4020000002000000", "{first_card}00000100"),
+  ]
+  report = """
+    reply 2 (0210, card ************7899): refused: it matches both request 1 and request 2
+    request 1 (0200, card ************7899): unanswered: no reply was written for it
+    requests: 2 written, 0 refused
+    replies: 1 written, 1 refused
+    unanswered requests: 1
+    """
+  expect_rehearsal(sent, answers, 1, [second_approval("0210", "000001")], report)
+}
+
+test "a request with another trace number or type casts no doubt" with scenarios {
+  sent = [first_purchase(), second_purchase("0200", "000002"), second_purchase("0100", "000001")]
+  answers = [
+    bare_approval(),
+    approval_with_acquirer("0210", "000002"),
+    approval_with_acquirer("0110", "000001"),
+  ]
+  written = [first_approval(), second_approval("0210", "000002"), second_approval("0110", "000001")]
+  report = "requests: 3 written, 0 refused\nreplies: 3 written, 0 refused\nunanswered requests: 0"
+  expect_rehearsal(sent, answers, 0, written, report)
+}
