@@ -42,6 +42,43 @@ pub fn traffic(seed: u64) -> Traffic {
   Traffic { old_table, new_table, requests, replies }
 }
 
+// Traffic with four matching fields, each of which is absent, empty or one digit. Every request has
+// its own amount, which shows whose fields a reply has borrowed.
+pub fn lookalikes(seed: u64) -> Traffic {
+  var rng = random.new(seed)
+  var rows: List<Field> = [
+    Field { number: 2, name: "amount", kind: :amount, length: 2, prefix: :ll, role: :echo },
+  ]
+  for number in 3..=6 {
+    rows.push(Field {
+      number,
+      name: "key {number}",
+      kind: :digits,
+      length: 1,
+      prefix: :ll,
+      role: :matching,
+    })
+  }
+
+  var requests = List<Letter>(), replies = List<Letter>()
+  for amount in 0..rng.between(1, 20) {
+    var letter = Letter { message_type: pick(edit rng, [100, 200, 200, 201]), contents: Map() }
+    for row in rows[1..] {
+      if rng.chance(0.6) { letter.contents[row.name] = pick(edit rng, ["", "1", "1"]) }
+    }
+
+    var answer = Letter { ..letter, message_type: letter.message_type + 10 }
+    answer.contents.retain((_, _) => rng.chance(0.9))
+    replies.push(answer)
+    letter.contents["amount"] = "{amount}"
+    requests.push(letter)
+  }
+
+  rng.shuffle(edit replies)
+  table = table_of(edit rng, rows)
+  Traffic { old_table: table, new_table: table, requests, replies }
+}
+
 pub fn csv(table: Table) -> Text {
   var text = "field,name,kind,length,prefix,packing,padding,role\n"
   text.add("0,type,digits,4,,{table.type_packing},,\n1,bitmap,binary,8,,{table.bitmap_packing},,\n")

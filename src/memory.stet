@@ -5,6 +5,13 @@ import ./card { CardNumbers }
 // the new dialect, since the new system can't tell apart two requests that reach it alike.
 pub data Key { reply_type: Int, values: List<List<u8>?> }
 
+// Whether a reply with this key agrees with a request in its type and each matching field it has.
+pub spec fn Key.could_answer(self, request: Key) -> Bool {
+  @reply_type == request.reply_type
+    and @values.size == request.values.size
+    and every i, value in @values { value is none or value == request.values[i] }
+}
+
 // `echoes` has the fields that a reply may borrow, by their numbers in the old dialect.
 pub data Request { position: Size, card_numbers: CardNumbers, echoes: Map<Int, List<u8>> }
 
@@ -73,6 +80,13 @@ pub fn Memory.remember(edit self, key: Key, take request: Request) {
 pub fn Memory.find(self, key: Key, card_numbers: CardNumbers) -> read Request {
   claim if succeeds {
     @sent_with(key).size == 1 and identical(result, @sent_with(key)[0])
+  }
+
+  // A reply that could answer two requests borrows from neither.
+  claim if succeeds {
+    every other: Key {
+      if key.could_answer(other) and @sent_with(other).size > 0 { other == key }
+    }
   }
 
   // One cardholder's fields never go into another's reply, and no request is answered twice.

@@ -192,19 +192,16 @@ fn Model.request_for(self, reply: Letter) -> Int {
     fail Refused { why: "it has none of the fields that match a reply to its request" }
   }
 
-  var fitting = List<Int>()
-  for index, sent in @sent {
-    if sent.in_new.message_type / 2 + 5 == reply.message_type / 2
-        and @matching_contents(sent.in_new) == @matching_contents(reply) {
-      fitting.push(index)
-    }
-  }
+  matching = @old_table.rows_in(reply).filter(row => row.role is :matching)
+  fitting = @sent.filter(sent => {
+    sent.in_new.message_type / 2 + 5 == reply.message_type / 2
+      and matching.all(row => sent.in_new.contents.get(row.name) == reply.contents[row.name])
+  })
 
-  index = fitting.first() else fail Refused { why: "it matches no request that was written" }
-  sent = @sent[index]
-  if fitting.get(1) is some(other) {
-    both = "request {sent.position} and request {@sent[other].position}"
-    fail Refused { why: "it matches both {both}" }
+  sent = fitting.first_where(sent => @matching_contents(sent.in_new) == @matching_contents(reply))
+    else fail Refused { why: "it matches no request that was written" }
+  if fitting is [first, second, ..] {
+    fail Refused { why: "it matches both request {first.position} and request {second.position}" }
   }
 
   if sent.answered_by is some(earlier) {
@@ -219,7 +216,7 @@ fn Model.request_for(self, reply: Letter) -> Int {
     fail Refused { why: "it matches request {sent.position}, but names another card" }
   }
 
-  index
+  @sent.find_where(other => other.position == sent.position) else never
 }
 
 fn Model.answer(edit self, position: Int, reply: Letter, name: Str) {

@@ -138,8 +138,8 @@ test "matches a plain model" (requests: List<Asked>, replies: List<Answer>) {
 }
 
 // Compares the streams and every word of the report with the model's, and returns the report.
-fn rehearse_invented(seed: u64) -> Text {
-  invented.Traffic { old_table, new_table, requests, replies } = invented.traffic(seed)
+fn compare_with_model(traffic: invented.Traffic) -> Text {
+  invented.Traffic { old_table, new_table, requests, replies } = traffic
   var model = Model { old_table, new_table }
   for index, request in requests { model.request(index + 1, request) }
   for index, reply in replies { model.reply(index + 1, reply) }
@@ -160,11 +160,17 @@ fn output_of(lines: Str, received: Size) -> Output {
   Output { bytes: lines.bytes, written, refused: received - written }
 }
 
-test "matches the model in any two tables" (seed: u64) { _ = rehearse_invented(seed) }
+test "matches the model in any two tables" (seed: u64) {
+  _ = compare_with_model(invented.traffic(seed))
+}
+
+test "matches the model whichever matching fields are left out" (seed: u64) {
+  _ = compare_with_model(invented.lookalikes(seed))
+}
 
 test "invented traffic meets every rule of the model" {
   var reports = ""
-  for seed in 0..1000 { reports.add(rehearse_invented(u64(seed))) }
+  for seed in 0..1000 { reports.add(compare_with_model(invented.traffic(u64(seed)))) }
   lines = reports.lines()
   for words in [
     "too long", "too short", "leading zero", "a character", "nowhere to go", "dropped",
