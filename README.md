@@ -52,7 +52,11 @@ A table is a CSV file with a row for each field, as in [example/old.csv](example
 | padding | For a fixed field: `unpadded`, `zeros` before the value, `spaces` after it, or `leading_spaces`. In a packed field, a space is an F. |
 | role | In the old table: `ordinary`, `echo` (a reply that lacks it regains it from its request) or `matching`. |
 
-A reply answers the request that has the corresponding type, such as 0200 for 0210, and the same values in all the `matching` fields. [NOTES.md](NOTES.md) has the finer rules.
+A reply answers the request that has the corresponding type, such as 0200 for 0210, and the same values in all the `matching` fields. It's refused if another request of that type agrees in every matching field that the reply has.
+
+That sets a limit. If two requests differ only in that the first lacks a matching field, such as the acquirer, **the first can't be answered,** since a reply without the field could be either's. A reply with it still answers the second.
+
+[NOTES.md](NOTES.md) has the finer rules.
 
 ## What's proved
 

@@ -4,7 +4,8 @@ part bridge_rules
 import ./card { CardNumbers }
 import ./carry
 import ./dialect { Dialect }
-import ./memory { Key, Memory, Request }
+import ./key { Key }
+import ./memory { Memory, Request }
 import ./message { Message, MessageType }
 import ./outcome { Direction, Heading, Refusal, Remark }
 import ./route { Route, Translation }
@@ -43,6 +44,13 @@ pub fn Bridge.new(old_dialect: Dialect, new_dialect: Dialect) -> Bridge {
 }
 
 // Every request has to cross before any reply, or a reply could miss a second request that it fits.
+// This is called in between.
+pub fn Bridge.end_requests(edit self) {
+  claim memory.has_same_traffic(old @memory, @memory)
+
+  @memory.end_requests()
+}
+
 pub fn Bridge.cross(
   edit self,
   direction: Direction,

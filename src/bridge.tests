@@ -12,6 +12,7 @@ fn Bridge.send(edit self, message_type: MessageType, fields: [(Int, Str)]) -> Ou
   direction = direction_of(message_type)
   dialect = if direction is :request { @forward.from } else { @backward.from }
   frame = Frame.whole(message.encode(dialect, message_of(message_type, fields)))
+  if direction is :reply { @end_requests() }
   @cross(direction, 1, frame).1
 }
 
@@ -163,6 +164,7 @@ test "in any two layouts, digits that the new system returns reach the old one u
   content = digits.first_items(count).map(digit => u8(digit)).utf8_lossy()
   :crossed(sent, _) = bridge.send(200, [(2, content), (11, "01")]) else return
 
+  bridge.end_requests()
   outcome = bridge.cross(:reply, 1, :whole(concat(["0210", sent[4..]]))).1
   expect bridge.returned(outcome) == message_of(210, [(2, content), (11, "01")])
 }

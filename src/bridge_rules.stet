@@ -43,8 +43,8 @@ spec fn is_sent_as(
     }
 }
 
-// Whether just one request was remembered under the reply's key, it's now answered for the first
-// time, `bytes` have the reply's fields and that request's, and its losses and changes are listed.
+// Whether the reply could answer just one request, which has its key and is now answered for the
+// first time, `bytes` have the fields of the two, and the reply's losses and changes are listed.
 spec fn is_returned(
   before: Bridge,
   after: Bridge,
@@ -56,6 +56,7 @@ spec fn is_returned(
   before.has_key(reply) and lists_losses(before.backward, reply, remarks) and any key: Key {
     before.is_key_of(reply, key)
       and before.memory.sent_with(key) is [request]
+      and before.memory.is_certain(key)
       and request.covers(card_numbers)
       and memory.marks_answered(before.memory, after.memory, key)
       and any written: Message {
@@ -83,6 +84,7 @@ spec fn Bridge.awaits(self, reply: Message, card_numbers: CardNumbers) -> Bool {
   @has_key(reply) and any key: Key {
     @is_key_of(reply, key)
       and @memory.sent_with(key) is [request]
+      and @memory.is_certain(key)
       and not @memory.is_answered(key)
       and request.covers(card_numbers)
   }
@@ -204,6 +206,26 @@ pub proof fn keys_agree(
         sent.fields.get(number) == reply.fields.get(number)
       }
     })
+}
+
+// A reply could answer a request just if their types correspond, and the request has the same
+// content in each matching field that the reply has.
+pub proof fn keys_fit(
+  bridge: Bridge,
+  sent: Message,
+  reply: Message,
+  sent_key: Key,
+  reply_key: Key,
+) {
+  require is_request(sent), bridge.is_key_of(sent, sent_key)
+  require not is_request(reply), bridge.is_key_of(reply, reply_key)
+  claim reply_key.could_answer(sent_key)
+    == (reply.message_type / 2 == sent.message_type / 2 + 5
+      and every number, content in reply.fields {
+        if is_matching(bridge.forward.from, bridge.forward.to, number) {
+          sent.fields.get(number) == content
+        }
+      })
 }
 
 proof fn translation_keeps_amounts(way: Route, request: Message, sent: Message, remarks: [Remark]) {

@@ -1,16 +1,6 @@
 // Remembers the requests that were sent, and finds the one that a reply answers.
 import ./card { CardNumbers }
-
-// What a reply and its request have in common. `values` has the content of each matching field in
-// the new dialect, since the new system can't tell apart two requests that reach it alike.
-pub data Key { reply_type: Int, values: List<List<u8>?> }
-
-// Whether a reply with this key agrees with a request in its type and each matching field it has.
-pub spec fn Key.could_answer(self, request: Key) -> Bool {
-  @reply_type == request.reply_type
-    and @values.size == request.values.size
-    and every i, value in @values { value is none or value == request.values[i] }
-}
+import ./key { Doubts, Key, doubts_among }
 
 // `echoes` has the fields that a reply may borrow, by their numbers in the old dialect.
 pub data Request { position: Size, card_numbers: CardNumbers, echoes: Map<Int, List<u8>> }
@@ -32,18 +22,33 @@ pub spec fn Request.covers(self, card_numbers: CardNumbers) -> Bool {
 // reply.
 pub type NoMatch = unknown | ambiguous(Size, Size) | answered(Size) | other_card(Size)
 
-pub type Memory { requests: Map<Key, List<Request>>, answered_by: Map<Key, Size> }
+// `doubts` is none until the requests have ended.
+pub type Memory { requests: Map<Key, List<Request>>, doubts: Doubts?, answered_by: Map<Key, Size> }
   claim every _, sent in @requests { sent.size > 0 }
+  claim if @doubts is some(doubts) {
+    every key, _ in @requests { doubts.has(key) == has_rival(@requests, key) }
+  }
+
+spec fn has_rival(requests: Map<Key, List<Request>>, key: Key) -> Bool {
+  any other, _ in requests { other != key and key.could_answer(other) }
+}
 
 pub fn Memory.new() -> Memory {
   claim every key: Key {
     result.sent_with(key).size == 0 and not result.is_answered(key)
   }
 
-  Memory { requests: Map(), answered_by: Map() }
+  Memory { requests: Map(), doubts: none, answered_by: Map() }
 }
 
 pub spec fn Memory.sent_with(self, key: Key) -> [Request] { @requests.get(key) else [] }
+
+// Whether a reply with this key could answer no request that has another.
+pub spec fn Memory.is_certain(self, key: Key) -> Bool {
+  every other: Key {
+    if key.could_answer(other) and @sent_with(other).size > 0 { other == key }
+  }
+}
 
 pub spec fn Memory.is_answered(self, key: Key) -> Bool { @answered_by.has(key) }
 
@@ -69,11 +74,25 @@ pub spec fn marks_answered(before: Memory, after: Memory, key: Key) -> Bool {
   }
 }
 
+pub spec fn has_same_traffic(before: Memory, after: Memory) -> Bool {
+  identical(after.requests, before.requests) and identical(after.answered_by, before.answered_by)
+}
+
 pub fn Memory.remember(edit self, key: Key, take request: Request) {
   // A request never takes the place of another.
   claim adds_request(old self, self, key, old request)
 
+  @doubts = none
   @requests.get_or_insert(key, []).push(request)
+}
+
+// This has to come between the last `remember` and the first `find`.
+pub fn Memory.end_requests(edit self) {
+  claim has_same_traffic(old self, self)
+
+  var keys = List<read Key>()
+  for key, _ in @requests { keys.push(key) }
+  @doubts = doubts_among(keys)
 }
 
 // Returns the request that a reply with this key and these cards may borrow from.
@@ -83,11 +102,7 @@ pub fn Memory.find(self, key: Key, card_numbers: CardNumbers) -> read Request {
   }
 
   // A reply that could answer two requests borrows from neither.
-  claim if succeeds {
-    every other: Key {
-      if key.could_answer(other) and @sent_with(other).size > 0 { other == key }
-    }
-  }
+  claim if succeeds { @is_certain(key) }
 
   // One cardholder's fields never go into another's reply, and no request is answered twice.
   claim if succeeds { result.covers(card_numbers) }
@@ -101,11 +116,21 @@ pub fn Memory.find(self, key: Key, card_numbers: CardNumbers) -> read Request {
   }
 
   // Nothing else stops a reply.
-  claim if @sent_with(key) is [only] and not @answered_by.has(key) and only.covers(card_numbers) {
+  claim if @sent_with(key) is [only]
+      and @is_certain(key)
+      and not @answered_by.has(key)
+      and only.covers(card_numbers) {
     succeeds
   }
 
   candidates = @requests.get(key) else fail NoMatch.unknown
+  doubts = @doubts else panic("a reply is only looked up once the requests have ended")
+  if doubts.get(key) is some(fitting) {
+    positions =
+      fitting.flat_map(one => @requests[one].first_items(2).map(sent => sent.position)).sorted()
+    fail NoMatch.ambiguous(positions[0], positions[1])
+  }
+
   if candidates.size > 1 {
     fail NoMatch.ambiguous(candidates[0].position, candidates[1].position)
   }

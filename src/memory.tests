@@ -14,6 +14,7 @@ fn memory_of_two() -> Memory {
   var memory = Memory()
   memory.remember(key("01"), request(1, "41"))
   memory.remember(key("02"), request(2, "42"))
+  memory.end_requests()
   memory
 }
 
@@ -28,8 +29,21 @@ test "a reply finds the request with its whole key" {
 test "requests that share a key lend nothing, even if they're alike" {
   var memory = memory_of_two()
   memory.remember(key("01"), request(3, each("41", "43")))
+  memory.end_requests()
   expect memory.find(key("01"), card("41")) fails NoMatch.ambiguous(1, 3)
   expect memory.find(key("02"), no_card).position == 2
+}
+
+test "a doubt names the earliest two, and needs a request with just the reply's key" {
+  with_acquirer = Key { ..key("01"), values: [copy "01".bytes, copy "7".bytes] }
+  var memory = Memory()
+  for position in [1, 2] { memory.remember(with_acquirer, request(position, "41")) }
+  memory.end_requests()
+  expect memory.find(key("01"), no_card) fails NoMatch.unknown
+
+  memory.remember(key("01"), request(3, "42"))
+  memory.end_requests()
+  expect memory.find(key("01"), card("42")) fails NoMatch.ambiguous(1, 2)
 }
 
 test "a reply about another card borrows nothing" {

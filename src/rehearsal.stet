@@ -32,6 +32,7 @@ pub fn rehearse(
   )
   input = replies else return Rehearsal { requests: sent, replies: none, unanswered: 0, report }
 
+  bridge.end_requests()
   returned = cross_all(edit bridge, :reply, framing, input, edit report, _ => {})
   unanswered = bridge.unanswered(written)
   for heading in unanswered {

@@ -20,17 +20,21 @@ printf 'requests: 4 written, 1 refused\nreplies: 2 written, 2 refused\nunanswere
 test "$(ls -l out/requests.hex | cut -c 1-10)" = -rw-------
 
 # Writes 200,000 purchases, each with its own card and amount, and replies that echo nothing and
-# come in the opposite order. The trace numbers go up by the given step.
+# come in the opposite order. The trace numbers go up by the given step. If the second argument is
+# 1, every other purchase and its reply have an acquirer of their own.
 make_traffic() {
-  awk -v step="$1" '
+  awk -v step="$1" -v mixed="${2:-0}" '
     function in_ascii(digits) { gsub(/./, "3&", digits); return digits }
-    function fields(i) { return sprintf("164000%012d%012d%06d", i, 7 * i, step * i) }
+    function bit(i) { return mixed * (i % 2) }
+    function acquirer(i) { return bit(i) ? sprintf("06%06d", i) : "" }
+    function fields(i) { return sprintf("164000%012d%012d%06d", i, 7 * i, step * i) acquirer(i) }
     BEGIN {
       for (i = 0; i < 200000; i++) {
-        print "0200" "5020000000000000" fields(i) > "requests.hex"
+        print "0200" "5020000" bit(i) "00000000" fields(i) > "requests.hex"
         last = 199999 - i
-        print in_ascii("0210" "0020000002000000" sprintf("%012d", step * last) "00") > "replies.hex"
-        print "0210" "5020000002000000" fields(last) "3030" > "expected.hex"
+        matching = sprintf("%012d", step * last) acquirer(last)
+        print in_ascii("0210" "0020000" bit(last) "02000000" matching "00") > "replies.hex"
+        print "0210" "5020000" bit(last) "02000000" fields(last) "3030" > "expected.hex"
       }
     }'
 }
@@ -45,3 +49,14 @@ rehearse 1 --requests requests.hex --replies replies.hex --out ambiguous
 test ! -s ambiguous/replies.hex
 test "$(grep -c 'refused: it matches both request 1 and request 2$' ambiguous/report.txt)" = 200000
 test "$(grep -c ': unanswered: ' ambiguous/report.txt)" = 200000
+
+# Half have an acquirer, and the trace numbers still tell them all apart.
+make_traffic 1 1
+rehearse 0 --requests requests.hex --replies replies.hex --out mixed
+cmp expected.hex mixed/replies.hex
+
+# With one trace number for all of them, only those with an acquirer can be answered.
+make_traffic 0 1
+rehearse 1 --requests requests.hex --replies replies.hex --out doubtful
+awk 'NR % 2 == 1' expected.hex | cmp - doubtful/replies.hex
+test "$(grep -c 'refused: it matches both request 1 and request 2$' doubtful/report.txt)" = 100000
