@@ -45,8 +45,8 @@ A table is a CSV file with a row for each field, as in [example/old.csv](example
 |-|-|
 | field | Its number, up to 128. Row 0 is the message type (4 digits), and row 1 is the bitmap (8 bytes, and as many again for fields above 64). |
 | name | Fields with the same name in both tables are the same field, whatever their numbers. |
-| kind | `amount`, `digits`, `card`, `track` (track 2: digits and `=`, which packs as D), `text` or `binary`. The tables have to agree, except that digits can pair with text. |
-| length | The count of digits, characters or bytes before packing. It's a maximum if there's a prefix. |
+| kind | `amount`, `signed_amount` (C or D and then digits, of which only the digits are packed and padded), `digits`, `card`, `track` (track 2: digits and `=`, which packs as D), `text` or `binary`. The tables have to agree, except that digits can pair with text. |
+| length | The count of digits, characters or bytes before packing, including any sign. It's a maximum if there's a prefix. |
 | prefix | `fixed`, or how the length is written: `ll`, `lll` or `llll` in ASCII, `ll_bcd`, `lll_bcd` or `llll_bcd` packed, or `binary1` or `binary2` in bytes. |
 | packing | `plain` (ASCII, or bytes as they are), `hex` (for binary), or two digits to a byte: `bcd` fills an odd count with a 0 first, `bcd_f` with an F last, and `bcd_0` with a 0 last. |
 | padding | For a fixed field: `unpadded`, `zeros` before the value, `spaces` after it, or `leading_spaces`. In a packed field, a space is an F. |

@@ -118,8 +118,8 @@ spec fn is_echo_of(way: Route, request: Request, number: Int, content: [u8]) -> 
     and carry.is_carried(asked, in_old, content, in_new)
 }
 
-// Whether whoever reads `bytes` finds each amount that was received, under its name and worth the
-// same.
+// Whether whoever reads `bytes` finds each amount that was received, under its name and with the
+// same worth and sign.
 spec fn delivers_amounts(way: Route, received: Message, bytes: [u8]) -> Bool {
   any written: Message {
     keeps_amounts(way, received, written) and wire.spells(way.to, written, bytes)
@@ -129,11 +129,11 @@ spec fn delivers_amounts(way: Route, received: Message, bytes: [u8]) -> Bool {
 spec fn keeps_amounts(way: Route, received: Message, written: Message) -> Bool {
   every number, before in received.fields {
     way.from.fields.get(number) is some(field)
-      and if field.kind is :amount {
+      and if field.kind is :amount | :signed_amount {
         any target, after in written.fields {
           way.to.fields.get(target) is some(other)
             and other.name == field.name
-            and carry.worth(after) == carry.worth(before)
+            and carry.is_same_amount(field.kind, before, after)
         }
       }
   }
@@ -144,7 +144,7 @@ spec fn lists_losses(way: Route, received: Message, remarks: [Remark]) -> Bool {
   every number, _ in received.fields {
     way.from.fields.get(number) is some(field)
       and if not way.to.has_name(field.name) {
-        field.kind is not :amount
+        field.kind is not :amount | :signed_amount
           and (remarks.has(:dropped(field)) or (field.role is :echo and remarks.has(:held(field))))
       }
   }

@@ -1,7 +1,7 @@
 // Moves a value from a field of one dialect to its counterpart in the other.
-import ./field { Field, Padding, is_padded }
+import ./field { Field, Kind, Padding, is_padded }
 
-// Why a value can't go in a field. The sizes are the value's.
+// Why a value can't go in a field. The sizes are the value's, with any sign.
 pub type Misfit = too_long(Size) | too_short(Size) | leading_zeros | wrong_characters
 
 // Returns the content of `to` that has the same value as `content` has in `from`.
@@ -19,33 +19,39 @@ pub fn carry(content: [u8], from: Field, to: Field) -> List<u8> {
 
   // Where neither table speaks of padding, a value that fits crosses exactly, leading zeros and
   // all, and one that's too long is refused.
-  claim if from.padding is :unpadded and to.padding is :unpadded and to.can_hold(content) {
+  claim if from.padding is :unpadded
+      and to.padding is :unpadded
+      and to.can_hold(content)
+      and (from.kind is :signed_amount) == (to.kind is :signed_amount) {
     succeeds and result == content
   }
 
   claim if from.padding is :unpadded and content.size > to.length { fails }
 
-  // An amount is worth the same on both sides, however each is padded.
-  claim if succeeds { worth(result) == worth(content) }
+  // An amount has the same worth and sign on both sides, however each is padded.
+  claim if succeeds { is_same_amount(from.kind, content, result) }
 
   // An amount isn't refused if there's room for it.
-  claim if from.kind is :amount
-      and to.kind is :amount
+  claim if from.kind is :amount | :signed_amount
+      and to.kind == from.kind
       and from.can_hold(content)
       and not to.is_always_full()
-      and from.value_of(content).size <= to.length {
+      and from.sign_of(content).size + from.value_of(content).size <= to.length {
     succeeds
   }
 
-  value = from.trim(content, if to.is_always_full() { to.length } else { 0 })
-  if value.size > to.length { fail Misfit.too_long(value.size) }
-  if value.size < shortest_value(to) { fail Misfit.too_short(value.size) }
-  if not to.kind.allows(value) { fail Misfit.wrong_characters }
+  sign = from.sign_of(content)
+  room = to.length - sign.size
+  value = from.trim(from.body_of(content), if to.is_always_full() { room } else { 0 })
+  size = sign.size + value.size
+  if size > to.length { fail Misfit.too_long(size) }
+  if size < shortest_value(to) { fail Misfit.too_short(size) }
+  if not to.kind.allows(sign, value) { fail Misfit.wrong_characters }
   if would_hide_zeros(value, from, to) { fail Misfit.leading_zeros }
-  padded = pad(value, to)
-  proof padding_is_worthless(content, value, from.padding)
-  proof padding_is_worthless(padded, value, to.padding)
-  padded
+  body = pad(value, to.padding, room)
+  proof padding_is_worthless(from.body_of(content), value, from.padding)
+  proof padding_is_worthless(body, value, to.padding)
+  if sign.is_empty() { body } else { sign + body }
 }
 
 // Whether `carry` turns `before` into `after`, so that all of its claims hold of the two.
@@ -54,11 +60,20 @@ pub spec fn is_carried(before: [u8], from: Field, after: [u8], to: Field) -> Boo
 }
 
 pub spec fn is_same_value(before: [u8], from: Field, after: [u8], to: Field) -> Bool {
-  any start in 0..=before.size {
-    any end in start..=before.size {
-      is_padded(before, before[start..end], from.padding)
-        and is_padded(after, before[start..end], to.padding)
+  body = from.body_of(before)
+  to.sign_of(after) == from.sign_of(before) and any start in 0..=body.size {
+    any end in start..=body.size {
+      is_padded(body, body[start..end], from.padding)
+        and is_padded(to.body_of(after), body[start..end], to.padding)
     }
+  }
+}
+
+pub spec fn is_same_amount(kind: Kind, before: [u8], after: [u8]) -> Bool {
+  if kind is :signed_amount and before.size > 0 {
+    after.size > 0 and after[0] == before[0] and worth(after[1..]) == worth(before[1..])
+  } else {
+    worth(after) == worth(before)
   }
 }
 
@@ -100,18 +115,18 @@ fn shortest_value(to: Field) -> Int {
 // Padding would make accounts 0123 and 123 the same. As amounts, they already are.
 fn would_hide_zeros(value: [u8], from: Field, to: Field) -> Bool {
   to.padding is :zeros
-    and to.kind is not :amount
+    and not to.kind.is_amount()
     and not from.is_always_full()
     and value.size > 1
     and value[0] == '0'
 }
 
-fn pad(value: [u8], to: Field) -> List<u8> {
-  claim is_padded(result, value, to.padding)
-  claim result.size == if to.padding is :unpadded { value.size } else { to.length }
+fn pad(value: [u8], padding: Padding, room: Int) -> List<u8> {
+  claim is_padded(result, value, padding)
+  claim result.size == if padding is :unpadded { value.size } else { room }
 
-  gap = to.length - value.size
-  match to.padding {
+  gap = room - value.size
+  match padding {
     :unpadded => value
     :zeros => List.filled(gap, u8('0')) + value
     :leading_spaces => List.filled(gap, u8(' ')) + value

@@ -19,6 +19,23 @@ test "an amount gains and loses only padding" {
   expect carried("0125", variable(:amount, 8), narrow) == "000125"
 }
 
+test "a sign stays in front of the padding, and counts in every length" {
+  narrow = fixed(:signed_amount, 9, :zeros)
+  wide = fixed(:signed_amount, 13, :zeros)
+  expect carried("C00000300", narrow, wide) == "C000000000300"
+  expect carried("D000099999999", wide, narrow) == "D99999999"
+  expect carried("D000100000000", wide, narrow) fails Misfit.too_long(10)
+  expect carried("D00000000", narrow, variable(:signed_amount, 2)) == "D0"
+  expect carried("C0300", variable(:signed_amount, 9), narrow) == "C00000300"
+  expect carried("C00000300", narrow, fixed(:signed_amount, 6, :leading_spaces)) == "C  300"
+  expect carried("C00000300", narrow, fixed(:signed_amount, 5)) == "C0300"
+  expect carried(
+    "C300",
+    variable(:signed_amount, 9),
+    fixed(:signed_amount, 5),
+  ) fails Misfit.too_short(4)
+}
+
 test "an amount may be too large for a machine's numbers" {
   amount = "9".repeat(30)
   expect carried(amount, variable(:amount, 30), fixed(:amount, 31, :zeros)) == "0{amount}"
@@ -77,7 +94,8 @@ fn Shape.field(self) -> Field {
 test "digits that cross come back exactly as they were" (digits: List<Digit>, a: Shape, b: Shape) {
   from = a.field()
   to = b.field()
-  content = pad(digits.first_items(from.length).map(digit => u8('0' + digit)), from)
+  content =
+    pad(digits.first_items(from.length).map(digit => u8('0' + digit)), from.padding, from.length)
   if not from.can_hold(content) { return }
 
   there = carry(content, from, to) catch _ { return }

@@ -145,6 +145,10 @@ fn problem_in(row: Field) -> Str? {
   }
 
   if row.length > row.prefix.max_length { return "the length is more than this prefix can say" }
+  if row.kind is :signed_amount and row.length < 2 {
+    return "a signed amount needs room for its sign and a digit"
+  }
+
   if not can_pack(row.kind, row.packing) { return "this kind of field can't have this packing" }
   if not can_pad(row.kind, row.padding) { return "this kind of field can't have this padding" }
   if not row.is_fixed() and row.padding is not :unpadded { return "only a fixed field is padded" }

@@ -35,6 +35,7 @@ table BadRow   | row: Str                  | problem: Str {
   length       | "3,a,text,0,,,,"          | "the length has to be a number from 1 to 65535"
   role         | "3,a,text,1,,,,key"       | "the role has to be one of ordinary, matching, echo"
   short_prefix | "3,a,text,100,ll,,,"      | "the length is more than this prefix can say"
+  only_a_sign  | "3,a,signed_amount,1,,,," | "a signed amount needs room for its sign and a digit"
   packed_text  | "3,a,text,2,,bcd,,"       | "this kind of field can't have this packing"
   hex_digits   | "3,a,digits,2,,hex,,"     | "this kind of field can't have this packing"
   padded_bytes | "3,a,binary,2,,,zeros,"   | "this kind of field can't have this padding"

@@ -1,7 +1,8 @@
 // One row of a dialect's table: what a field holds, and how it's laid out.
 //
 // A field's *content* is its characters once they're unpacked, padding included. Its *value* is
-// the content without the padding.
+// the content without the padding. A signed amount's content begins with its *sign*, which is no
+// part of its value. The rest of any content is its *body*.
 
 // Fields 0 and 1 are the message type and the bitmap.
 pub type Number = Int where 0 <= it <= 128
@@ -9,7 +10,7 @@ pub type Number = Int where 0 <= it <= 128
 // No field can be longer than a message.
 pub type Length = Int where 1 <= it <= 65_535
 
-pub type Kind = amount | digits | card | track | text | binary
+pub type Kind = amount | signed_amount | digits | card | track | text | binary
 
 // Zeros and leading spaces go before the value, and spaces go after it.
 pub type Padding = unpadded | zeros | spaces | leading_spaces
@@ -35,7 +36,7 @@ pub table Prefix | max_length: Length {
 pub type Role = ordinary | matching | echo
 
 // `length` is exact for a fixed field, and otherwise a maximum. It counts the content, so a packed
-// digit is one and a byte that's written in hex is one.
+// digit is one, a sign is one, and a byte that's written in hex is one.
 pub data Field {
   number: Number,
   name: Text,
@@ -47,9 +48,12 @@ pub data Field {
   role: Role = :ordinary,
 }
 
-pub fn Kind.allows(self, value: [u8]) -> Bool {
-  match self {
-    :amount => not value.is_empty() and value.all(c => c.is_digit())
+pub fn Kind.is_amount(self) -> Bool { self is :amount | :signed_amount }
+
+pub fn Kind.allows(self, sign: [u8], value: [u8]) -> Bool {
+  has_right_sign = if self is :signed_amount { sign is ['C' | 'D'] } else { sign.is_empty() }
+  has_right_sign and match self {
+    :amount | :signed_amount => not value.is_empty() and value.all(c => c.is_digit())
     :digits | :card => value.all(c => c.is_digit())
     :track => value.all(c => c.is_digit() or c == '=')
     :text | :binary => true
@@ -63,10 +67,17 @@ pub fn Field.is_fixed(self) -> Bool { @prefix is :fixed }
 // Whether every value has exactly the field's length.
 pub fn Field.is_always_full(self) -> Bool { @is_fixed() and @padding is :unpadded }
 
-pub fn Field.value_of(self, content: [u8]) -> [u8] { @trim(content, 0) }
+// How much of a content of this size is its sign.
+pub fn Field.sign_size(self, size: Size) -> Size {
+  if @kind is :signed_amount and size > 0 { 1 } else { 0 }
+}
 
-// Removes padding, but stops at `min_size` characters. A field of nothing but zeros has the value
-// 0, so the last zero is never padding.
+pub fn Field.sign_of(self, content: [u8]) -> [u8] { content[..@sign_size(content.size)] }
+pub fn Field.body_of(self, content: [u8]) -> [u8] { content[@sign_size(content.size)..] }
+pub fn Field.value_of(self, content: [u8]) -> [u8] { @trim(@body_of(content), 0) }
+
+// Removes a body's padding, but stops at `min_size` characters. A field of nothing but zeros has
+// the value 0, so the last zero is never padding.
 pub fn Field.trim(self, content: [u8], min_size: Size) -> [u8] {
   claim is_padded(content, result, @padding)
   claim result.size
@@ -107,5 +118,5 @@ pub spec fn is_padded(content: [u8], value: [u8], padding: Padding) -> Bool {
 
 pub fn Field.can_hold(self, content: [u8]) -> Bool {
   has_length = if @is_fixed() { content.size == @length } else { content.size <= @length }
-  has_length and @kind.allows(@value_of(content))
+  has_length and @kind.allows(@sign_of(content), @value_of(content))
 }

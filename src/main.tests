@@ -328,3 +328,66 @@ test "a request with another trace number or type casts no doubt" with scenarios
   report = "requests: 3 written, 0 refused\nreplies: 3 written, 0 refused\nunanswered requests: 0"
   expect_rehearsal(sent, answers, 0, written, report)
 }
+
+fn write_fee_tables(new_fee: Str) {
+  trace = "11,trace number,digits,6,,,,"
+  fees = "28,fee,signed_amount,9,,bcd,zeros,echo\n30,processing fee,signed_amount,9,,bcd,zeros,echo"
+  write_file("old.csv", table_with("{trace}matching\n{fees}"))
+  write_file("new.csv", table_with("{trace}\n28,fee,{new_fee},,,zeros,"))
+}
+
+test "a signed fee keeps its worth and its sign, or its message is refused" with scenarios {
+  with_example(() => {
+    write_fee_tables("signed_amount,13")
+    write_file(
+      "requests.hex",
+      """
+        30323030 0020001000000000 303030303031 4300000300
+        30323030 0020001000000000 303030303032 4400000500
+        30323030 0020000400000000 303030303033 4400000100
+        30323030 0020001000000000 303030303034 5800000300
+        """,
+    )
+    write_file(
+      "replies.hex",
+      [
+        line("0210", "0020000000000000", "000001"),
+        line("0210", "0020001000000000", "000002D000100000000"),
+        line("0210", "0020001000000000", "000002C000000000500"),
+      ].join(""),
+    )
+
+    summary =
+      "requests: 2 written, 2 refused\nreplies: 2 written, 1 refused\nunanswered requests: 0\n"
+    expect run_command("{command} --replies replies.hex")
+      == CommandResult { exit_code: 1, stdout: summary }
+    expect read_file("out/requests.hex")
+      == line("0200", "0020001000000000", "000001C000000000300")
+        + line("0200", "0020001000000000", "000002D000000000500")
+    expect read_file("out/replies.hex")
+      == """
+        30323130 0020001000000000 303030303031 4300000300
+        30323130 0020001000000000 303030303032 4300000500
+
+        """.replace(" ", "")
+    expect read_file("out/report.txt") == """
+      request 3 (0200): refused: field 30 (processing fee) is an amount with nowhere to go
+      request 4: refused: field 28 (fee) has a character that its table doesn't allow
+      reply 2 (0210): refused: field 28 (fee) is too long: its length is 10, and there's room for 9
+      reply 3 (0210): changed: field 28 (fee) isn't what request 2 had
+      {summary}
+      """
+  })
+}
+
+test "a signed fee that's paired with an amount, or has no room, stops the run" with scenarios {
+  with_example(() => {
+    write_fee_tables("amount,12")
+    expect run_command(command)
+      == failure(2, "old.csv: field 28 (fee) is of another kind in the new table")
+
+    write_fee_tables("signed_amount,1")
+    expect run_command(command)
+      == failure(2, "new.csv: line 5: a signed amount needs room for its sign and a digit")
+  })
+}

@@ -172,7 +172,10 @@ fn read_field(edit input: Cursor, field: Field) -> List<u8> {
   {
     length = read_length(edit input, field) else fail Damage.bad_length(field)
     if length > field.length { fail Damage.bad_length(field) }
-    content = read_packed(edit input, field.packing, length) else fail Damage.bad_content(field)
+    sign = input.bytes(field.sign_size(length))
+    body =
+      read_packed(edit input, field.packing, length - sign.size) else fail Damage.bad_content(field)
+    content = if sign.is_empty() { body } else { sign + body }
     if not field.can_hold(content) { fail Damage.bad_content(field) }
     content
   } catch cursor.Error(_) {
@@ -226,7 +229,8 @@ fn write_field(edit output: List<u8>, field: Field, content: [u8]) {
     :bytes(count) => output.extend(u16(content.size).be_bytes().last_items(count))
   }
 
-  output.extend(packing.pack(field.packing, content))
+  output.extend(field.sign_of(content))
+  output.extend(packing.pack(field.packing, field.body_of(content)))
 }
 
 // A field that's written reads back as the same content, and the reader stops just at its end.

@@ -48,6 +48,29 @@ test "each prefix has the usual bytes" {
   expect decode(dialect, bytes) == message_of(100, [(64, text)])
 }
 
+table Signed | layout: Str       | content: Str | bytes: Str {
+  even       | "9,,bcd,zeros"    | "C00000300"  | "43 00000300"
+  odd        | "4,,bcd,"         | "D300"       | "44 0300"
+  padded     | "6,,bcd_f,spaces" | "D30   "     | "44 30ffff"
+  counted    | "9,ll_bcd,bcd_f," | "C300"       | "04 43 300f"
+  plain      | "9,ll,,"          | "D5"         | "3032 4435"
+}
+
+test "a sign is one ASCII byte before the packed digits, and a prefix counts it" {
+  signed = each(Signed.all)
+  dialect = dialect_with("64,fee,signed_amount,{signed.layout},")
+  bytes = concat(["0100", from_hex("0000000000000001 {signed.bytes}")])
+  expect encode(dialect, message_of(100, [(64, signed.content)])) == bytes
+  expect decode(dialect, bytes) == message_of(100, [(64, signed.content)])
+}
+
+test "a signed amount is damaged unless it's C or D and then digits" {
+  dialect = dialect_with("64,fee,signed_amount,9,ll,,,")
+  field = each("00", "01C", "011", "0212", "02c1", "02-1", "03CC1", "03C 1")
+  bytes = concat(["0100", from_hex("0000000000000001"), field])
+  expect decode(dialect, bytes) fails Damage.bad_content(Field { number: 64, .. })
+}
+
 test "fields 65 and 128 are the ends of the second bitmap" {
   dialect = dialect_with("65,a,text,1,,,,\n128,b,text,1,,,,")
   bytes = concat(["0100", from_hex("8000000000000000 8000000000000001"), "ab"])

@@ -95,7 +95,7 @@ pub fn Route.translate(self, message: Message) -> Translation {
       @from.fields.get(number) is some(from) and match @counterparts.get(number) {
         some(to) => result.message.fields.get(to.number) is some(after)
           and carry.is_same_value(content, from, after, to)
-        none => result.left_behind.has(number) and from.kind is not :amount
+        none => result.left_behind.has(number) and from.kind is not :amount | :signed_amount
       }
     }
   }
@@ -138,7 +138,7 @@ pub fn Route.translate(self, message: Message) -> Translation {
         fail Obstacle.misfit(from, to, misfit)
       }
     } else {
-      if from.kind is :amount { fail Obstacle.stranded_amount(from) }
+      if from.kind.is_amount() { fail Obstacle.stranded_amount(from) }
       left_behind.push(number)
     }
   }
@@ -193,7 +193,7 @@ pub spec fn has_no_place(from: Dialect, message: Message, number: Int, to: Diale
 pub spec fn can_cross(from: Dialect, message: Message, to: Dialect) -> Bool {
   every number, content in message.fields {
     from.fields.get(number) is some(field)
-      and (field.kind is not :amount or to.has_name(field.name))
+      and (field.kind is not :amount | :signed_amount or to.has_name(field.name))
       and every _, other in to.fields {
         if other.name == field.name { carry.carry(content, field, other) succeeds }
       }

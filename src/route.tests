@@ -55,3 +55,11 @@ test "a field that only the new table has can't have a role" {
   expect mismatch("2,a,text,3,,,,", "2,a,text,3,,,,\n3,b,text,3,,,,{role}")
     == "field 3 (b) has a role in the new table, but the old table doesn't have it"
 }
+
+test "a signed amount pairs with no other kind" {
+  signed = "2,a,signed_amount,9,,,,"
+  other = "2,a,{each(Kind.all.filter(kind => kind is not :signed_amount))},9,,,,"
+  expect mismatch(signed, signed) == "none"
+  expect mismatch(signed, other) == "field 2 (a) is of another kind in the new table"
+  expect mismatch(other, signed) == "field 2 (a) is of another kind in the new table"
+}

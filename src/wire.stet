@@ -8,11 +8,20 @@ import ./packing { can_be_packed, packed }
 pub spec fn fits(field: Field, content: [u8]) -> Bool {
   content.size <= field.length <= field.prefix.max_length
     and field.can_hold(content)
-    and can_be_packed(field.packing, content)
+    and can_be_packed(field.packing, field.body_of(content))
 }
 
 pub spec fn field_bytes(field: Field, content: [u8]) -> List<u8> {
-  prefix_bytes(field.prefix, content.size) + packed(field.packing, content)
+  prefix_bytes(field.prefix, content.size) + content_bytes(field, content)
+}
+
+// A sign is never packed.
+pub spec fn content_bytes(field: Field, content: [u8]) -> List<u8> {
+  if field.kind is :signed_amount and content.size > 0 {
+    content[..1] + packed(field.packing, content[1..])
+  } else {
+    packed(field.packing, content)
+  }
 }
 
 pub spec fn prefix_bytes(prefix: Prefix, size: Int) -> List<u8> {
