@@ -16,6 +16,7 @@ const names: List<(Text, Kind)> = [
   ("track", :track),
   ("amount", :amount),
   ("fee", :amount),
+  ("signed fee", :signed_amount),
   ("trace", :digits),
   ("account", :digits),
   ("terminal", :text),
@@ -25,7 +26,7 @@ const names: List<(Text, Kind)> = [
 
 // Both tables draw on these, so one number often means two things. They include the ends of each
 // bitmap, and of a byte in it.
-const numbers: List<Int> = [2, 3, 8, 9, 35, 63, 64, 65, 66, 128]
+const numbers: List<Int> = [2, 3, 8, 9, 28, 35, 63, 64, 65, 66, 128]
 
 pub const cards: List<Text> = ["4000001234567899", "5100009876547899", "0400001234567899"]
 
@@ -101,6 +102,7 @@ fn tables(edit rng: Rng) -> (Table, Table) {
     length = match kind {
       :card => 16
       :track => 19
+      :signed_amount => rng.between(3, 5)
       else => rng.between(2, 4)
     }
 
@@ -157,6 +159,11 @@ fn row(edit rng: Rng, number: Int, name: Str, kind: Kind, length: Int) -> Field 
 }
 
 fn content(edit rng: Rng, row: Field) -> Text {
+  if row.kind is :signed_amount {
+    sign = if rng.chance(0.5) { "C" } else { "D" }
+    return sign + content(edit rng, model.after_sign(row))
+  }
+
   characters = match row.kind {
     :text => "01 A"
     :binary => "0 \u{0}\u{7f}"

@@ -29,7 +29,9 @@ pub fn Table.line(self, letter: Letter) -> Text {
   line.add(if @bitmap_packing is :hex { in_hex(bitmap.upper_ascii()) } else { bitmap })
   for row in rows {
     content = letter.contents[row.name]
-    line.add(prefix(row, content.size) + packed(content, row.packing))
+    signs = if row.kind is :signed_amount { 1 } else { 0 }
+    line.add(prefix(row, content.size) + in_hex(content[..signs]))
+    line.add(packed(content[signs..], row.packing))
   }
 
   line.upper_ascii() + "\n"
@@ -91,14 +93,22 @@ pub data Refused { why: Text }
 
 fn label(row: Field) -> Text { "field {row.number} ({row.name})" }
 
-pub fn carried(content: Str, from: Field, to: Field) -> Text {
+// The digits after a sign are like an amount in a field that's one shorter.
+pub fn after_sign(row: Field) -> Field { Field { ..row, kind: :amount, length: row.length - 1 } }
+
+// The report's lengths count the `signs` that have been taken off.
+pub fn carried(content: Str, from: Field, to: Field, signs: Int = 0) -> Text {
+  if from.kind is :signed_amount {
+    return content[..1] + carried(content[1..], after_sign(from), after_sign(to), signs: 1)
+  }
+
   value = unpadded(content, from, if is_always_full(to) { to.length } else { 0 })
-  size = "its length is {value.size}"
+  size = "its length is {value.size + signs}"
   problem = if value.size > to.length {
-    "is too long: {size}, and there's room for {to.length}"
+    "is too long: {size}, and there's room for {to.length + signs}"
   } else if (is_always_full(to) and value.size < to.length)
       or (to.padding is :zeros and value == "") {
-    "is too short: {size}, and has to be {to.length}"
+    "is too short: {size}, and has to be {to.length + signs}"
   } else if to.kind is :amount | :digits | :card | :track
       and value.bytes.any(c => not c.is_digit() and (c != '=' or to.kind is not :track)) {
     "has a character that the other dialect doesn't allow"
@@ -120,7 +130,7 @@ fn translated(letter: Letter, from: Table, to: Table) -> Letter {
   for row in from.rows_in(letter) {
     if to.row(row.name) is some(other) {
       contents[row.name] = carried(letter.contents[row.name], row, other)
-    } else if row.kind is :amount {
+    } else if row.kind is :amount | :signed_amount {
       fail Refused { why: "{label(row)} is an amount with nowhere to go" }
     }
   }

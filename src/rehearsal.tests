@@ -179,6 +179,10 @@ test "invented traffic meets every rule of the model" {
     expect lines.any(line => line.starts_with("reply") and line.contains(words))
   }
 
+  for words in ["is too long", "is too short", "has a character", "is an amount", "isn't what"] {
+    expect reports.contains("(signed fee) {words}")
+  }
+
   for words in [
     "held", "changed", "none of", "no request", "both", "already", "another card", "unanswered",
   ] {
