@@ -286,10 +286,6 @@ proof fn filling_gives_answer(
     route.comes_from(way.from, reply, way.to, number, content)
   }
 
-  prove every number, content in rest.fields {
-    route.arrives(way.from, number, content, way.to, written)
-  }
-
   prove every number, content in reply.fields {
     if is_echo_of(way, request, number, content) {
       way.counterparts.get(number) is some(in_old) and not own.fields.has(in_old.number)

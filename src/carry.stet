@@ -49,6 +49,8 @@ pub fn carry(content: [u8], from: Field, to: Field) -> List<u8> {
   if not to.kind.allows(sign, value) { fail Misfit.wrong_characters }
   if would_hide_zeros(value, from, to) { fail Misfit.leading_zeros }
   body = pad(value, to.padding, room)
+
+  // Both bodies are the same value with padding, so they're worth the same.
   proof padding_is_worthless(from.body_of(content), value, from.padding)
   proof padding_is_worthless(body, value, to.padding)
   if sign.is_empty() { body } else { sign + body }
