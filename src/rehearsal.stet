@@ -22,14 +22,10 @@ pub fn rehearse(
   }
 
   var report = "", written = List<Heading>()
-  sent = cross_all(
-    edit bridge,
-    :request,
-    framing,
-    requests,
-    edit report,
-    heading => written.push(heading),
-  )
+  sent = cross_all(edit bridge, :request, framing, requests, edit report, heading => {
+    if replies is not none { written.push(heading) }
+  })
+
   input = replies else return Rehearsal { requests: sent, replies: none, unanswered: 0, report }
 
   bridge.end_requests()
