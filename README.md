@@ -31,7 +31,7 @@ The report shows the last four digits of a card number, and no other field's val
 
 The exit code is 0 if all went well, 1 if any message was refused or any request is listed as unanswered, 2 if an option, a table or a file couldn't be used, and 3 if the folder couldn't be saved, in which case the error begins with its path.
 
-All the traffic is held in memory. A million requests and their replies took 7 seconds and 1.4 GB.
+All the traffic is held in memory. A million short purchases and their replies, half with an acquirer, took 5 seconds and 1.1 GB.
 
 ## Streams
 
