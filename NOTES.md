@@ -5,12 +5,15 @@ None. The owner has settled the earlier ones, which are among the rules below.
 
 ## Rules that must always hold
 1. An amount, signed or not, keeps its worth and its sign, and a message never crosses without an amount that it had.
-2. A value keeps its leading zeros. Only what the tables call padding is added or removed.
-3. A value that's too long for its new field is refused, and never cut short.
+2. Unless its field has rows in the code table, a value keeps its leading zeros. Only what the tables call padding is added or removed.
+3. A value that's too long for its new field is refused, unless a row translates it. It's never cut short.
 4. A reply borrows fields only from the one request that it answers. If it could answer two, it borrows from neither.
 5. No report or error message shows a whole card number from the traffic.
 6. Nothing is lost in silence. Every message is written or listed as refused, and every field that's left behind is listed.
 7. Given replies, every written request either has one written reply or is listed as unanswered, never both.
+8. A code is never guessed or let through: what's written is what its row gives, or an echo of its request's own.
+9. A written reply's type answers the request that the old system sent.
+10. No code table can alter an amount or a card number.
 
 ## Other rules
 **Values**
@@ -21,7 +24,17 @@ None. The owner has settled the earlier ones, which are among the rules below.
 - An empty value is never padded into 0, and an empty amount is damage. So is a wrong filler in an odd count of packed digits.
 - A signed amount is C or D and then at least one digit, and anything else is damage. Its sign is one ASCII byte, which comes before any padding and counts in every length. The digits are treated as an amount in a field that's one shorter, and every rule for amounts covers it.
 - Spaces at the edge of a text may merge with the new field's padding. Text is otherwise carried byte for byte, and its length counts bytes.
-- The dialects differ only in layout, so message types, response codes, currencies and character sets cross unchanged.
+- Message types, response codes and currencies cross unchanged unless the code table has rows for them. Character sets are never converted.
+
+**Codes**
+- A field that has any row crosses only by its rows, in both directions, even if they're all for one way. An empty or blank value can have no row, so it refuses its message.
+- A cell loses the spaces around it, and is then padded as its own table says. Padding is only added, so 0007 doesn't fit a zero-padded field of 3. Capitals and small letters differ.
+- Two rows clash only if, once they're padded, they give one code two translations in one direction. The later row is the bad one.
+- A refusal shows a code, without its padding, only if it's one to six ASCII letters or digits. That's too short to be a real card's number, even with the four digits that a mask shows.
+- Amounts and card numbers are known by their kinds. One that a table declares as `digits` or `text` can be given rows.
+- A row for the type is read only from old to new, and a repeat needs its own. A request with no row for its type is refused for that, whatever its fields hold.
+- A reply is written with the type that answers what the old system sent. It's marked as a repeat just if it arrived as one.
+- The report gives the type that a message arrived with.
 
 **Messages**
 - A message crosses without a field that has no place in the other table, and the field is listed. If it's an amount, the message is refused.
@@ -29,7 +42,7 @@ None. The owner has settled the earlier ones, which are among the rules below.
 - A type whose third digit is even is a request, and one in the wrong stream is refused. A repeat is answered like its original, so 0430 answers 0420 or 0421.
 
 **Matching**
-- A reply needs a request with exactly its matching fields, and is refused without one. They're compared as the new system sees them, and one that's absent matches only one that's absent. A request with none of them is sent, but can't be answered.
+- A reply needs a request with exactly its matching fields, and is refused without one. They and the type are compared as the new system sees them, so requests that the codes make alike can't be told apart. A field that's absent matches only one that's absent. A request with none of them is sent, but can't be answered.
 - Even then, the reply is refused if another written request of the corresponding type agrees in every matching field that the reply has. The report names the earliest two that it could answer, which needn't include the exact one. No card number, earlier answer or order of the requests breaks the tie.
 - A repeated request (0201 after 0200) is another request. Both are sent, and a reply that fits both is refused, even if they're identical.
 - A refused request was never sent, so it lends nothing, makes no other request ambiguous and isn't listed as unanswered.
@@ -37,8 +50,8 @@ None. The owner has settled the earlier ones, which are among the rules below.
 - With `--replies`, even an empty file, each written request for which no reply was written is listed as unanswered, and makes the exit code 1. That includes one whose reply was refused, or that has no matching field.
 
 **Echoes and cards**
-- An echoed or matching field that comes back as it was sent is restored exactly as the old system wrote it, even if the same value would be refused as a reply's own.
-- A reply may change an echoed field, as a partial approval changes the amount. Its own value stands, and the difference is listed. If it changes the currency and has no amount, it regains its request's amount, and only the currency is listed.
+- An echoed or matching field that comes back as it was sent is restored exactly as the old system wrote it, even if the same value would be refused as a reply's own, or has a row that gives another code.
+- A reply may change an echoed field, as a partial approval changes the amount. Its own value stands, translated if it's a code, and is listed if the result isn't the request's. If it changes the currency and has no amount, it regains its request's amount, and only the currency is listed.
 - An echoed field that only the reply has isn't listed, even a currency or an amount.
 - A message names the cards in its `card` field and at the start of its `track`, and the report shows the first. If a request names any, its reply may name only those. If both have a number in the card field, it has to be the same one.
 - A table has at most one `card` and one `track`. A number of fewer than 12 digits is masked completely.
