@@ -1,6 +1,7 @@
 // Reads the table that defines a dialect.
 import csv
 import ./field { Field, Kind, Length, Number, Packing, Padding, Prefix, Role }
+import ./sheet { BadTable, cell, cell_or, expected, one_of }
 
 // `fields` has those that a bitmap can announce, from 2 up.
 pub type Dialect {
@@ -27,22 +28,10 @@ pub spec fn Dialect.has_name(self, name: Str) -> Bool {
   any _, field in @fields { field.name == name }
 }
 
-// A problem never quotes a cell, in case a file of traffic was given as a table by mistake.
-pub data BadTable { line: Size?, problem: Text }
-
-pub BadTable is Shown {
-  fn text(self) -> Text {
-    if @line is some(line) { "line {line}: {@problem}" } else { @problem }
-  }
-}
-
 const columns = ["field", "name", "kind", "length", "prefix", "packing", "padding", "role"]
 
 pub fn parse(text: Str) -> Dialect {
-  var fields = parse_rows(text) catch csv.ParseError(e) {
-    fail BadTable { line: e.line, problem: "{e.kind.message()}" }
-  }
-
+  var fields = parse_rows(text)
   message_type = fields.swap_remove(0)
     else fail BadTable { line: none, problem: "there's no row for field 0, the message type" }
   bitmap = fields.swap_remove(1)
@@ -56,15 +45,9 @@ fn parse_rows(text: Str) -> Map<Int, Field> {
       and every number, field in result { field.number == number and is_sound(field) }
   }
 
-  var reader = csv.named_reader(text, ',')
-  for column in columns {
-    if not reader.names.any(name => name == column) {
-      fail BadTable { line: none, problem: "there's no column named {column}" }
-    }
-  }
-
+  var reader = sheet.open(text, columns)
   var fields = Map<Int, Field>()
-  while reader.next() {
+  while sheet.next_row(edit reader) {
     row = parse_row(reader)
     if (problem_in(row) else clash_with(fields, row)) is some(problem) {
       fail BadTable { line: reader.line, problem }
@@ -74,15 +57,6 @@ fn parse_rows(text: Str) -> Map<Int, Field> {
   }
 
   fields
-}
-
-fn cell(reader: csv.Reader, column: Str) -> Str {
-  (reader.get(column) else panic("the header was checked for every column")).trim()
-}
-
-fn cell_or(reader: csv.Reader, column: Str, if_blank: Str) -> Str {
-  text = cell(reader, column)
-  if text.is_empty() { if_blank } else { text }
 }
 
 fn parse_row(reader: csv.Reader) -> Field {
@@ -106,14 +80,6 @@ fn parse_row(reader: csv.Reader) -> Field {
 
 fn number_in(text: Str) -> Number? { Number.of(try text.parse_digits(10)) }
 fn length_in(text: Str) -> Length? { Length.of(try text.parse_digits(10)) }
-
-fn one_of<T: Shown>(choices: [T]) -> Text {
-  "one of " + choices.map(each_one => "{each_one}").join(", ")
-}
-
-fn expected(reader: csv.Reader, column: Str, what: Str) -> BadTable {
-  BadTable { line: reader.line, problem: "the {column} has to be {what}" }
-}
 
 table can_pack(kind: Kind, packing: Packing) -> Bool {
   _                | :plain => true
