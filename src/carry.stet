@@ -123,7 +123,7 @@ fn would_hide_zeros(value: [u8], from: Field, to: Field) -> Bool {
     and value[0] == '0'
 }
 
-fn pad(value: [u8], padding: Padding, room: Int) -> List<u8> {
+pub fn pad(value: [u8], padding: Padding, room: Int) -> List<u8> {
   claim is_padded(result, value, padding)
   claim result.size == if padding is :unpadded { value.size } else { room }
 
