@@ -3,6 +3,7 @@ part bridge_rules
 
 import ./card { CardNumbers }
 import ./carry
+import ./codes { Codes, suits }
 import ./dialect { Dialect }
 import ./key { Key }
 import ./memory { Memory, Request }
@@ -23,9 +24,16 @@ pub type Bridge { forward: Route, backward: Route, matching_numbers: List<Int>, 
 
 pub type Outcome = crossed(List<u8>, List<Remark>) | refused(Refusal)
 
-pub fn Bridge.new(old_dialect: Dialect, new_dialect: Dialect) -> Bridge {
+pub fn Bridge.new(old_dialect: Dialect, new_dialect: Dialect, codes: Codes = Codes {}) -> Bridge {
+  proved require suits(codes.forward, old_dialect, new_dialect)
+  proved require suits(codes.backward, new_dialect, old_dialect)
   claim if succeeds {
     identical(result.forward.from, old_dialect) and identical(result.forward.to, new_dialect)
+  }
+
+  claim if succeeds {
+    identical(result.forward.codes, codes.forward)
+      and identical(result.backward.codes, codes.backward)
   }
 
   claim if succeeds {
@@ -34,13 +42,14 @@ pub fn Bridge.new(old_dialect: Dialect, new_dialect: Dialect) -> Bridge {
     }
   }
 
-  forward = Route(old_dialect, new_dialect)
+  forward = Route(old_dialect, new_dialect, codes.forward)
   forward.check_tables()
   matching_numbers = old_dialect.fields.filter_map((number, field) => {
     if field.role is :matching { forward.counterparts[number].number } else { none }
   })
 
-  Bridge { forward, backward: Route(new_dialect, old_dialect), matching_numbers, memory: Memory() }
+  backward = Route(new_dialect, old_dialect, codes.backward)
+  Bridge { forward, backward, matching_numbers, memory: Memory() }
 }
 
 // Every request has to cross before any reply, or a reply could miss a second request that it fits.
@@ -145,9 +154,7 @@ fn Bridge.cross_request(
     result is :crossed(bytes, _) and delivers_amounts(@forward, request, bytes)
   }
 
-  claim if route.can_cross(@forward.from, request, @forward.to) {
-    succeeds or fails Refusal.too_large(_)
-  }
+  claim if @forward.can_cross(request) { succeeds or fails Refusal.too_large(_) }
 
   sent = translate(@forward, request)
   bytes = encode(@forward.to, sent.message)
@@ -185,10 +192,7 @@ fn Bridge.cross_reply(
     result is :crossed(bytes, _) and delivers_amounts(@backward, old reply, bytes)
   }
 
-  claim if (old self).awaits(old reply, card_numbers)
-      and route.can_cross(@backward.from, old reply, @backward.to) {
-    succeeds or fails Refusal.too_large(_)
-  }
+  claim if (old self).awaits(old reply, card_numbers) { succeeds or fails Refusal.too_large(_) }
 
   key = @key_of(reply) else fail Refusal.no_matching_fields
   prove every other: Key {
@@ -197,13 +201,14 @@ fn Bridge.cross_reply(
 
   request = @memory.find(key, card_numbers) catch why { fail Refusal.unmatched(why) }
 
-  // An echo isn't carried back, since it's restored even where the old field would refuse it.
+  // An echo isn't carried back, since it's restored even where the old field would refuse it, or
+  // its code has no row for replies.
   reply.fields.retain((number, content) => not @is_echo(request, number, content))
-  prove is_without_echoes(@backward, request, old reply, reply)
+  prove is_without_echoes(self, request, old reply, reply)
   var back = translate(@backward, reply)
   spec own = back.message
   var remarks = back.left_behind.map(number => Remark.dropped(@backward.from.fields[number]))
-  proof echoes_have_places(@backward, request, old reply, reply, remarks)
+  proof echoes_have_places(self, request, old reply, reply, remarks)
   for number, asked in request.echoes {
     invariant lists_losses(@backward, old reply, remarks)
     invariant back.message.message_type == own.message_type
@@ -230,19 +235,19 @@ fn Bridge.cross_reply(
     }
   }
 
-  proof filling_gives_answer(@backward, request, old reply, reply, own, back.message)
-  proof answer_keeps_amounts(@backward, request, old reply, back.message, remarks)
+  proof filling_gives_answer(self, request, old reply, reply, own, back.message)
+  proof answer_keeps_amounts(self, request, old reply, back.message, remarks)
   bytes = encode(@backward.to, back.message)
   @memory.mark_answered(key, position)
   :crossed(bytes, remarks)
 }
 
 fn Bridge.is_echo(self, request: Request, number: Int, content: [u8]) -> Bool {
-  claim result == is_echo_of(@backward, request, number, content)
+  claim result == @is_echo_of(request, number, content)
 
   in_old = @backward.counterparts.get(number) else return false
   asked = request.echoes.get(in_old.number) else return false
-  sent = carry.carry(asked, in_old, @backward.from.fields[number]) catch _ {
+  sent = @forward.convert(asked, in_old, @backward.from.fields[number]) catch _ {
     panic("a request is only remembered once it has crossed")
   }
 

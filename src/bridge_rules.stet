@@ -27,7 +27,7 @@ spec fn is_sent_as(
   sent: Message,
   remarks: [Remark],
 ) -> Bool {
-  route.is_translation(before.forward.from, request, before.forward.to, sent)
+  before.forward.is_translation(request, sent)
     and lists_losses(before.forward, request, remarks)
     and if before.has_key(sent) {
       any key: Key {
@@ -60,7 +60,7 @@ spec fn is_returned(
       and request.covers(card_numbers)
       and memory.marks_answered(before.memory, after.memory, key)
       and any written: Message {
-        is_answer(before.backward, request, reply, written)
+        before.is_answer(request, reply, written)
           and lists_changes(before.forward.from, request, written, remarks)
           and wire.spells(before.backward.to, written, bytes)
       }
@@ -75,11 +75,14 @@ spec fn Bridge.is_good(self, direction: Direction, input: [u8]) -> Bool {
   way = if direction is :request { @forward } else { @backward }
   message.decode(way.from, input) returns received
     and is_request(received) == (direction is :request)
-    and route.can_cross(way.from, received, way.to)
-    and (direction is :request or @awaits(received, received.card_numbers(way.from)))
+    and match direction {
+      :request => way.can_cross(received)
+      :reply => @awaits(received, received.card_numbers(way.from))
+    }
 }
 
-// Whether the reply has just one request, which is unanswered and isn't about another card.
+// Whether the reply has just one request, which is unanswered and isn't about another card, and
+// each of its fields is an echo or can cross.
 spec fn Bridge.awaits(self, reply: Message, card_numbers: CardNumbers) -> Bool {
   @has_key(reply) and any key: Key {
     @is_key_of(reply, key)
@@ -87,35 +90,37 @@ spec fn Bridge.awaits(self, reply: Message, card_numbers: CardNumbers) -> Bool {
       and @memory.is_certain(key)
       and not @memory.is_answered(key)
       and request.covers(card_numbers)
+      and every number, content in reply.fields {
+        @is_echo_of(request, number, content) or @backward.lets_through(number, content)
+      }
   }
 }
 
-spec fn is_answer(way: Route, request: Request, reply: Message, written: Message) -> Bool {
+spec fn Bridge.is_answer(self, request: Request, reply: Message, written: Message) -> Bool {
   written.message_type == reply.message_type
     // Each field that's written is the reply's own, or else this request's.
     and (every number, content in written.fields {
-      request.echoes.get(number) == content
-        or route.comes_from(way.from, reply, way.to, number, content)
+      request.echoes.get(number) == content or @backward.comes_from(reply, number, content)
     })
     // The old system gets every field that it expects.
     and (every number, _ in request.echoes { written.fields.has(number) })
     // The request's field takes the place of the reply's own only where they're the same.
     and (every number, content in reply.fields {
-      if is_echo_of(way, request, number, content) {
-        way.counterparts.get(number) is some(in_old)
+      if @is_echo_of(request, number, content) {
+        @backward.counterparts.get(number) is some(in_old)
           and written.fields.get(in_old.number) == request.echoes.get(in_old.number)
       } else {
-        route.arrives(way.from, number, content, way.to, written)
+        @backward.arrives(number, content, written)
       }
     })
 }
 
 // Whether a reply's field is one that its request lends, just as the new system received it.
-spec fn is_echo_of(way: Route, request: Request, number: Int, content: [u8]) -> Bool {
-  way.from.fields.get(number) is some(in_new)
-    and way.counterparts.get(number) is some(in_old)
+spec fn Bridge.is_echo_of(self, request: Request, number: Int, content: [u8]) -> Bool {
+  @backward.from.fields.get(number) is some(in_new)
+    and @backward.counterparts.get(number) is some(in_old)
     and request.echoes.get(in_old.number) is some(asked)
-    and carry.is_carried(asked, in_old, content, in_new)
+    and @forward.converts(asked, in_old, content, in_new)
 }
 
 // Whether whoever reads `bytes` finds each amount that was received, under its name and with the
@@ -229,66 +234,65 @@ pub proof fn keys_fit(
 }
 
 proof fn translation_keeps_amounts(way: Route, request: Message, sent: Message, remarks: [Remark]) {
-  require route.is_translation(way.from, request, way.to, sent), lists_losses(way, request, remarks)
+  require way.is_translation(request, sent), lists_losses(way, request, remarks)
   claim keeps_amounts(way, request, sent)
 }
 
 proof fn answer_keeps_amounts(
-  way: Route,
+  bridge: Bridge,
   request: Request,
   reply: Message,
   written: Message,
   remarks: [Remark],
 ) {
-  require is_answer(way, request, reply, written), lists_losses(way, reply, remarks)
-  claim keeps_amounts(way, reply, written)
+  require bridge.is_answer(request, reply, written), lists_losses(bridge.backward, reply, remarks)
+  claim keeps_amounts(bridge.backward, reply, written)
 }
 
-spec fn is_without_echoes(way: Route, request: Request, reply: Message, rest: Message) -> Bool {
+spec fn is_without_echoes(bridge: Bridge, request: Request, reply: Message, rest: Message) -> Bool {
   rest.message_type == reply.message_type
     and (every number, content in rest.fields { reply.fields.get(number) == content })
     and every number, content in reply.fields {
-      rest.fields.has(number) != is_echo_of(way, request, number, content)
+      rest.fields.has(number) != bridge.is_echo_of(request, number, content)
     }
 }
 
 proof fn echoes_have_places(
-  way: Route,
+  bridge: Bridge,
   request: Request,
   reply: Message,
   rest: Message,
   remarks: [Remark],
 ) {
-  require is_without_echoes(way, request, reply, rest), lists_losses(way, rest, remarks)
-  claim lists_losses(way, reply, remarks)
+  require is_without_echoes(bridge, request, reply, rest),
+    lists_losses(bridge.backward, rest, remarks)
+  claim lists_losses(bridge.backward, reply, remarks)
 }
 
 // Translating all of a reply but its echoes, and filling the gaps from its request, gives its
 // answer.
 proof fn filling_gives_answer(
-  way: Route,
+  bridge: Bridge,
   request: Request,
   reply: Message,
   rest: Message,
   own: Message,
   written: Message,
 ) {
-  require is_without_echoes(way, request, reply, rest)
-  require route.is_translation(way.from, rest, way.to, own)
+  require is_without_echoes(bridge, request, reply, rest)
+  require bridge.backward.is_translation(rest, own)
   require written.message_type == own.message_type
   require every number: Int {
     written.fields.get(number) == (own.fields.get(number) else request.echoes.get(number))
   }
 
-  claim is_answer(way, request, reply, written)
+  claim bridge.is_answer(request, reply, written)
 
-  prove every number, content in own.fields {
-    route.comes_from(way.from, reply, way.to, number, content)
-  }
+  prove every number, content in own.fields { bridge.backward.comes_from(reply, number, content) }
 
   prove every number, content in reply.fields {
-    if is_echo_of(way, request, number, content) {
-      way.counterparts.get(number) is some(in_old) and not own.fields.has(in_old.number)
+    if bridge.is_echo_of(request, number, content) {
+      bridge.backward.counterparts.get(number) is some(in_old) and not own.fields.has(in_old.number)
     }
   }
 }

@@ -5,6 +5,7 @@ import file_trees
 import io
 import system
 import ./bridge { Bridge }
+import ./codes { Codes }
 import ./dialect { Dialect }
 import ./rehearsal { Rehearsal }
 import ./stream { Framing }
@@ -13,6 +14,7 @@ import ./stream { Framing }
 data Options {
   old_table: cli.File,          // the old dialect's table
   new_table: cli.File,          // the new dialect's table
+  code_table: cli.File?,        // the table that translates message types and codes
   requests: cli.File,           // the requests, in the old dialect
   replies: cli.File?,           // their replies, in the new dialect
   out: cli.File,                // the folder to create for the streams and the report
@@ -22,6 +24,7 @@ data Options {
 Options is cli.Cli {
   old_table as "--old TABLE",
   new_table as "--new TABLE",
+  code_table as "--codes TABLE",
   out as "--out FOLDER",
   framing as "--framing"
 }
@@ -29,9 +32,21 @@ Options is cli.Cli {
 // Each case holds the message for the user.
 type Failure = bad_input(Text) | not_saved(Text)
 
+fn read_table(file: cli.File) -> Text {
+  io.read_text(file.path()) catch e { fail Failure.bad_input(e.unquoted()) }
+}
+
 fn read_dialect(file: cli.File) -> Dialect {
-  text = io.read_text(file.path()) catch e { fail Failure.bad_input(e.unquoted()) }
+  text = read_table(file)
   dialect.parse(text) catch e { fail Failure.bad_input("{file.text()}: {e}") }
+}
+
+fn read_codes(given: cli.File?, old_dialect: Dialect, new_dialect: Dialect) -> Codes {
+  file = given else return Codes {}
+  text = read_table(file)
+  codes.parse(text, old_dialect, new_dialect) catch e {
+    fail Failure.bad_input("{file.text()}: {e}")
+  }
 }
 
 fn read_stream(file: cli.File) -> List<u8> {
@@ -71,7 +86,8 @@ fn describe_trouble(folder: Str, e: error.Error) -> Text {
 fn run(options: Options) -> Rehearsal {
   old_dialect = read_dialect(options.old_table)
   new_dialect = read_dialect(options.new_table)
-  bridge = Bridge(old_dialect, new_dialect) catch e {
+  translations = read_codes(options.code_table, old_dialect, new_dialect)
+  bridge = Bridge(old_dialect, new_dialect, translations) catch e {
     fail Failure.bad_input("{options.old_table.text()}: {e}")
   }
 

@@ -391,3 +391,164 @@ test "a signed fee that's paired with an amount, or has no room, stops the run" 
       == failure(2, "new.csv: line 5: a signed amount needs room for its sign and a digit")
   })
 }
+
+const coded_old_rows = """
+  2,card number,card,19,ll,,,echo
+  3,processing code,digits,6,,,,echo
+  4,amount,amount,12,,,zeros,echo
+  11,trace number,digits,6,,,,matching
+  39,response code,text,2,,,,
+  41,terminal,text,8,,,spaces,matching
+  49,currency,digits,3,,,,echo
+  """
+
+const coded_new_rows = """
+  2,card number,card,19,ll,,,
+  3,processing code,digits,6,,,,
+  4,amount,amount,12,,,zeros,
+  11,trace number,digits,6,,,,
+  39,response code,digits,3,,bcd,,
+  41,terminal,text,8,,,spaces,
+  49,currency,text,3,,,,
+  """
+
+const coded_command = "{command} --codes codes.csv"
+const amount = "000000012500"
+
+// Runs the scene with two tables whose response codes differ in length, and a code table of these
+// rows. The old table calls its row 0 "type".
+fn with_codes(rows: Str, scene: fn()) {
+  with_example(() => {
+    write_file("old.csv", table_with(coded_old_rows))
+    write_file("new.csv", table_with(coded_new_rows))
+    write_file("codes.csv", "name,old,new,way\n{rows}")
+    scene()
+  })
+}
+
+// Rehearses with the code table, and checks the exit code, the totals and the report.
+fn expect_coded_report(sent: [Text], answers: [Text], exit_code: u8, report: Str) {
+  write_file("requests.hex", sent.join(""))
+  write_file("replies.hex", answers.join(""))
+  totals = report.lines().last_items(3).join("\n")
+  expect run_command("{coded_command} --replies replies.hex")
+    == CommandResult { exit_code, stdout: "{totals}\n" }
+  expect read_file("out/report.txt") == "{report}\n"
+}
+
+fn purchase_at(message_type: Str, processing_code: Str, trace: Str, terminal: Str) -> Text {
+  fields = "{first_card}{processing_code}{amount}{trace}{terminal.pad_end(8)}"
+  line(message_type, "7020000000800000", fields)
+}
+
+test "an echo regains its request's own code, and any other is translated" with scenarios {
+  rows = """
+    processing code,000000,000000,
+    processing code,001000,000000,requests
+    processing code,002000,003000,
+    terminal,CASA01,T1,requests
+    terminal,CASA02,T1,requests
+    """
+  traces = ["000001", "000002", "000003"]
+  sent = traces.map(trace => purchase_at("0200", "001000", trace, "CASA01")) + [
+    line("0200", "5020000000800000", "{first_card}{amount}000004CASA01  "),
+    line("0200", "5020000000800000", "{second_card}{amount}000004CASA02  "),
+  ]
+  answers = [
+    line("0210", "2020000000800000", "000000000001T1      "),
+    line("0210", "2020000000800000", "003000000002T1      "),
+    line("0210", "2020000000800000", "001000000003T1      "),
+    line("0210", "0020000000800000", "000004T1      "),
+  ]
+  report = """
+    reply 2 (0210): changed: field 3 (processing code) isn't what request 2 had
+    reply 3 (0210): refused: field 3 (processing code) has the code 001000, which has no translation
+    reply 4 (0210): refused: it matches both request 4 and request 5
+    request 3 (0200, card ************7899): unanswered: no reply was written for it
+    request 4 (0200, card ************7899): unanswered: no reply was written for it
+    request 5 (0200, card ************3219): unanswered: no reply was written for it
+    requests: 5 written, 0 refused
+    replies: 2 written, 2 refused
+    unanswered requests: 3
+    """
+  with_codes(rows, () => {
+    expect_coded_report(sent, answers, 1, report)
+    expect read_file("out/requests.hex")
+      == traces.map(trace => purchase_at("0200", "000000", trace, "T1")).join("")
+        + line("0200", "5020000000800000", "{first_card}{amount}000004T1      ")
+        + line("0200", "5020000000800000", "{second_card}{amount}000004T1      ")
+    expect read_file("out/replies.hex")
+      == purchase_at("0210", "001000", "000001", "CASA01")
+        + purchase_at("0210", "002000", "000002", "CASA01")
+  })
+}
+
+test "a code's zeros count unless they're padding, and a long code isn't shown" with scenarios {
+  with_example(() => {
+    rest = "11,trace number,digits,6,,,,matching\n32,acquirer,digits,11,ll,,,"
+    write_file("old.csv", table_with("25,reason,digits,3,,bcd,zeros,\n{rest}"))
+    write_file("new.csv", table_with("25,reason,digits,4,,,,\n{rest}"))
+    write_file(
+      "codes.csv",
+      """
+        way,name,meaning,old,new
+        ,reason,timed out,7,4021
+        both,reason,cancelled,017,4000
+        ,reason,the same again,007,4021
+        ,acquirer,renumbered,0123,504001
+        """,
+    )
+    write_file(
+      "requests.hex",
+      [
+        "30323030 0020008000000000 303030303031 0007\n",
+        "30323030 0020008000000000 303030303032 0017\n",
+        line("0200", "0020000100000000", "000003040123"),
+        line("0200", "0020000100000000", "00000403123"),
+        line("0200", "0020000100000000", "0000051140000012345"),
+      ].join(""),
+    )
+
+    summary = "requests: 3 written, 2 refused\n"
+    expect run_command(coded_command) == CommandResult { exit_code: 1, stdout: summary }
+    expect read_file("out/requests.hex")
+      == line("0200", "0020008000000000", "0000014021")
+        + line("0200", "0020008000000000", "0000024000")
+        + line("0200", "0020000100000000", "00000306504001")
+    expect read_file("out/report.txt") == """
+      request 4 (0200): refused: field 32 (acquirer) has the code 123, which has no translation
+      request 5 (0200): refused: field 32 (acquirer) has a code that has no translation
+      {summary}
+      """
+  })
+}
+
+test "a bad code table stops the run, and nothing is written" with scenarios {
+  (rows, problem) = each(
+    (
+      "response code,00,000,\nresponse code,51,116,\nresponse code,05,000,replies",
+      "line 4: an earlier row gives the new code another translation",
+    ),
+    (
+      "currency,504,MAD,\namount,12500,125,",
+      "line 3: the name has to be that of a digits or text field that's in both tables",
+    ),
+    ("response code,51,116,\nresponse code,0,000,", "line 3: the old code doesn't fit its field"),
+  )
+  with_codes(rows, () => {
+    expect run_command(coded_command) == failure(2, "codes.csv: {problem}")
+    expect run_command("{command} --codes x") == failure(2, "x: no such file or folder")
+    expect read_file("out/report.txt") is none
+  })
+}
+
+test "a code table with no rows changes nothing" with scenarios {
+  with_example(() => {
+    write_file("codes.csv", "name,old,new,way\n")
+    expect run_command("{inputs} --replies replies.hex --codes codes.csv --out coded")
+      == run_command("{command} --replies replies.hex")
+    for name in ["requests.hex", "replies.hex", "report.txt"] {
+      expect read_file("coded/{name}") == read_file("out/{name}")
+    }
+  })
+}

@@ -1,7 +1,8 @@
 // What became of a message, and the words for it in the report.
 //
-// These types hold nothing from a message but its type, sizes and a masked card. Keep it so: a card
-// number can turn up in any field, most of all in a message that was read with the wrong table.
+// These types hold nothing from a message but its type, sizes, a masked card and a short code. Keep
+// it so: a card number can turn up in any field, most of all in a message that was read with the
+// wrong table.
 import ./card { MaskedCard }
 import ./carry { Misfit }
 import ./field { Field }
@@ -51,6 +52,9 @@ pub Refusal is Shown {
       :wrong_stream => "its type belongs in the other stream"
       :blocked(:misfit(from, to, misfit)) => "{from.label()} {describe_misfit(misfit, to)}"
       :blocked(:stranded_amount(field)) => "{field.label()} is an amount with nowhere to go"
+      :blocked(:unknown_code(field, some(code))) =>
+        "{field.label()} has the code {code.utf8_lossy()}, which has no translation"
+      :blocked(:unknown_code(field, none)) => "{field.label()} has a code that has no translation"
       :too_large(size) => "it would take {size} bytes, which is more than a message can"
       :no_matching_fields => "it has none of the fields that match a reply to its request"
       :unmatched(:unknown) => "it matches no request that was written"

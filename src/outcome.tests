@@ -1,5 +1,6 @@
 // Tests that the report never gives away a card number, wherever in the traffic it turns up.
 import ./bridge { Bridge }
+import ./codes
 import ./dialect { Dialect }
 import ./invented { cards }
 import ./message
@@ -175,4 +176,23 @@ test "traffic that's read with the wrong tables shows no card number" (seed: u64
 
   bridge = Bridge(dialect.parse(invented.csv(old_table)), dialect.parse(invented.csv(new_table)))
   expect_no_card(traffic.report(bridge))
+}
+
+// The refusal of a request with this in a coded field, which is padded with spaces to 16.
+fn refusal_of_code(code: Str) -> Text {
+  both = dialect_with("60,branch,text,16,,,spaces,")
+  bridge = Bridge(both, both, codes.parse("name,old,new,way\nbranch,known,other,", both, both))
+  content = code + " ".repeat(16 - code.size)
+  traffic = Traffic { requests: encoded(both, 200, [[(60, content)]]), replies: [] }
+  traffic.report(bridge).trim_prefix("request 1 (0200): refused: field 60 (branch) ").trim_end()
+}
+
+test "a code is shown, without its padding, if it's one to six letters or digits" {
+  code = each("7", "007", "KNOWN", "az09AZ")
+  expect refusal_of_code(code) == "has the code {code}, which has no translation"
+}
+
+test "no other code is shown, and so no card number" {
+  code = each("", " A", "A B", "A-1", "é", "A\n", "1234567", "4000001234567899")
+  expect refusal_of_code(code) == "has a code that has no translation"
 }

@@ -1,6 +1,7 @@
 // Translates a message from one dialect to the other. Fields are paired by name, so a field may
 // have different numbers in the two.
 import ./carry { Misfit }
+import ./codes { Codebook, suits }
 import ./dialect { Dialect }
 import ./field { Field, Kind }
 import ./message { Message }
@@ -10,6 +11,7 @@ pub type Route {
   pub readonly from: Dialect,
   pub readonly to: Dialect,
   pub readonly counterparts: Map<Int, Field>,
+  pub readonly codes: Codebook,
 }
   // A field is paired with the one of the same name, and with no other.
   claim every number, field in @from.fields {
@@ -22,9 +24,11 @@ pub type Route {
       and field.name == other.name
       and @to.fields.get(other.number) == other
   }
+  claim suits(@codes, @from, @to)
 
-pub fn Route.new(from: Dialect, to: Dialect) -> Route {
-  claim identical(result.from, from) and identical(result.to, to)
+pub fn Route.new(from: Dialect, to: Dialect, codes: Codebook = Map()) -> Route {
+  proved require suits(codes, from, to)
+  claim identical(result.from, from) and identical(result.to, to) and identical(result.codes, codes)
 
   var counterparts = Map<Int, Field>()
   for number, field in from.fields {
@@ -33,7 +37,7 @@ pub fn Route.new(from: Dialect, to: Dialect) -> Route {
     }
   }
 
-  Route { from, to, counterparts }
+  Route { from, to, counterparts, codes }
 }
 
 // Why two tables can't be used together. Each case has the old table's field, if there is one.
@@ -85,16 +89,42 @@ fn are_compatible(a: Kind, b: Kind) -> Bool {
 // `left_behind` has the numbers of the fields that the other dialect has no place for.
 pub data Translation { message: Message, left_behind: List<Int> }
 
+// A code that a report may show. It's too short to give away a card number that's in the wrong
+// field.
+pub type ShortCode = List<u8> where 1 <= it.size <= 6 and it.all(c => c.is_letter() or c.is_digit())
+
 // Why a message can't cross. A misfit has the field that the value is in, and then its counterpart.
-pub type Obstacle = misfit(Field, Field, Misfit) | stranded_amount(Field)
+pub type Obstacle =
+  | misfit(Field, Field, Misfit)
+  | stranded_amount(Field)
+  | unknown_code(Field, ShortCode?)
+
+// Returns what `to` gets for a content of `from`.
+pub fn Route.convert(self, content: [u8], from: Field, to: Field) -> List<u8> {
+  claim succeeds == @can_convert(content, from, to)
+  claim if succeeds { @converts(content, from, result, to) }
+
+  if @codes.get(from.number) is some(rows) {
+    rows.get(content) else fail Obstacle.unknown_code(from, ShortCode.of(from.value_of(content)))
+  } else {
+    carry.carry(content, from, to) catch misfit { fail Obstacle.misfit(from, to, misfit) }
+  }
+}
 
 pub fn Route.translate(self, message: Message) -> Translation {
-  // Every field is carried to its counterpart or listed, and an amount is always carried.
+  // Every field reaches its counterpart or is listed, and an amount is never left behind. Only a
+  // row changes a value, and never one that's an amount or a card number.
   claim if succeeds {
     every number, content in message.fields {
       @from.fields.get(number) is some(from) and match @counterparts.get(number) {
         some(to) => result.message.fields.get(to.number) is some(after)
-          and carry.is_same_value(content, from, after, to)
+          and if @codes.get(number) is some(rows) {
+            rows.get(content) == after
+              and from.kind is :digits | :text
+              and to.kind is :digits | :text
+          } else {
+            carry.is_same_value(content, from, after, to)
+          }
         none => result.left_behind.has(number) and from.kind is not :amount | :signed_amount
       }
     }
@@ -106,24 +136,25 @@ pub fn Route.translate(self, message: Message) -> Translation {
   }
 
   // No value goes into a field of another name, and what's listed is just what has no place.
-  claim if succeeds { is_translation(@from, message, @to, result.message) }
+  claim if succeeds { @is_translation(message, result.message) }
   claim if succeeds {
     every number: Int {
       result.left_behind.has(number) == has_no_place(@from, message, number, @to)
     }
   }
 
-  // Nothing stops a message but a value that doesn't fit, or an amount with no place.
-  claim if can_cross(@from, message, @to) { succeeds }
+  // Nothing stops a message but a value that doesn't fit, a code with no row, or an amount with no
+  // place.
+  claim if @can_cross(message) { succeeds }
 
   var fields = Map<Int, List<u8>>(), left_behind = List<Int>()
   for number, content in message.fields {
     // Each field so far has arrived, and each that has arrived has a source.
     invariant every done, value in message.fields {
-      _rest.has(done) or arrives(@from, done, value, @to, Message { ..message, fields })
+      _rest.has(done) or @arrives(done, value, Message { ..message, fields })
     }
 
-    invariant every target, carried in fields { comes_from(@from, message, @to, target, carried) }
+    invariant every target, carried in fields { @comes_from(message, target, carried) }
 
     // This makes the proof much quicker.
     invariant every listed in left_behind { has_no_place(@from, message, listed, @to) }
@@ -134,9 +165,7 @@ pub fn Route.translate(self, message: Message) -> Translation {
         panic("names are unique, so no two fields share a counterpart")
       }
 
-      fields[to.number] = carry.carry(content, from, to) catch misfit {
-        fail Obstacle.misfit(from, to, misfit)
-      }
+      fields[to.number] = @convert(content, from, to)
     } else {
       if from.kind.is_amount() { fail Obstacle.stranded_amount(from) }
       left_behind.push(number)
@@ -146,40 +175,43 @@ pub fn Route.translate(self, message: Message) -> Translation {
   Translation { message: Message { message_type: message.message_type, fields }, left_behind }
 }
 
-// Whether `after` has just those fields of `before` that `to` has names for.
-pub spec fn is_translation(from: Dialect, before: Message, to: Dialect, after: Message) -> Bool {
+// Whether `after` is what the row for `before` gives, or the same value if its field has no rows.
+pub spec fn Route.converts(self, before: [u8], from: Field, after: [u8], to: Field) -> Bool {
+  match @codes.get(from.number) {
+    some(rows) => rows.get(before) is some(translation) and translation == after
+    none => carry.is_carried(before, from, after, to)
+  }
+}
+
+pub spec fn Route.can_convert(self, content: [u8], from: Field, to: Field) -> Bool {
+  match @codes.get(from.number) {
+    some(rows) => rows.has(content)
+    none => carry.carry(content, from, to) succeeds
+  }
+}
+
+// Whether `after` has just those fields of `before` that the other dialect has names for.
+pub spec fn Route.is_translation(self, before: Message, after: Message) -> Bool {
   after.message_type == before.message_type
-    and (every number, content in before.fields { arrives(from, number, content, to, after) })
-    and (every number, content in after.fields { comes_from(from, before, to, number, content) })
+    and (every number, content in before.fields { @arrives(number, content, after) })
+    and (every number, content in after.fields { @comes_from(before, number, content) })
 }
 
 // Whether a field's content is carried into `after` under the same name, if `to` has that name.
-pub spec fn arrives(
-  from: Dialect,
-  number: Int,
-  content: [u8],
-  to: Dialect,
-  after: Message,
-) -> Bool {
-  from.fields.get(number) is some(field) and every target, other in to.fields {
+pub spec fn Route.arrives(self, number: Int, content: [u8], after: Message) -> Bool {
+  @from.fields.get(number) is some(field) and every target, other in @to.fields {
     if other.name == field.name {
-      after.fields.get(target) is some(carried) and carry.is_carried(content, field, carried, other)
+      after.fields.get(target) is some(carried) and @converts(content, field, carried, other)
     }
   }
 }
 
 // Whether a field's content was carried from the field of `before` that has the same name.
-pub spec fn comes_from(
-  from: Dialect,
-  before: Message,
-  to: Dialect,
-  target: Int,
-  carried: [u8],
-) -> Bool {
-  to.fields.get(target) is some(other) and any number, content in before.fields {
-    from.fields.get(number) is some(field)
+pub spec fn Route.comes_from(self, before: Message, target: Int, carried: [u8]) -> Bool {
+  @to.fields.get(target) is some(other) and any number, content in before.fields {
+    @from.fields.get(number) is some(field)
       and field.name == other.name
-      and carry.is_carried(content, field, carried, other)
+      and @converts(content, field, carried, other)
   }
 }
 
@@ -189,13 +221,16 @@ pub spec fn has_no_place(from: Dialect, message: Message, number: Int, to: Diale
     and not to.has_name(field.name)
 }
 
-// Whether each value fits the field of its name, and each amount has such a field.
-pub spec fn can_cross(from: Dialect, message: Message, to: Dialect) -> Bool {
-  every number, content in message.fields {
-    from.fields.get(number) is some(field)
-      and (field.kind is not :amount | :signed_amount or to.has_name(field.name))
-      and every _, other in to.fields {
-        if other.name == field.name { carry.carry(content, field, other) succeeds }
-      }
-  }
+pub spec fn Route.can_cross(self, message: Message) -> Bool {
+  every number, content in message.fields { @lets_through(number, content) }
+}
+
+// Whether a value has its row or fits the field of its name, and has such a field if it's an
+// amount.
+pub spec fn Route.lets_through(self, number: Int, content: [u8]) -> Bool {
+  @from.fields.get(number) is some(field)
+    and (field.kind is not :amount | :signed_amount or @to.has_name(field.name))
+    and every _, other in @to.fields {
+      if other.name == field.name { @can_convert(content, field, other) }
+    }
 }
