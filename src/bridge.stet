@@ -3,21 +3,35 @@ part bridge_rules
 
 import ./card { CardNumbers }
 import ./carry
-import ./codes { Codes, suits }
+import ./codes { Codes, TypeRows, suits }
 import ./dialect { Dialect }
 import ./key { Key }
 import ./memory { Memory, Request }
-import ./message { Message, MessageType }
+import ./message { Message, MessageType, RequestType }
 import ./outcome { Direction, Heading, Refusal, Remark }
 import ./route { Route, Translation }
 import ./stream { Frame }
 import ./wire
 
 // `matching_numbers` has the new dialect's numbers for the fields that match replies to requests.
-pub type Bridge { forward: Route, backward: Route, matching_numbers: List<Int>, memory: Memory }
+pub type Bridge {
+  forward: Route,
+  backward: Route,
+  types: TypeRows,
+  matching_numbers: List<Int>,
+  memory: Memory,
+}
   claim identical(@backward.from, @forward.to) and identical(@backward.to, @forward.from)
   claim every number: Int {
     @matching_numbers.has(number) == is_matching(@forward.from, @forward.to, number)
+  }
+  // Without rows for the type, a request is remembered under the type that answers its own.
+  claim if @types.is_empty() {
+    every key: Key {
+      every request in @memory.sent_with(key) {
+        key.reply_type == request.message_type / 2 * 2 + 10
+      }
+    }
   }
   // Only `new` chooses the tables.
   claim every method { identical(self, Bridge { ..old self, memory: @memory }) }
@@ -32,7 +46,8 @@ pub fn Bridge.new(old_dialect: Dialect, new_dialect: Dialect, codes: Codes = Cod
   }
 
   claim if succeeds {
-    identical(result.forward.codes, codes.forward)
+    identical(result.types, codes.types)
+      and identical(result.forward.codes, codes.forward)
       and identical(result.backward.codes, codes.backward)
   }
 
@@ -49,7 +64,7 @@ pub fn Bridge.new(old_dialect: Dialect, new_dialect: Dialect, codes: Codes = Cod
   })
 
   backward = Route(new_dialect, old_dialect, codes.backward)
-  Bridge { forward, backward, matching_numbers, memory: Memory() }
+  Bridge { forward, backward, types: codes.types, matching_numbers, memory: Memory() }
 }
 
 // Every request has to cross before any reply, or a reply could miss a second request that it fits.
@@ -144,6 +159,7 @@ fn Bridge.cross_request(
   request: Message,
   card_numbers: CardNumbers,
 ) -> Outcome {
+  proved require is_request(request)
   claim if fails { identical(self, old self) }
   claim if succeeds {
     result is :crossed(bytes, remarks)
@@ -154,16 +170,23 @@ fn Bridge.cross_request(
     result is :crossed(bytes, _) and delivers_amounts(@forward, request, bytes)
   }
 
-  claim if @forward.can_cross(request) { succeeds or fails Refusal.too_large(_) }
+  claim if @can_send(request) { succeeds or fails Refusal.too_large(_) }
 
-  sent = translate(@forward, request)
+  new_type = @new_type_of(request.message_type) else fail Refusal.unknown_type
+  var sent = translate(@forward, request)
+  sent.message.message_type = new_type
   bytes = encode(@forward.to, sent.message)
 
   // This comes after every refusal, since the new system can't answer what it never received.
   key = @key_of(sent.message)
   if key is some(known) {
     echoes = echoes_in(@forward.from, request)
-    @memory.remember(known, Request { position, card_numbers, echoes })
+    @memory.remember(known, Request {
+      position,
+      message_type: request.message_type,
+      card_numbers,
+      echoes,
+    })
   }
 
   remarks = sent.left_behind.map(number => {
@@ -182,6 +205,7 @@ fn Bridge.cross_reply(
   take reply: Message,
   card_numbers: CardNumbers,
 ) -> Outcome {
+  proved require not is_request(reply)
   claim if fails { identical(self, old self) }
   claim if succeeds {
     result is :crossed(bytes, remarks)
@@ -206,6 +230,7 @@ fn Bridge.cross_reply(
   reply.fields.retain((number, content) => not @is_echo(request, number, content))
   prove is_without_echoes(self, request, old reply, reply)
   var back = translate(@backward, reply)
+  back.message.message_type = reply_type(request.message_type) + reply.message_type % 2
   spec own = back.message
   var remarks = back.left_behind.map(number => Remark.dropped(@backward.from.fields[number]))
   proof echoes_have_places(self, request, old reply, reply, remarks)
@@ -240,6 +265,10 @@ fn Bridge.cross_reply(
   bytes = encode(@backward.to, back.message)
   @memory.mark_answered(key, position)
   :crossed(bytes, remarks)
+}
+
+fn Bridge.new_type_of(self, old_type: MessageType) -> MessageType? {
+  if @types.is_empty() { old_type } else { try @types.get(old_type) }
 }
 
 fn Bridge.is_echo(self, request: Request, number: Int, content: [u8]) -> Bool {
@@ -282,9 +311,8 @@ fn reply_type(message_type: MessageType) -> Int {
   if direction_of(message_type) is :request { original + 10 } else { original }
 }
 
-// A type's third digit is even in a request or an advice, and odd in the reply to one.
 fn direction_of(message_type: MessageType) -> Direction {
-  if message_type / 10 % 2 == 0 { :request } else { :reply }
+  if RequestType.of(message_type) is not none { :request } else { :reply }
 }
 
 fn read_frame(dialect: Dialect, frame: Frame) -> Message {

@@ -37,6 +37,16 @@ test "a reply's type has to answer its request's" {
   expect (bridge.send(answered, [(11, "01")]) is :crossed(_, _)) == fits
 }
 
+test "a repeat needs its own row, and its reply is a repeat only if it's marked as one" {
+  both = dialect_with(trace_row)
+  var bridge = Bridge(both, both, Codes { types: Map.of_pairs([(200, 1200), (421, 1420)]) })
+  expect bridge.send(201, [(11, "01")]) is :refused(:unknown_type)
+  expect bridge.send(421, [(11, "01")]) is :crossed(_, [])
+  (answered, written) = each((1430, 430), (1431, 431))
+  outcome = bridge.send(answered, [(11, "01")])
+  expect bridge.returned(outcome) == message_of(written, [(11, "01")])
+}
+
 test "a message in the wrong stream is refused" {
   var bridge = bridge_of(trace_row, trace_row)
   expect bridge.cross(:request, 1, :whole(concat(["0210", [u8(0); 8]]))).1

@@ -28,11 +28,18 @@ spec fn is_sent_as(
   remarks: [Remark],
 ) -> Bool {
   before.forward.is_translation(request, sent)
+    and is_request(sent)
+    and (if before.types.is_empty() {
+      sent.message_type == request.message_type
+    } else {
+      before.types.get(request.message_type) is some(new_type) and sent.message_type == new_type
+    })
     and lists_losses(before.forward, request, remarks)
     and if before.has_key(sent) {
       any key: Key {
         before.is_key_of(sent, key) and any entry: Request {
           entry.position == position
+            and entry.message_type == request.message_type
             and entry.card_numbers == card_numbers
             and are_echoes_of(before.forward.from, request, entry.echoes)
             and memory.adds_request(before.memory, after.memory, key, entry)
@@ -61,6 +68,8 @@ spec fn is_returned(
       and memory.marks_answered(before.memory, after.memory, key)
       and any written: Message {
         before.is_answer(request, reply, written)
+          and answers_type(request, reply, written)
+          and (if before.types.is_empty() { written.message_type == reply.message_type })
           and lists_changes(before.forward.from, request, written, remarks)
           and wire.spells(before.backward.to, written, bytes)
       }
@@ -76,9 +85,13 @@ spec fn Bridge.is_good(self, direction: Direction, input: [u8]) -> Bool {
   message.decode(way.from, input) returns received
     and is_request(received) == (direction is :request)
     and match direction {
-      :request => way.can_cross(received)
+      :request => @can_send(received)
       :reply => @awaits(received, received.card_numbers(way.from))
     }
+}
+
+spec fn Bridge.can_send(self, request: Message) -> Bool {
+  (@types.is_empty() or @types.has(request.message_type)) and @forward.can_cross(request)
 }
 
 // Whether the reply has just one request, which is unanswered and isn't about another card, and
@@ -96,12 +109,19 @@ spec fn Bridge.awaits(self, reply: Message, card_numbers: CardNumbers) -> Bool {
   }
 }
 
+// Whether the written type is a reply's, answers the one that the old system sent, and is marked as
+// a repeat just if the reply was.
+spec fn answers_type(request: Request, reply: Message, written: Message) -> Bool {
+  not is_request(written)
+    and written.message_type / 2 == request.message_type / 2 + 5
+    and written.message_type % 2 == reply.message_type % 2
+}
+
 spec fn Bridge.is_answer(self, request: Request, reply: Message, written: Message) -> Bool {
-  written.message_type == reply.message_type
-    // Each field that's written is the reply's own, or else this request's.
-    and (every number, content in written.fields {
-      request.echoes.get(number) == content or @backward.comes_from(reply, number, content)
-    })
+  // Each field that's written is the reply's own, or else this request's.
+  (every number, content in written.fields {
+    request.echoes.get(number) == content or @backward.comes_from(reply, number, content)
+  })
     // The old system gets every field that it expects.
     and (every number, _ in request.echoes { written.fields.has(number) })
     // The request's field takes the place of the reply's own only where they're the same.
@@ -281,7 +301,6 @@ proof fn filling_gives_answer(
 ) {
   require is_without_echoes(bridge, request, reply, rest)
   require bridge.backward.is_translation(rest, own)
-  require written.message_type == own.message_type
   require every number: Int {
     written.fields.get(number) == (own.fields.get(number) else request.echoes.get(number))
   }

@@ -3,14 +3,18 @@ import csv
 import ./carry
 import ./dialect { Dialect }
 import ./field { Field, is_padded }
+import ./message { MessageType, RequestType }
 import ./sheet { BadTable, cell, cell_or, expected, one_of }
 
 // Has the fields that cross only by their rows, by their numbers in the dialect that's being read.
 // Each maps a content to its translation, both with their padding.
 pub type Codebook = Map<Int, Map<List<u8>, List<u8>>>
 
+// Has the new type for each request's old one. If it's empty, types cross unchanged.
+pub type TypeRows = Map<MessageType, RequestType>
+
 // `forward` is for requests, and `backward` for replies.
-pub data Codes { forward: Codebook = Map(), backward: Codebook = Map() }
+pub data Codes { types: TypeRows = Map(), forward: Codebook = Map(), backward: Codebook = Map() }
 
 // Whether each of the book's fields is digits or text in both dialects, and so no amount or card.
 pub spec fn suits(book: Codebook, from: Dialect, to: Dialect) -> Bool {
@@ -35,26 +39,51 @@ pub fn parse(text: Str, old_dialect: Dialect, new_dialect: Dialect) -> Codes {
 
   var reader = sheet.open(text, columns), codes = Codes {}
   while sheet.next_row(edit reader) {
-    in_old = field_in(reader, old_dialect)
-    in_new = field_in(reader, new_dialect)
-    way = Way.from_name(cell_or(reader, "way", "both"))
-      else fail expected(reader, "way", one_of(Way.all))
-    old_code = code_in(reader, "old", in_old)
-    new_code = code_in(reader, "new", in_new)
-
-    // A row for one way still stops the field's values from crossing untranslated in the other.
-    edit forward = codes.forward.get_or_insert(in_old.number, Map())
-    if way is not :replies and not add(edit forward, old_code, new_code) {
-      fail clash(reader, "old")
-    }
-
-    edit backward = codes.backward.get_or_insert(in_new.number, Map())
-    if way is not :requests and not add(edit backward, new_code, old_code) {
-      fail clash(reader, "new")
+    if cell(reader, "name") == old_dialect.message_type.name {
+      read_type_row(reader, old_dialect.message_type, new_dialect.message_type, edit codes.types)
+    } else {
+      read_field_row(
+        reader,
+        field_in(reader, old_dialect),
+        field_in(reader, new_dialect),
+        edit codes,
+      )
     }
   }
 
   codes
+}
+
+fn read_type_row(reader: csv.Reader, in_old: Field, in_new: Field, edit types: TypeRows) {
+  if way_in(reader) is :replies { fail expected(reader, "way of a type", "both or requests") }
+  old_type = type_in(reader, "old", in_old)
+  new_type = type_in(reader, "new", in_new)
+  if not add(edit types, old_type, new_type) { fail clash(reader, "old") }
+}
+
+fn read_field_row(reader: csv.Reader, in_old: Field, in_new: Field, edit codes: Codes) {
+  way = way_in(reader)
+  old_code = code_in(reader, "old", in_old)
+  new_code = code_in(reader, "new", in_new)
+
+  // A row for one way still stops the field's values from crossing untranslated in the other.
+  edit forward = codes.forward.get_or_insert(in_old.number, Map())
+  if way is not :replies and not add(edit forward, old_code, new_code) { fail clash(reader, "old") }
+
+  edit backward = codes.backward.get_or_insert(in_new.number, Map())
+  if way is not :requests and not add(edit backward, new_code, old_code) {
+    fail clash(reader, "new")
+  }
+}
+
+fn way_in(reader: csv.Reader) -> Way {
+  Way.from_name(cell_or(reader, "way", "both")) else fail expected(reader, "way", one_of(Way.all))
+}
+
+fn type_in(reader: csv.Reader, column: Str, field: Field) -> RequestType {
+  digits = code_in(reader, column, field)
+  number = digits.parse_digits(10) else panic("the message type's field holds four digits")
+  RequestType.of(number) else fail expected(reader, "{column} type", "a request's")
 }
 
 fn field_in(reader: csv.Reader, dialect: Dialect) -> read Field {
@@ -88,10 +117,14 @@ fn content_of(code: [u8], field: Field) -> List<u8>? {
 }
 
 // Returns false if the code already has another translation.
-fn add<T: Key + Copy + Owned>(edit rows: Map<T, T>, code: T, translation: T) -> Bool {
+fn add<K: Key + Copy + Owned, V: Equal + Copy + Owned>(
+  edit rows: Map<K, V>,
+  code: K,
+  translation: V,
+) -> Bool {
   claim result == (rows.get(code) == translation)
   claim rows.get(code) == ((old rows).get(code) else translation)
-  claim every other: T { other == code or rows.get(other) == (old rows).get(other) }
+  claim every other: K { other == code or rows.get(other) == (old rows).get(other) }
 
   rows.get_or_insert(code, translation) == translation
 }

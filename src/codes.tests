@@ -1,4 +1,4 @@
-import ./samples { dialect_with }
+import ./samples { dialect_with, table_with }
 
 const old_rows = """
   2,card,card,19,ll,,,
@@ -62,6 +62,19 @@ test "a spreadsheet's table may have its own order, spaces and extra columns, or
   expect codes_in(header) == Codes {}
 }
 
+test "a row for the type is read only from old to new" {
+  rows = "{header}type,0400,1420,\ntype,0420,1420,both\ntype,0400,1420,requests\n"
+  expect codes_in(rows) == Codes { types: Map.of_pairs([(400, 1420), (420, 1420)]) }
+  expect problem_with("{rows}type,0400,1400,")
+    == "line 5: an earlier row gives the old code another translation"
+}
+
+test "the type goes by its name in the old table" {
+  renamed = dialect.parse(table_with("").replace("type", "MTI"))
+  expect parse("{header}MTI,0200,1200,", renamed, dialect_with("")).types.size == 1
+  expect parse("{header}MTI,0200,1200,", dialect_with(""), renamed) fails BadTable { line: 2, .. }
+}
+
 test "only a field of digits or text that's in both tables can have rows" {
   name = each("card", "amount", "fee", "track", "pin", "bitmap", "branch", "score", "Reason", "")
   expect problem_with("{header}{name},123,123,")
@@ -75,17 +88,21 @@ test "a field can't have rows if just one table calls it an amount or a card" {
   expect parse("{header}a,123,456,", other, plain) fails BadTable { line: 2, .. }
 }
 
-table BadRow | row: Str                | problem: Str {
-  way        | "response,00,000,back"  | "the way has to be one of both, requests, replies"
-  blank_old  | "terminal, ,A,"         | "the old code is blank"
-  blank_new  | "reason,1,,replies"     | "the new code is blank"
-  short      | "response,0,000,"       | "the old code doesn't fit its field"
-  long       | "terminal,A,ABCD,"      | "the new code doesn't fit its field"
-  long_zeros | "reason,0007,4021,"     | "the old code doesn't fit its field"
-  long_bytes | "terminal,A,éé,"        | "the new code doesn't fit its field"
-  letter     | "response,00,A00,"      | "the new code doesn't fit its field"
-  forward    | "reason,007,4000,"      | "an earlier row gives the old code another translation"
-  backward   | "reason,8,4021,replies" | "an earlier row gives the new code another translation"
+table BadRow | row: Str                 | problem: Str {
+  way        | "response,00,000,back"   | "the way has to be one of both, requests, replies"
+  blank_old  | "terminal, ,A,"          | "the old code is blank"
+  blank_new  | "reason,1,,replies"      | "the new code is blank"
+  short      | "response,0,000,"        | "the old code doesn't fit its field"
+  long       | "terminal,A,ABCD,"       | "the new code doesn't fit its field"
+  long_zeros | "reason,0007,4021,"      | "the old code doesn't fit its field"
+  long_bytes | "terminal,A,éé,"         | "the new code doesn't fit its field"
+  letter     | "response,00,A00,"       | "the new code doesn't fit its field"
+  forward    | "reason,007,4000,"       | "an earlier row gives the old code another translation"
+  backward   | "reason,8,4021,replies"  | "an earlier row gives the new code another translation"
+  short_type | "type,200,1200,"         | "the old code doesn't fit its field"
+  old_reply  | "type,0210,1200,"        | "the old type has to be a request's"
+  new_reply  | "type,0200,1210,"        | "the new type has to be a request's"
+  type_way   | "type,0200,1200,replies" | "the way of a type has to be both or requests"
 }
 
 test "the first bad row is refused with its line" {

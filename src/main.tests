@@ -523,6 +523,103 @@ test "a code's zeros count unless they're padding, and a long code isn't shown" 
   })
 }
 
+const purchase_codes = """
+  type,0200,1200,
+  response code,00,000,
+  response code,51,116,
+  response code,96,909,
+  response code,96,911,replies
+  currency,504,MAD,
+  """
+
+test "a purchase and its reply get each system's type, response code and currency" with scenarios {
+  purchases = ["000001", "000002", "000003"].map(trace => "{first_card}{amount}{trace}")
+  sent = purchases.map(fields => line("0200", "5020000000008000", "{fields}504"))
+  answers: List<Text> = [
+    "31323130 0020000002008000 303030303031 0000 4D4144\n",
+    "31323130 0020000002000000 303030303032 0116\n",
+    "31323130 0020000002000000 303030303033 0911\n",
+  ]
+  report = "requests: 3 written, 0 refused\nreplies: 3 written, 0 refused\nunanswered requests: 0"
+  with_codes(purchase_codes, () => {
+    expect_coded_report(sent, answers, 0, report)
+    expect read_file("out/requests.hex")
+      == purchases.map(fields => line("1200", "5020000000008000", "{fields}MAD")).join("")
+    expect read_file("out/replies.hex")
+      == line("0210", "5020000002008000", "{purchases[0]}00504")
+        + line("0210", "5020000002008000", "{purchases[1]}51504")
+        + line("0210", "5020000002008000", "{purchases[2]}96504")
+  })
+}
+
+test "a type or a code with no row for its direction is refused" with scenarios {
+  start = "{first_card}{amount}"
+  sent = [
+    line("0100", "5020000000000000", "{start}000001"),
+    line("0200", "5020000000008000", "{start}000002978"),
+    line("0220", "5020000002000000", "{start}00000305"),
+    line("0220", "5020000002000000", "{start}00000496"),
+    line("0200", "5020000000000000", "{start}000005"),
+    line("0200", "5020000000000000", "{start}000006"),
+  ]
+  answers: List<Text> = [
+    "31323330 0020000002000000 303030303034 0000\n",
+    "31323130 0020000002000000 303030303035 0118\n",
+    "30323130 0020000002000000 303030303036 0000\n",
+  ]
+  report = """
+    request 1 (0100, card ************7899): refused: its type has no translation
+    request 2 (0200, card ************7899): refused: field 49 (currency) has the code 978, which has no translation
+    request 3 (0220, card ************7899): refused: field 39 (response code) has the code 05, which has no translation
+    reply 2 (1210): refused: field 39 (response code) has the code 118, which has no translation
+    reply 3 (0210): refused: it matches no request that was written
+    request 5 (0200, card ************7899): unanswered: no reply was written for it
+    request 6 (0200, card ************7899): unanswered: no reply was written for it
+    requests: 3 written, 3 refused
+    replies: 1 written, 2 refused
+    unanswered requests: 2
+    """
+  with_codes("{purchase_codes}\ntype,0220,1220,\nresponse code,05,100,replies", () => {
+    expect_coded_report(sent, answers, 1, report)
+    expect read_file("out/requests.hex")
+      == line("1220", "5020000002000000", "{start}000004\u{9}\u{9}")
+        + line("1200", "5020000000000000", "{start}000005")
+        + line("1200", "5020000000000000", "{start}000006")
+    expect read_file("out/replies.hex") == line("0230", "5020000002000000", "{start}00000400")
+  })
+}
+
+test "a reply gets the type that answers what the old system sent" with scenarios {
+  sent = [
+    line("0400", "5020000000000000", "{first_card}{amount}000001"),
+    line("0420", "5020000000000000", "{first_card}{amount}000002"),
+    line("0400", "5020000000000000", "{first_card}{amount}000003"),
+    line("0420", "5020000000000000", "{second_card}{amount}000003"),
+    line("0800", "0020000000000000", "000005"),
+  ]
+  answers = [
+    line("1430", "0020000000000000", "000001"),
+    line("1430", "0020000000000000", "000002"),
+    line("1430", "0020000000000000", "000003"),
+    line("1815", "0020000000000000", "000005"),
+  ]
+  report = """
+    reply 3 (1430): refused: it matches both request 3 and request 4
+    request 3 (0400, card ************7899): unanswered: no reply was written for it
+    request 4 (0420, card ************3219): unanswered: no reply was written for it
+    requests: 5 written, 0 refused
+    replies: 3 written, 1 refused
+    unanswered requests: 2
+    """
+  with_codes("type,0400,1420,\ntype,0420,1420,\ntype,0800,1804,requests", () => {
+    expect_coded_report(sent, answers, 1, report)
+    expect read_file("out/replies.hex")
+      == line("0410", "5020000000000000", "{first_card}{amount}000001")
+        + line("0430", "5020000000000000", "{first_card}{amount}000002")
+        + line("0811", "0020000000000000", "000005")
+  })
+}
+
 test "a bad code table stops the run, and nothing is written" with scenarios {
   (rows, problem) = each(
     (

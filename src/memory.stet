@@ -1,9 +1,15 @@
 // Remembers the requests that were sent, and finds the one that a reply answers.
 import ./card { CardNumbers }
 import ./key { Doubts, Key, doubts_among }
+import ./message { RequestType }
 
-// `echoes` has the fields that a reply may borrow, by their numbers in the old dialect.
-pub data Request { position: Size, card_numbers: CardNumbers, echoes: Map<Int, List<u8>> }
+// A request as the old system sent it. `echoes` has the fields that a reply may borrow.
+pub data Request {
+  position: Size,
+  message_type: RequestType,
+  card_numbers: CardNumbers,
+  echoes: Map<Int, List<u8>>,
+}
 
 // Whether a reply with these card numbers names no other card. Any will do if the request had none.
 pub spec fn Request.covers(self, card_numbers: CardNumbers) -> Bool {

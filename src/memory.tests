@@ -7,7 +7,7 @@ const no_card = CardNumbers {}
 fn card(number: Str) -> CardNumbers { CardNumbers { in_field: copy number.bytes } }
 
 fn request(position: Size, card_number: Str) -> Request {
-  Request { position, card_numbers: card(card_number), echoes: Map() }
+  Request { position, message_type: 200, card_numbers: card(card_number), echoes: Map() }
 }
 
 fn memory_of_two() -> Memory {

@@ -9,6 +9,9 @@ import ./wire { field_bytes, fits, prefix_bytes }
 // The four digits are the version, the class, the function and the origin, as in 0200.
 pub type MessageType = Int where 0 <= it <= 9999
 
+// A type's third digit is even in a request or an advice, and odd in the reply to one.
+pub type RequestType = Int where 0 <= it <= 9999 and it / 10 % 2 == 0
+
 // `fields` has each field's content, by its number in the message's dialect.
 pub data Message { message_type: MessageType, fields: Map<Int, List<u8>> }
 

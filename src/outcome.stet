@@ -26,6 +26,7 @@ pub type Refusal =
   | not_hex
   | damaged(Damage)
   | wrong_stream
+  | unknown_type
   | blocked(Obstacle)
   | too_large(Size)
   | no_matching_fields
@@ -50,6 +51,7 @@ pub Refusal is Shown {
       :not_hex => "the line isn't pairs of hex digits"
       :damaged(damage) => describe_damage(damage)
       :wrong_stream => "its type belongs in the other stream"
+      :unknown_type => "its type has no translation"
       :blocked(:misfit(from, to, misfit)) => "{from.label()} {describe_misfit(misfit, to)}"
       :blocked(:stranded_amount(field)) => "{field.label()} is an amount with nowhere to go"
       :blocked(:unknown_code(field, some(code))) =>

@@ -130,6 +130,9 @@ pub fn Route.translate(self, message: Message) -> Translation {
     }
   }
 
+  // The type is left for the bridge to translate.
+  claim if succeeds { result.message.message_type == message.message_type }
+
   // No field is made up.
   claim if succeeds {
     result.message.fields.size + result.left_behind.size == message.fields.size
@@ -192,8 +195,7 @@ pub spec fn Route.can_convert(self, content: [u8], from: Field, to: Field) -> Bo
 
 // Whether `after` has just those fields of `before` that the other dialect has names for.
 pub spec fn Route.is_translation(self, before: Message, after: Message) -> Bool {
-  after.message_type == before.message_type
-    and (every number, content in before.fields { @arrives(number, content, after) })
+  (every number, content in before.fields { @arrives(number, content, after) })
     and (every number, content in after.fields { @comes_from(before, number, content) })
 }
 
