@@ -2,13 +2,15 @@
 // that they often collide, fill their fields and look like padding.
 import random { Rng }
 import ./field { Field, Kind, Length, Packing, Padding, Prefix, Role }
-import ./model { Letter, Table }
+import ./model { CodeRow, Letter, Table }
 
 pub data Traffic {
   old_table: Table,
   new_table: Table,
   requests: List<Letter>,
   replies: List<Letter>,
+  codes: List<CodeRow> = [],
+  bad_codes: List<CodeRow> = [],  // Each of these is bad if it follows `codes`.
 }
 
 const names: List<(Text, Kind)> = [
@@ -30,17 +32,24 @@ const numbers: List<Int> = [2, 3, 8, 9, 28, 35, 63, 64, 65, 66, 128]
 
 pub const cards: List<Text> = ["4000001234567899", "5100009876547899", "0400001234567899"]
 
-pub fn traffic(seed: u64) -> Traffic {
+pub fn traffic(seed: u64, has_codes: Bool = false) -> Traffic {
   var rng = random.new(seed)
   (old_table, new_table) = tables(edit rng)
   var requests = List<Letter>()
   for _ in 0..8 { requests.push(request(edit rng, old_table, requests)) }
-  var replies = List<Letter>()
-  for _ in 0..10 {
-    replies.push(reply(edit rng, old_table, new_table, pick(edit rng, requests)))
+  var codes = List<CodeRow>(), bad_codes = List<CodeRow>()
+  if has_codes {
+    for row in code_rows(edit rng, old_table, new_table, requests) {
+      if row.is_good(codes, old_table, new_table) { codes.push(row) } else { bad_codes.push(row) }
+    }
   }
 
-  Traffic { old_table, new_table, requests, replies }
+  var replies = List<Letter>()
+  for _ in 0..10 {
+    replies.push(reply(edit rng, old_table, new_table, codes, pick(edit rng, requests)))
+  }
+
+  Traffic { old_table, new_table, requests, replies, codes, bad_codes }
 }
 
 // Traffic with four matching fields, each of which is absent, empty or one digit. Every request has
@@ -89,6 +98,11 @@ pub fn csv(table: Table) -> Text {
   }
 
   text
+}
+
+pub fn codes_csv(codes: [CodeRow]) -> Text {
+  "name,old,new,way\n"
+    + codes.map(row => "{row.name},{row.in_old},{row.in_new},{row.way}\n").join("")
 }
 
 fn pick<T: Copy>(edit rng: Rng, choices: [T]) -> T { rng.choice(choices) else never }
@@ -213,20 +227,73 @@ fn request(edit rng: Rng, table: Table, earlier: [Letter]) -> Letter {
   letter
 }
 
+// Gives some of the fields, and often the type, a row or two for each request. Many rows are bad.
+fn code_rows(
+  edit rng: Rng,
+  old_table: Table,
+  new_table: Table,
+  requests: [Letter],
+) -> List<CodeRow> {
+  ways: List<Text> = ["", "both", "requests", "replies"]
+  var rows = List<CodeRow>()
+  for from in old_table.rows {
+    if from.kind is :binary or not rng.chance(0.3) { continue }
+    to = new_table.row(from.name) else from
+    for letter in requests + requests {
+      asked = letter.contents.get(from.name) else content(edit rng, from)
+      in_old = cell_for(edit rng, asked, from)
+      answered = content(edit rng, to)
+      in_new = cell_for(edit rng, answered, to)
+      rows.push(CodeRow { name: from.name, in_old, in_new, way: pick(edit rng, ways) })
+    }
+  }
+
+  if rng.chance(0.6) {
+    for letter in requests {
+      in_old = (if rng.chance(0.9) { letter.message_type } else { 210 }).zero_pad(4)
+      in_new = pick(edit rng, [200, 1200, 1200, 1201, 1420, 1804, 1210]).zero_pad(4)
+      rows.push(CodeRow { name: "type", in_old, in_new, way: pick(edit rng, ways) })
+    }
+  }
+
+  rng.shuffle(edit rows)
+  rows
+}
+
+// A cell may keep some of its padding, and now and then has a character too many.
+fn cell_for(edit rng: Rng, code: Str, row: Field) -> Text {
+  cell = model.unpadded(code, row, rng.below(4))
+  "{cell.trim()}{if rng.chance(0.05) { pick(edit rng, ["0", "A"]) } else { "" }}"
+}
+
 // A reply echoes what it can of its request, even of one that was refused. Then it changes or
-// leaves out some fields, though seldom a matching one.
-fn reply(edit rng: Rng, old_table: Table, new_table: Table, request: Letter) -> Letter {
-  original = if rng.chance(0.1) { 200 } else { request.message_type / 2 * 2 }
+// leaves out some fields, though seldom a matching one, and takes some codes from the rows.
+fn reply(
+  edit rng: Rng,
+  old_table: Table,
+  new_table: Table,
+  codes: [CodeRow],
+  request: Letter,
+) -> Letter {
+  sent_type = model.new_type(codes, request.message_type) else request.message_type
+  original = if rng.chance(0.1) { 200 } else { sent_type / 2 * 2 }
   var letter = Letter { message_type: original + pick(edit rng, [10, 10, 11]), contents: Map() }
   for from in old_table.rows {
     asked = request.contents.get(from.name) else continue
     to = new_table.row(from.name) else continue
-    letter.contents[from.name] = model.carried(asked, from, to) catch _ { continue }
+    letter.contents[from.name] = model.coded(codes, "requests", asked, from, to) catch _ {
+      continue
+    }
   }
 
   redraw(edit rng, edit letter, new_table, row => {
     if old_table.row(row.name)?.role == Role.matching { 0.05 } else { 0.4 }
   })
+
+  for code in codes {
+    to = new_table.row(code.name) else continue
+    if rng.chance(0.03) { letter.contents[code.name] = model.padded(code.in_new, to) }
+  }
 
   letter
 }

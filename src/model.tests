@@ -76,7 +76,7 @@ pub fn padded(value: Str, row: Field) -> Text {
 }
 
 // Takes off the padding a character at a time, while there are more than `keep`.
-fn unpadded(content: Str, row: Field, keep: Int = 0) -> Text {
+pub fn unpadded(content: Str, row: Field, keep: Int = 0) -> Text {
   if content.size <= keep or (content == "0" and row.padding is :zeros) { return content }
   shorter = match row.padding {
     :unpadded => none
@@ -125,11 +125,69 @@ pub fn carried(content: Str, from: Field, to: Field, signs: Int = 0) -> Text {
   fail Refused { why: "{label(from)} {problem}" }
 }
 
-fn translated(letter: Letter, from: Table, to: Table) -> Letter {
+// A row of the code table, as its cells. The message type's name is "type".
+pub data CodeRow { name: Text, in_old: Text, in_new: Text, way: Text }
+
+// The row's code and its translation, if it's read for this stream: "requests" or "replies".
+fn CodeRow.cells_for(self, stream: Str) -> (Text, Text)? {
+  if @way != "" and @way != "both" and @way != stream { return none }
+  if stream == "requests" { return (@in_old, @in_new) }
+  if @name == "type" { none } else { (@in_new, @in_old) }
+}
+
+fn translation_of(codes: [CodeRow], stream: Str, content: Str, from: Field, to: Field) -> Text? {
+  for row in codes.filter(row => row.name == from.name) {
+    (code, translation) = row.cells_for(stream) else continue
+    if padded(code, from) == content { return padded(translation, to) }
+  }
+
+  none
+}
+
+pub fn coded(codes: [CodeRow], stream: Str, content: Str, from: Field, to: Field) -> Text {
+  if not codes.any(row => row.name == from.name) { return carried(content, from, to) }
+  translation_of(codes, stream, content, from, to) else {
+    code = unpadded(content, from)
+    is_shown = 1 <= code.size <= 6 and code.bytes.all(c => c is '0'..='9' | 'A'..='Z' | 'a'..='z')
+    what = if is_shown { "the code {code}, which" } else { "a code that" }
+    fail Refused { why: "{label(from)} has {what} has no translation" }
+  }
+}
+
+const type_row = Field { number: 0, name: "type", kind: :digits, length: 4 }
+
+pub fn new_type(codes: [CodeRow], old_type: Int) -> Int? {
+  if not codes.any(row => row.name == "type") { return old_type }
+  (try translation_of(codes, "requests", old_type.zero_pad(4), type_row, type_row)).to_int()
+}
+
+fn is_code(cell: Str, row: Field) -> Bool {
+  (row.kind is :text or (row.kind is :digits and cell.bytes.all(c => c.is_digit())))
+    and 1 <= cell.size <= row.length
+    and (cell.size == row.length or not is_always_full(row))
+    and (row.number != 0 or "02468".has(cell[2]))
+}
+
+// Whether the row may follow the earlier ones.
+pub fn CodeRow.is_good(self, earlier: [CodeRow], old_table: Table, new_table: Table) -> Bool {
+  if @name == "type" and @way == "replies" { return false }
+  in_old = if @name == "type" { type_row } else { old_table.row(@name) else return false }
+  in_new = if @name == "type" { type_row } else { new_table.row(@name) else return false }
+  if not is_code(@in_old, in_old) or not is_code(@in_new, in_new) { return false }
+  for (stream, from, to) in [("requests", in_old, in_new), ("replies", in_new, in_old)] {
+    (code, translation) = @cells_for(stream) else continue
+    given = translation_of(earlier, stream, padded(code, from), from, to) else continue
+    if given != padded(translation, to) { return false }
+  }
+
+  true
+}
+
+fn translated(letter: Letter, from: Table, to: Table, codes: [CodeRow], stream: Str) -> Letter {
   var contents = Map<Text, Text>()
   for row in from.rows_in(letter) {
     if to.row(row.name) is some(other) {
-      contents[row.name] = carried(letter.contents[row.name], row, other)
+      contents[row.name] = coded(codes, stream, letter.contents[row.name], row, other)
     } else if row.kind is :amount | :signed_amount {
       fail Refused { why: "{label(row)} is an amount with nowhere to go" }
     }
@@ -162,6 +220,7 @@ pub data Sent { position: Int, in_old: Letter, in_new: Letter, answered_by: Int?
 pub data Model {
   old_table: Table,
   new_table: Table,
+  codes: List<CodeRow>,
   sent: List<Sent> = [],
   requests: Text = "",
   replies: Text = "",
@@ -176,9 +235,15 @@ fn Model.has_matching_field(self, letter: Letter) -> Bool {
   @matching_contents(letter).any(content => content is not none)
 }
 
+fn Model.in_new(self, request: Letter) -> Letter {
+  message_type = new_type(@codes, request.message_type)
+    else fail Refused { why: "its type has no translation" }
+  translated(Letter { ..request, message_type }, @old_table, @new_table, @codes, "requests")
+}
+
 pub fn Model.request(edit self, position: Int, request: Letter) {
   name = heading("request", position, request, @old_table)
-  in_new = translated(request, @old_table, @new_table) catch refused {
+  in_new = @in_new(request) catch refused {
     @report.add("{name}: refused: {refused.why}\n")
     return
   }
@@ -241,7 +306,8 @@ fn Model.answer(edit self, position: Int, reply: Letter, name: Str) {
     }
   }
 
-  var in_old = translated(own, @new_table, @old_table)
+  var in_old = translated(own, @new_table, @old_table, @codes, "replies")
+  in_old.message_type = (sent.in_old.message_type / 2 + 5) * 2 + reply.message_type % 2
   for field_name, content in restored { in_old.contents[field_name] = content }
   sent.answered_by = position
   @replies.add(@old_table.line(in_old))

@@ -1,4 +1,5 @@
 // Compares whole rehearsals with a plain model, which writes its messages out by hand.
+import ./codes
 import ./dialect
 import ./invented
 import ./model { Model }
@@ -139,13 +140,15 @@ test "matches a plain model" (requests: List<Asked>, replies: List<Answer>) {
 
 // Compares the streams and every word of the report with the model's, and returns the report.
 fn compare_with_model(traffic: invented.Traffic) -> Text {
-  invented.Traffic { old_table, new_table, requests, replies } = traffic
-  var model = Model { old_table, new_table }
+  invented.Traffic { old_table, new_table, requests, replies, .. } = traffic
+  var model = Model { old_table, new_table, codes: traffic.codes }
   for index, request in requests { model.request(index + 1, request) }
   for index, reply in replies { model.reply(index + 1, reply) }
   unanswered = model.finish()
 
-  bridge = Bridge(dialect.parse(invented.csv(old_table)), dialect.parse(invented.csv(new_table)))
+  from = dialect.parse(invented.csv(old_table))
+  to = dialect.parse(invented.csv(new_table))
+  bridge = Bridge(from, to, codes.parse(invented.codes_csv(traffic.codes), from, to))
   old_input = requests.map(request => old_table.line(request)).join("")
   new_input = replies.map(reply => new_table.line(reply)).join("")
   results = rehearse(bridge, :hex, old_input, new_input.bytes)
@@ -162,6 +165,24 @@ fn output_of(lines: Str, received: Size) -> Output {
 
 test "matches the model in any two tables" (seed: u64) {
   _ = compare_with_model(invented.traffic(seed))
+}
+
+test "matches the model with any code table" (seed: u64) {
+  _ = compare_with_model(invented.traffic(seed, has_codes: true))
+}
+
+test "a code table is refused at the row that the model calls bad" (seed: u64) {
+  traffic = invented.traffic(seed, has_codes: true)
+  from = dialect.parse(invented.csv(traffic.old_table))
+  to = dialect.parse(invented.csv(traffic.new_table))
+  for bad in traffic.bad_codes {
+    _ = codes.parse(invented.codes_csv(traffic.codes + [bad]), from, to) catch e {
+      expect e.line == traffic.codes.size + 2
+      continue
+    }
+
+    panic("a bad row was accepted")
+  }
 }
 
 test "matches the model whichever matching fields are left out" (seed: u64) {
@@ -188,6 +209,21 @@ test "invented traffic meets every rule of the model" {
   ] {
     expect reports.contains(words)
   }
+}
+
+test "invented code tables meet every rule of the model" {
+  var reports = ""
+  for seed in 0..500 {
+    reports.add(compare_with_model(invented.traffic(u64(seed), has_codes: true)))
+  }
+
+  lines = reports.lines()
+  for words in ["has the code", "has a code that"] {
+    expect lines.any(line => line.starts_with("request") and line.contains(words))
+    expect lines.any(line => line.starts_with("reply") and line.contains(words))
+  }
+
+  for words in ["its type has no", "changed", "both", "already"] { expect reports.contains(words) }
 }
 
 // The card number is also in the track and in a note, which the new dialect has no place for.
