@@ -27,7 +27,7 @@ If the new system hasn't replied yet, leave out `--replies`. Send it the transla
 | changed | An echoed field came back with another value than its request had, and that value was kept. |
 | unanswered | The request was written, and no reply was written for it. These come last, and only with `--replies`. |
 
-The report shows the last four digits of a card number, and no other field's value. The streams hold card numbers in full, so only you can read the folder.
+The report shows the last four digits of a card number and a short code that has no translation, and no other field's value. The streams hold card numbers in full, so only you can read the folder.
 
 The exit code is 0 if all went well, 1 if any message was refused or any request is listed as unanswered, 2 if an option, a table or a file couldn't be used, and 3 if the folder couldn't be saved, in which case the error begins with its path.
 
@@ -52,9 +52,42 @@ A table is a CSV file with a row for each field, as in [example/old.csv](example
 | padding | For a fixed field: `unpadded`, `zeros` before the value, `spaces` after it, or `leading_spaces`. In a packed field, a space is an F. |
 | role | In the old table: `ordinary`, `echo` (a reply that lacks it regains it from its request) or `matching`. |
 
-A reply answers the request that has the corresponding type, such as 0200 for 0210, and the same values in all the `matching` fields. It's refused if another request of that type agrees in every matching field that the reply has.
+A reply answers the request that has the corresponding type, such as 0200 for 0210, and the same values in all the `matching` fields, as the new system sees them. It's refused if another request of that type agrees in every matching field that the reply has.
 
 That sets a limit. If two requests differ only in that the first lacks a matching field, such as the acquirer, **the first can't be answered,** since a reply without the field could be either's. A reply with it still answers the second.
+
+## Codes
+
+If the two systems use different message types or codes, give a table of them with `--codes`:
+
+    tmp/main --old example/old.csv --new example/coded/new.csv --codes example/coded/codes.csv \
+      --framing hex --requests example/requests.hex --replies example/coded/replies.hex --out tmp/coded
+
+[example/coded/codes.csv](example/coded/codes.csv) has rows such as these:
+
+    name,old,new,way,meaning
+    message type,0200,1200,,purchase
+    response code,51,116,,not enough funds
+    response code,96,909,,system fault
+    response code,96,911,replies,issuer timed out
+    terminal,CASA01,T1,requests,renumbered
+
+So the first purchase goes out as a 1200 from T1, and its 1210 with 116 comes back as a 0210 with 51, for CASA01. The other reply has a code with no row:
+
+    reply 4 (1110): refused: field 39 (response code) has the code 118, which has no translation
+
+The table needs these columns, and may have others.
+
+| Column | Holds |
+|-|-|
+| name | The old table's name for its row 0, or for a `digits` or `text` field that's in both tables. |
+| old, new | The code in each dialect. It's padded as that dialect's table says, so 7 and 007 are one code in a zero-padded field, and two in a variable one. |
+| way | `both`, which a blank means, `requests` (old to new) or `replies` (new to old). |
+
+- **A field that has any row crosses only by its rows,** in both directions. A value with no row for its direction refuses its message, and is shown only if it's one to six ASCII letters or digits.
+- **A row for the type pairs two request types,** and is read only from old to new. If there's any, every request's type needs one, even a repeat's. A reply needs none: it gets the type that answers what the old system sent, and stays a repeat if it's marked as one.
+- **An echoed or matching field that comes back as it was sent** regains its request's own code, and needs no row for replies. Requests that the codes make alike can't be told apart, so their replies are refused.
+- **A bad row stops the run,** and the error gives its line. That includes one that gives a code a second translation in the same direction, and a code that doesn't fit its field, as when a spreadsheet turns 00 into 0.
 
 [NOTES.md](NOTES.md) has the finer rules.
 

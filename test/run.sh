@@ -2,13 +2,14 @@
 # Runs the built program, $PROGRAM, on the example and on a large day of traffic.
 set -e
 example=$(dirname "$0")/../example
+new_table=$example/new.csv
 
 # Takes the expected exit code and then the options. What's printed goes in the file `printed`.
 rehearse() {
   expected_code=$1
   shift
   code=0
-  "$PROGRAM" --old "$example/old.csv" --new "$example/new.csv" --framing hex "$@" > printed || code=$?
+  "$PROGRAM" --old "$example/old.csv" --new "$new_table" --framing hex "$@" > printed || code=$?
   test "$code" = "$expected_code"
 }
 
@@ -60,3 +61,34 @@ make_traffic 0 1
 rehearse 1 --requests requests.hex --replies replies.hex --out doubtful
 awk 'NR % 2 == 1' expected.hex | cmp - doubtful/replies.hex
 test "$(grep -c 'refused: it matches both request 1 and request 2$' doubtful/report.txt)" = 100000
+
+# The example of a code table, as README.md gives it.
+new_table=$example/coded/new.csv
+rehearse 1 --codes "$example/coded/codes.csv" \
+  --requests "$example/requests.hex" --replies "$example/coded/replies.hex" --out coded
+printf 'requests: 4 written, 1 refused\nreplies: 1 written, 1 refused\nunanswered requests: 3\n' |
+  diff - printed
+grep -qxF 'reply 4 (1110): refused: field 39 (response code) has the code 118, which has no translation' \
+  coded/report.txt
+echo '0210 7220000002808010 164000001234567899 000000 000000012500 0107093000 000001' \
+  '3531 4341534130312020 0504 00054147303432' | tr -d ' ' | cmp - coded/replies.hex
+
+# 200,000 purchases at 50,000 renumbered terminals, each of which uses the same four trace numbers.
+awk '
+  function in_ascii(digits) { gsub(/./, "3&", digits); return digits }
+  function terminal(i) { return sprintf("%08d", i % 50000) }
+  function renumbered(i) { return sprintf("9%015d", 7 * (i % 50000)) }
+  function fields(i) { return sprintf("164000%012d%012d%06d", i, 7 * i, int(i / 50000)) }
+  BEGIN {
+    print "name,old,new,way\nmessage type,0200,1200,\nresponse code,51,116," > "codes.csv"
+    for (i = 0; i < 50000; i++) print "terminal," terminal(i) "," renumbered(i) "," > "codes.csv"
+    for (i = 0; i < 200000; i++) {
+      print "0200" "5020000000800000" fields(i) in_ascii(terminal(i)) > "requests.hex"
+      last = 199999 - i
+      trace = sprintf("%012d", int(last / 50000))
+      print in_ascii("1210" "0020000002800000" trace "116" renumbered(last)) > "replies.hex"
+      print "0210" "5020000002800000" fields(last) in_ascii("51" terminal(last)) > "expected.hex"
+    }
+  }'
+rehearse 0 --codes codes.csv --requests requests.hex --replies replies.hex --out renumbered
+cmp expected.hex renumbered/replies.hex
