@@ -39,15 +39,18 @@ pub fn parse(text: Str, old_dialect: Dialect, new_dialect: Dialect) -> Codes {
 
   var reader = sheet.open(text, columns), codes = Codes {}
   while sheet.next_row(edit reader) {
-    if cell(reader, "name") == old_dialect.message_type.name {
+    invariant suits(codes.forward, old_dialect, new_dialect)
+    invariant suits(codes.backward, new_dialect, old_dialect)
+
+    name = cell(reader, "name")
+    if name == old_dialect.message_type.name {
       read_type_row(reader, old_dialect.message_type, new_dialect.message_type, edit codes.types)
     } else {
-      read_field_row(
-        reader,
-        field_in(reader, old_dialect),
-        field_in(reader, new_dialect),
-        edit codes,
-      )
+      (some(in_old), some(in_new)) = (
+        digits_or_text(old_dialect, name),
+        digits_or_text(new_dialect, name),
+      ) else fail expected(reader, "name", "that of a digits or text field that's in both tables")
+      read_field_row(reader, in_old, in_new, edit codes)
     }
   }
 
@@ -62,6 +65,14 @@ fn read_type_row(reader: csv.Reader, in_old: Field, in_new: Field, edit types: T
 }
 
 fn read_field_row(reader: csv.Reader, in_old: Field, in_new: Field, edit codes: Codes) {
+  claim if succeeds {
+    every number: Int {
+      codes.forward.has(number) == (number == in_old.number or (old codes).forward.has(number))
+        and codes.backward.has(number)
+          == (number == in_new.number or (old codes).backward.has(number))
+    }
+  }
+
   way = way_in(reader)
   old_code = code_in(reader, "old", in_old)
   new_code = code_in(reader, "new", in_new)
@@ -86,13 +97,18 @@ fn type_in(reader: csv.Reader, column: Str, field: Field) -> RequestType {
   RequestType.of(number) else fail expected(reader, "{column} type", "a request's")
 }
 
-fn field_in(reader: csv.Reader, dialect: Dialect) -> read Field {
-  name = cell(reader, "name")
+fn digits_or_text(dialect: Dialect, name: Str) -> read Field? {
+  claim if result is some(field) {
+    dialect.fields.get(field.number) == field
+      and field.name == name
+      and field.kind is :digits | :text
+  }
+
   for _, field in dialect.fields {
     if field.name == name and field.kind is :digits | :text { return field }
   }
 
-  fail expected(reader, "name", "that of a digits or text field that's in both tables")
+  none
 }
 
 // Returns the content that the cell stands for.

@@ -159,6 +159,14 @@ pub fn Route.translate(self, message: Message) -> Translation {
 
     invariant every target, carried in fields { @comes_from(message, target, carried) }
 
+    invariant every done, _ in message.fields {
+      _rest.has(done)
+        or @counterparts.has(done)
+        or (left_behind.has(done)
+          and @from.fields.get(done) is some(field)
+          and not field.kind.is_amount())
+    }
+
     // This makes the proof much quicker.
     invariant every listed in left_behind { has_no_place(@from, message, listed, @to) }
 
@@ -183,6 +191,15 @@ pub spec fn Route.converts(self, before: [u8], from: Field, after: [u8], to: Fie
   match @codes.get(from.number) {
     some(rows) => rows.get(before) is some(translation) and translation == after
     none => carry.is_carried(before, from, after, to)
+  }
+}
+
+// Whatever the code table holds, an amount or a card number crosses just as it would without one.
+pub proof fn codes_spare_amounts_and_cards(way: Route, number: Int, before: [u8], after: [u8]) {
+  claim if way.from.fields.get(number) is some(from) and way.counterparts.get(number) is some(to) {
+    if [from.kind, to.kind].any(kind => kind is :amount | :signed_amount | :card | :track) {
+      way.converts(before, from, after, to) == carry.is_carried(before, from, after, to)
+    }
   }
 }
 
