@@ -31,7 +31,7 @@ The report shows the last four digits of a card number and a short code that has
 
 The exit code is 0 if all went well, 1 if any message was refused or any request is listed as unanswered, 2 if an option, a table or a file couldn't be used, and 3 if the folder couldn't be saved, in which case the error begins with its path.
 
-All the traffic is held in memory. A million short purchases and their replies, half with an acquirer, took 5 seconds and 1.1 GB.
+All the traffic is held in memory. A million short purchases and their replies, half with an acquirer, took 5 seconds and 1.1 GB. 200,000 pairs with 50,000 rows of renumbered terminals took one second.
 
 ## Streams
 
@@ -93,21 +93,27 @@ The table needs these columns, and may have others.
 
 ## What's proved
 
-The proofs follow one message at a time, from the bytes of its frame to the bytes that are written for it, in any two tables that can be read.
+The proofs follow one message at a time, from the bytes of its frame to the bytes that are written for it, in any two tables that can be read, and with any code table.
 
-**Values**
+**Values,** in fields that have no rows in the code table
 - A value that crosses differs only by the padding that each table names. It's never cut, and its new field can hold it.
 - Between unpadded fields that can be paired, every value that fits crosses exactly, leading zeros included. A value that crosses between two `digits` fields, however they're padded, can be carried back to exactly what it was.
 - Every amount in a request or a reply that crosses is in the written bytes, under the same name, worth the same and with the same sign. An amount isn't refused if a padded or variable field has room for it, counting any sign and any leading zeros that aren't padding. These rules cover the kinds `amount` and `signed_amount`, and not an amount that's declared as `text`.
 
+**Codes and types,** once the code table has been read
+- In a field that has rows, what's written is what the value's row gives for that direction or, in a reply, what its own request had.
+- No amount, card or track has rows, so each crosses just as it would without a code table. That goes by their kinds, and doesn't cover one that's declared as `digits` or `text`.
+- If the type has rows, a request is written with the type that its row gives, which is a request's. If it has none, every type is unchanged.
+- A written reply's type answers the one that the old system sent in its request, and is a repeat's just if the reply arrived as one.
+
 **Messages**
-- A field goes to the field of the same name and to no other, and the message type is unchanged. A field with no such place gets a remark for the report, and is never an amount.
+- A field goes to the field of the same name and to no other. A field with no such place gets a remark for the report, and is never an amount.
 - A field or a message that's written reads back as the same, in every packing and with every prefix. What's written is laid out as [src/wire.stet](src/wire.stet) says. No bytes can crash the reading of a message.
-- A message crosses if it can be read, is in its own stream, fits the other table and, as a reply, has its one request waiting and could answer no other. The only exception is that it's too large for a frame.
+- A message crosses if it can be read, is in its own stream, fits the other table, has the rows that it needs and, as a reply, has its one request waiting and could answer no other. A reply's type needs no row, and a field that comes back as it was sent needn't fit or have one. The only exception is that it's too large for a frame.
 
 **Borrowing**
 - Every written request that has a matching field is remembered, with just its own echoed and matching fields. Nothing else is remembered, nothing is forgotten, and a refused message changes nothing.
-- A reply is written only if exactly one remembered request has the corresponding type and the same matching fields, hasn't been answered, and named either no card or every card that the reply names. A matching field that both lack counts as the same. No request crosses after a reply.
+- A reply is written only if exactly one remembered request has the corresponding type and the same matching fields in the new dialect, hasn't been answered, and named either no card or every card that the reply names. A matching field that both lack counts as the same. No request crosses after a reply.
 - Nor is it written if another remembered request of that type agrees in every matching field that the reply has, or if it and its request have different numbers in the card field.
 - Each field of a written reply is its own or comes from that request, and it has every field that the request lends. The request's field replaces the reply's only if it came back as it was sent.
 - A field gets the remark `changed` just if the request lends it, and the old system gets back something other than it sent.
@@ -124,10 +130,11 @@ A message's fields have to be in the table that it's written with, and able to h
 
 ## What's only tested
 
-- **That no whole card number reaches the report,** and finding a message's card numbers. The tests put one in every field, reach every remark, change its hidden digits, damage each byte of each request and reply, and use the wrong tables.
-- **That every message and remark reaches a stream or the report,** and the report's words. A plain model gives both streams and the whole report for invented tables, which vary in numbering, packing, prefixes, padding and roles, and for traffic with repeats.
+- **That no whole card number reaches the report,** and finding a message's card numbers. The tests put one in every field, reach every remark, change its hidden digits, damage each byte of each request and reply, and use the wrong tables. Which untranslated codes are shown is tested too.
+- **That every message and remark reaches a stream or the report,** and the report's words. A plain model gives both streams and the whole report for invented tables, which vary in numbering, packing, prefixes, padding, roles and codes, and for traffic with repeats.
 - **That every written request is asked about and listed if it's unanswered,** the exit code, and which two requests a doubtful reply's line names. The model checks the lines, also for traffic that often leaves out matching fields.
 - **Which values fit where either field is padded,** apart from amounts. The proofs would let such a value be refused without need. The same model checks each refusal.
 - **Reading a table's cells, refusing tables that disagree, and splitting and joining streams.** So is what becomes of bytes that the program wouldn't write itself, such as damage or lowercase hex.
+- **Reading the code table:** that each row is filed under the right field, code and direction, and which rows are bad. The model checks both for invented rows.
 - **That src/wire.stet describes the usual layout,** against bytes that were worked out by hand.
 - **Saving the folder whole or not at all,** under simulated crashes and disk faults, and that an error in saving names the folder.
