@@ -1,19 +1,21 @@
 # Notes
 
 ## Open questions
-None. The owner has settled the earlier ones, which are among the rules below.
+1. **How much may a repeat differ from its original?** The ticket only says that its MAC may, and no table says which field that is. For now any ordinary field may differ, unless it changes an amount or the cards that are named. A repeat that differs in those, or in an echoed or matching field, may be of another request whose original is missing. So by rule 4 it stays separate, and a reply that fits both is refused. If the old system writes a field afresh in a repeat, such as the MAC or the time of sending, its role has to be `ordinary`.
 
 ## Rules that must always hold
 1. An amount, signed or not, keeps its worth and its sign, and a message never crosses without an amount that it had.
 2. Unless its field has rows in the code table, a value keeps its leading zeros. Only what the tables call padding is added or removed.
 3. A value that's too long for its new field is refused, unless a row translates it. It's never cut short.
-4. A reply borrows fields only from the one request that it answers. If it could answer two, it borrows from neither.
+4. A reply borrows fields only from the one request that it answers. If it could answer two, it borrows from neither. A request and its copies count as one.
 5. No report or error message shows a whole card number from the traffic.
 6. Nothing is lost in silence. Every message is written or listed as refused, and every field that's left behind is listed.
-7. Given replies, every written request either has one written reply or is listed as unanswered, never both.
+7. Given replies, every written request is either answered by a written reply, to it or to one of its copies, or listed as unanswered, never both.
 8. A code is never guessed or let through: what's written is what its row gives, or an echo of its request's own.
 9. A written reply's type answers the request that the old system sent.
 10. No code table can alter an amount or a card number.
+11. A request and its repeats never get more written replies than there are written copies, counting the original.
+12. Being a copy changes nothing in the stream of requests.
 
 ## Other rules
 **Values**
@@ -43,11 +45,18 @@ None. The owner has settled the earlier ones, which are among the rules below.
 
 **Matching**
 - A reply needs a request with exactly its matching fields, and is refused without one. They and the type are compared as the new system sees them, so requests that the codes make alike can't be told apart. A field that's absent matches only one that's absent. A request with none of them is sent, but can't be answered.
-- Even then, the reply is refused if another written request of the corresponding type agrees in every matching field that the reply has. The report names the earliest two that it could answer, which needn't include the exact one. No card number, earlier answer or order of the requests breaks the tie.
-- A repeated request (0201 after 0200) is another request. Both are sent, and a reply that fits both is refused, even if they're identical.
+- Even then, the reply is refused if another written request of the corresponding type agrees in every matching field that the reply has. The report names the earliest two that it could answer, leaving out their copies. They needn't include the exact one. No card number, earlier answer or order of the requests breaks the tie.
 - A refused request was never sent, so it lends nothing, makes no other request ambiguous and isn't listed as unanswered.
-- A request is answered by its first reply that's written, and later ones are refused.
-- With `--replies`, even an empty file, each written request for which no reply was written is listed as unanswered, and makes the exit code 1. That includes one whose reply was refused, or that has no matching field.
+- A request and all of its copies are answered by their first reply that's written. Once there's a written reply for each, later ones are refused, and the report names the first.
+- With `--replies`, even an empty file, each written request or copy that no written reply answers is listed as unanswered, and makes the exit code 1. That includes one whose reply was refused, or that has no matching field.
+
+**Repeats**
+- A request is marked as a repeat if the last digit of its old type is odd. One that isn't is never a copy, even if it's identical to an earlier request.
+- A repeat is a copy of an earlier written request whose old type is the same but for that mark, and whose new type has the same reply. So 0401 is no copy of 0420, even if both are sent as 1420.
+- They also need the same echoed and matching fields and the same amounts, as the old system wrote them. One that only one of them has is a difference.
+- They have to name the same cards, and have the same number if both have one in the card field. So a repeat may leave out an ordinary track whose card is in the card field.
+- A repeat that's no copy is a request of its own, and later repeats can be copies of it.
+- A reply borrows from the original, and its lines in the report name the original.
 
 **Echoes and cards**
 - An echoed or matching field that comes back as it was sent is restored exactly as the old system wrote it, even if the same value would be refused as a reply's own, or has a row that gives another code.
