@@ -153,6 +153,8 @@ pub fn Bridge.unanswered(self, written: [Heading]) -> List<Heading> {
   written.filter(request => not answered.has(request.position))
 }
 
+pub fn Bridge.spare_copies(self) -> Size { @memory.spare_copies() }
+
 fn Bridge.cross_request(
   edit self,
   position: Size,
@@ -181,11 +183,13 @@ fn Bridge.cross_request(
   key = @key_of(sent.message)
   if key is some(known) {
     echoes = echoes_in(@forward.from, request)
+    other_amounts = other_amounts_in(@forward.from, request)
     @memory.remember(known, Request {
       position,
       message_type: request.message_type,
       card_numbers,
       echoes,
+      other_amounts,
     })
   }
 
@@ -303,6 +307,18 @@ fn echoes_in(old_dialect: Dialect, request: Message) -> Map<Int, List<u8>> {
   }
 
   echoes
+}
+
+fn other_amounts_in(old_dialect: Dialect, request: Message) -> Map<Int, List<u8>> {
+  claim are_other_amounts_of(old_dialect, request, result)
+
+  var amounts = Map<Int, List<u8>>()
+  for number, content in request.fields {
+    field = old_dialect.fields[number]
+    if field.role is :ordinary and field.kind.is_amount() { amounts[number] = content }
+  }
+
+  amounts
 }
 
 // An odd last digit marks a repeat, so 0200 and 0201 are both answered by 0210.

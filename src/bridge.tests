@@ -47,6 +47,59 @@ test "a repeat needs its own row, and its reply is a repeat only if it's marked 
   expect bridge.returned(outcome) == message_of(written, [(11, "01")])
 }
 
+const repeat_rows = """
+  2,card,card,19,ll,,,
+  4,sum,amount,3,,,,echo
+  28,fee,amount,1,,,,
+  35,track,track,37,ll,,,
+  41,terminal,text,1,,,,matching
+  43,shop,text,9,ll,,,
+  60,branch,text,1,,,,echo
+  64,MAC,binary,1,,,,
+  """
+
+// Sends a reversal, and then the same with this type and these changes, where "" leaves a field
+// out. The codes make all of their types and terminals alike. Returns what becomes of a reply.
+fn reply_after_resending(message_type: MessageType, changes: [(Int, Str)]) -> Outcome {
+  both = dialect_with(repeat_rows)
+  types = ["0401", "0420", "0421", "0423"].map(code => "type,{code},1420,\n").join("")
+  rows = "name,old,new,way\n{types}terminal,A,T,requests\nterminal,B,T,requests"
+  var bridge = Bridge(both, both, codes.parse(rows, both, both))
+  original: List<(Int, Str)> = [
+    (2, "41"),
+    (4, "125"),
+    (28, "3"),
+    (35, "41=27"),
+    (41, "A"),
+    (43, "SAFI"),
+    (60, "a"),
+    (64, "x"),
+  ]
+  kept = original.filter(field => not changes.any(change => change.0 == field.0))
+  expect bridge.send(420, original) is :crossed(_, [])
+  expect bridge.send(message_type, kept + changes.filter(change => change.1 != ""))
+    is :crossed(_, [])
+  bridge.send(1430, [(41, "T")])
+}
+
+test "a repeat is a copy if only its ordinary fields differ, and it names the same card" {
+  change = each((64, "y"), (64, ""), (43, "FES"), (43, ""), (35, "41=28"), (35, ""), (2, ""))
+  expect reply_after_resending(421, [change]) is :crossed(_, [])
+}
+
+test "a repeat with another card, amount, echo or old terminal is a request of its own" {
+  change = each((2, "42"), (35, "42=27"), (4, "990"), (28, "4"), (60, "b"), (60, ""), (41, "B"))
+  expect reply_after_resending(421, [change]) is :refused(:unmatched(:ambiguous(_, _)))
+}
+
+test "a repeat that names no card isn't a copy of a request that names one" {
+  expect reply_after_resending(421, [(2, ""), (35, "")]) is :refused(:unmatched(:ambiguous(_, _)))
+}
+
+test "only a repeat of its own old type is a copy, however the codes send it" {
+  expect reply_after_resending(each(401, 420, 423), []) is :refused(:unmatched(:ambiguous(_, _)))
+}
+
 test "a message in the wrong stream is refused" {
   var bridge = bridge_of(trace_row, trace_row)
   expect bridge.cross(:request, 1, :whole(concat(["0210", [u8(0); 8]]))).1

@@ -42,6 +42,7 @@ spec fn is_sent_as(
             and entry.message_type == request.message_type
             and entry.card_numbers == card_numbers
             and are_echoes_of(before.forward.from, request, entry.echoes)
+            and are_other_amounts_of(before.forward.from, request, entry.other_amounts)
             and memory.adds_request(before.memory, after.memory, key, entry)
         }
       }
@@ -50,8 +51,9 @@ spec fn is_sent_as(
     }
 }
 
-// Whether the reply could answer just one request, which has its key and is now answered for the
-// first time, `bytes` have the fields of the two, and the reply's losses and changes are listed.
+// Whether the reply could answer just one request and its copies, which have its key and are now
+// answered for the first time, `bytes` have the fields of the reply and the original, and the
+// reply's losses and changes are listed.
 spec fn is_returned(
   before: Bridge,
   after: Bridge,
@@ -62,7 +64,8 @@ spec fn is_returned(
 ) -> Bool {
   before.has_key(reply) and lists_losses(before.backward, reply, remarks) and any key: Key {
     before.is_key_of(reply, key)
-      and before.memory.sent_with(key) is [request]
+      and before.memory.sent_with(key) is [request, ..]
+      and memory.is_one_request(before.memory.sent_with(key))
       and before.memory.is_certain(key)
       and request.covers(card_numbers)
       and memory.marks_answered(before.memory, after.memory, key)
@@ -99,7 +102,8 @@ spec fn Bridge.can_send(self, request: Message) -> Bool {
 spec fn Bridge.awaits(self, reply: Message, card_numbers: CardNumbers) -> Bool {
   @has_key(reply) and any key: Key {
     @is_key_of(reply, key)
-      and @memory.sent_with(key) is [request]
+      and @memory.sent_with(key) is [request, ..]
+      and memory.is_one_request(@memory.sent_with(key))
       and @memory.is_certain(key)
       and not @memory.is_answered(key)
       and request.covers(card_numbers)
@@ -194,6 +198,20 @@ spec fn are_echoes_of(old_dialect: Dialect, request: Message, echoes: Map<Int, L
   every number: Int {
     is_lent = old_dialect.fields.get(number) is some(field) and field.role is not :ordinary
     echoes.get(number) == if is_lent { request.fields.get(number) } else { none }
+  }
+}
+
+// Whether `amounts` are just the request's amounts that aren't among its echoes.
+spec fn are_other_amounts_of(
+  old_dialect: Dialect,
+  request: Message,
+  amounts: Map<Int, List<u8>>,
+) -> Bool {
+  every number: Int {
+    is_other_amount = old_dialect.fields.get(number) is some(field)
+      and field.role is :ordinary
+      and field.kind is :amount | :signed_amount
+    amounts.get(number) == if is_other_amount { request.fields.get(number) } else { none }
   }
 }
 

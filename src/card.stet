@@ -8,6 +8,15 @@ pub fn CardNumbers.first(self) -> [u8]? {
   if @in_field is some(number) { number } else { try @in_track }
 }
 
+// Whether both name the same cards. A message with one card may have it in either place, or both.
+pub fn CardNumbers.is_same_as(self, other: CardNumbers) -> Bool {
+  @first() == other.first() and @last() == other.last()
+}
+
+fn CardNumbers.last(self) -> [u8]? {
+  if @in_track is some(number) { number } else { try @in_field }
+}
+
 // A shorter number isn't a real card's, and four digits would give away too much of it.
 const min_partly_shown = 12
 

@@ -649,3 +649,115 @@ test "a code table with no rows changes nothing" with scenarios {
     }
   })
 }
+
+const repeat_rows = """
+  2,card number,card,19,ll,,,echo
+  4,amount,amount,12,,,zeros,echo
+  11,trace number,digits,6,,,,matching
+  39,response code,text,2,,,,
+  41,terminal,text,8,,,spaces,matching
+  43,merchant name,text,40,ll,,,
+  64,MAC,binary,8,,,,
+  """
+
+// Runs the scene with a code table of these rows, and a new table that has a longer amount and a
+// shorter merchant name.
+fn with_repeats(codes: Str, scene: fn()) {
+  with_codes(codes, () => {
+    write_file("old.csv", table_with(repeat_rows))
+    write_file("new.csv", table_with(repeat_rows.replace(",12,", ",16,").replace(",40,", ",25,")))
+    scene()
+  })
+}
+
+// A card, an amount and a trace number, as the old system writes them.
+const first_sale = "{first_card}000000012500000001"
+const second_sale = "{second_card}000000099000000002"
+
+fn request_of(message_type: Str, sale: Str) -> Text {
+  line(message_type, "5020000000800000", "{sale}CASA01  ")
+}
+
+fn bare_reply(message_type: Str, sale: Str, code: Str = "00") -> Text {
+  line(message_type, "0020000002800000", "{sale.last_bytes(6)}{code}CASA01  ")
+}
+
+fn full_reply(message_type: Str, sale: Str, code: Str = "00") -> Text {
+  line(message_type, "5020000002800000", "{sale}{code}CASA01  ")
+}
+
+test "one reply answers a request and its repeat, which are both sent" with scenarios {
+  sent = [request_of("0420", first_sale), request_of("0421", first_sale)]
+  report = "requests: 2 written, 0 refused\nreplies: 1 written, 0 refused\nunanswered requests: 0"
+  with_repeats("", () => {
+    expect_coded_report(sent, [bare_reply("0430", first_sale)], 0, report)
+    in_new = "{first_card}0000000000012500000001"
+    expect read_file("out/requests.hex") == request_of("0420", in_new) + request_of("0421", in_new)
+    expect read_file("out/replies.hex") == full_reply("0430", first_sale)
+  })
+}
+
+test "with no reply, each copy is listed as unanswered" with scenarios {
+  sent = [
+    request_of("0420", first_sale),
+    request_of("0200", second_sale),
+    request_of("0421", first_sale),
+  ]
+  report = """
+    request 1 (0420, card ************7899): unanswered: no reply was written for it
+    request 3 (0421, card ************7899): unanswered: no reply was written for it
+    requests: 3 written, 0 refused
+    replies: 1 written, 0 refused
+    unanswered requests: 2
+    """
+  with_repeats("", () => {
+    expect_coded_report(sent, [bare_reply("0210", second_sale)], 1, report)
+    expect read_file("out/replies.hex") == full_reply("0210", second_sale)
+  })
+}
+
+test "a request that isn't marked as a repeat is never a copy" with scenarios {
+  other_sale = "{first_card}000000012500000002"
+  sent = [
+    request_of("0200", first_sale),
+    request_of("0200", first_sale),
+    request_of("0421", other_sale),
+    request_of("0420", other_sale),
+  ]
+  answers = [bare_reply("0210", first_sale), bare_reply("0430", other_sale)]
+  report = """
+    reply 1 (0210): refused: it matches both request 1 and request 2
+    reply 2 (0430): refused: it matches both request 3 and request 4
+    request 1 (0200, card ************7899): unanswered: no reply was written for it
+    request 2 (0200, card ************7899): unanswered: no reply was written for it
+    request 3 (0421, card ************7899): unanswered: no reply was written for it
+    request 4 (0420, card ************7899): unanswered: no reply was written for it
+    requests: 4 written, 0 refused
+    replies: 0 written, 2 refused
+    unanswered requests: 4
+    """
+  with_repeats("", () => expect_coded_report(sent, answers, 1, report))
+}
+
+test "a repeat needs its own row, and stays separate if that has another reply" with scenarios {
+  other_sale = "{first_card}000000012500000002"
+  sent = [
+    request_of("0200", first_sale),
+    request_of("0201", first_sale),
+    request_of("0420", other_sale),
+    request_of("0421", other_sale),
+  ]
+  answers = [bare_reply("1210", first_sale), bare_reply("1430", other_sale)]
+  report = """
+    request 4 (0421, card ************7899): refused: its type has no translation
+    request 2 (0201, card ************7899): unanswered: no reply was written for it
+    requests: 3 written, 1 refused
+    replies: 2 written, 0 refused
+    unanswered requests: 1
+    """
+  with_repeats("type,0200,1200,\ntype,0201,1220,\ntype,0420,1420,", () => {
+    expect_coded_report(sent, answers, 1, report)
+    expect read_file("out/replies.hex")
+      == full_reply("0210", first_sale) + full_reply("0430", other_sale)
+  })
+}

@@ -3,12 +3,41 @@ import ./card { CardNumbers }
 import ./key { Doubts, Key, doubts_among }
 import ./message { RequestType }
 
-// A request as the old system sent it. `echoes` has the fields that a reply may borrow.
+// A request as the old system sent it. `echoes` has the fields that a reply may borrow, and
+// `other_amounts` the amounts that it may not.
 pub data Request {
   position: Size,
   message_type: RequestType,
   card_numbers: CardNumbers,
   echoes: Map<Int, List<u8>>,
+  other_amounts: Map<Int, List<u8>>,
+}
+
+// Whether this is an earlier request with the same key, sent again. The key isn't enough, since a
+// trace number can be used twice, and the codes can make two types or two terminals alike.
+fn Request.repeats(self, original: Request) -> Bool {
+  claim result == @is_copy_of(original)
+
+  @message_type == original.message_type - original.message_type % 2 + 1
+    and @card_numbers.is_same_as(original.card_numbers)
+    and @echoes == original.echoes
+    and @other_amounts == original.other_amounts
+}
+
+// Whether it's marked as a repeat of the original's type, and has its cards, echoes and amounts.
+pub spec fn Request.is_copy_of(self, original: Request) -> Bool {
+  @message_type % 2 == 1
+    and @message_type / 2 == original.message_type / 2
+    and (@card_numbers == CardNumbers {}) == (original.card_numbers == CardNumbers {})
+    and @covers(original.card_numbers)
+    and original.covers(@card_numbers)
+    and @echoes == original.echoes
+    and @other_amounts == original.other_amounts
+}
+
+// Whether these are one request and its copies.
+pub spec fn is_one_request(sent: [Request]) -> Bool {
+  sent.size > 0 and every i in 1..sent.size { sent[i].is_copy_of(sent[0]) }
 }
 
 // Whether a reply with these card numbers names no other card. Any will do if the request had none.
@@ -28,9 +57,18 @@ pub spec fn Request.covers(self, card_numbers: CardNumbers) -> Bool {
 // reply.
 pub type NoMatch = unknown | ambiguous(Size, Size) | answered(Size) | other_card(Size)
 
+// `second_original` has the position of a key's earliest request that's no copy of its first.
 // `doubts` is none until the requests have ended.
-pub type Memory { requests: Map<Key, List<Request>>, doubts: Doubts?, answered_by: Map<Key, Size> }
+pub type Memory {
+  requests: Map<Key, List<Request>>,
+  second_original: Map<Key, Size>,
+  doubts: Doubts?,
+  answered_by: Map<Key, Size>,
+}
   claim every _, sent in @requests { sent.size > 0 }
+  claim every key: Key {
+    @second_original.has(key) == (@requests.get(key) is some(sent) and not is_one_request(sent))
+  }
   claim if @doubts is some(doubts) {
     every key, _ in @requests { doubts.has(key) == has_rival(@requests, key) }
   }
@@ -44,7 +82,7 @@ pub fn Memory.new() -> Memory {
     result.sent_with(key).size == 0 and not result.is_answered(key)
   }
 
-  Memory { requests: Map(), doubts: none, answered_by: Map() }
+  Memory { requests: Map(), second_original: Map(), doubts: none, answered_by: Map() }
 }
 
 pub spec fn Memory.sent_with(self, key: Key) -> [Request] { @requests.get(key) else [] }
@@ -60,7 +98,7 @@ pub spec fn Memory.is_answered(self, key: Key) -> Bool { @answered_by.has(key) }
 
 pub spec fn Memory.has_answer_to(self, position: Int) -> Bool {
   any key: Key {
-    @is_answered(key) and @sent_with(key) is [request, ..] and request.position == position
+    @is_answered(key) and any request in @sent_with(key) { request.position == position }
   }
 }
 
@@ -89,7 +127,12 @@ pub fn Memory.remember(edit self, key: Key, take request: Request) {
   claim adds_request(old self, self, key, old request)
 
   @doubts = none
-  @requests.get_or_insert(key, []).push(request)
+  edit sent = @requests.get_or_insert(key, [])
+  if sent is [first, ..] and not request.repeats(first) and not @second_original.has(key) {
+    @second_original[key] = request.position
+  }
+
+  sent.push(request)
 }
 
 // This has to come between the last `remember` and the first `find`.
@@ -101,10 +144,10 @@ pub fn Memory.end_requests(edit self) {
   @doubts = doubts_among(keys)
 }
 
-// Returns the request that a reply with this key and these cards may borrow from.
+// Returns the original that a reply with this key and these cards may borrow from.
 pub fn Memory.find(self, key: Key, card_numbers: CardNumbers) -> read Request {
   claim if succeeds {
-    @sent_with(key).size == 1 and identical(result, @sent_with(key)[0])
+    is_one_request(@sent_with(key)) and identical(result, @sent_with(key)[0])
   }
 
   // A reply that could answer two requests borrows from neither.
@@ -122,33 +165,35 @@ pub fn Memory.find(self, key: Key, card_numbers: CardNumbers) -> read Request {
   }
 
   // Nothing else stops a reply.
-  claim if @sent_with(key) is [only]
+  claim if is_one_request(@sent_with(key))
       and @is_certain(key)
       and not @answered_by.has(key)
-      and only.covers(card_numbers) {
+      and @sent_with(key)[0].covers(card_numbers) {
     succeeds
   }
 
-  candidates = @requests.get(key) else fail NoMatch.unknown
+  copies = @requests.get(key) else fail NoMatch.unknown
   doubts = @doubts else panic("a reply is only looked up once the requests have ended")
   if doubts.get(key) is some(fitting) {
-    positions =
-      fitting.flat_map(one => @requests[one].first_items(2).map(sent => sent.position)).sorted()
+    positions = fitting.flat_map(one => @first_originals(one)).sorted()
     fail NoMatch.ambiguous(positions[0], positions[1])
   }
 
-  if candidates.size > 1 {
-    fail NoMatch.ambiguous(candidates[0].position, candidates[1].position)
-  }
-
+  request = copies[0]
+  if @second_original.get(key) is some(second) { fail NoMatch.ambiguous(request.position, second) }
   if @answered_by.get(key) is some(reply) { fail NoMatch.answered(reply) }
 
-  request = candidates[0]
   if names_other_card(card_numbers, request.card_numbers) {
     fail NoMatch.other_card(request.position)
   }
 
   request
+}
+
+// Returns the positions of the key's first request, and of the next that's no copy of it.
+fn Memory.first_originals(self, key: Key) -> List<Size> {
+  first = @requests[key][0].position
+  if @second_original.get(key) is some(second) { [first, second] } else { [first] }
 }
 
 fn names_other_card(reply: CardNumbers, request: CardNumbers) -> Bool {
@@ -178,11 +223,24 @@ pub fn Memory.answered_positions(self) -> Set<Size> {
   for key, sent in @requests {
     invariant every position in positions { @has_answer_to(position) }
     invariant every done, those in @requests {
-      if not _rest.has(done) and @is_answered(done) { positions.has(those[0].position) }
+      if not _rest.has(done) and @is_answered(done) {
+        every request in those { positions.has(request.position) }
+      }
     }
 
-    if @answered_by.has(key) { positions.add(sent[0].position) }
+    if not @answered_by.has(key) { continue }
+    for request in sent { positions.add(request.position) }
   }
 
   positions
+}
+
+// Counts the copies that were answered without a reply of their own.
+pub fn Memory.spare_copies(self) -> Size {
+  var spare = 0
+  for key, sent in @requests {
+    if sent.size > 1 and @answered_by.has(key) { spare += sent.size - 1 }
+  }
+
+  spare
 }

@@ -7,7 +7,12 @@ const no_card = CardNumbers {}
 fn card(number: Str) -> CardNumbers { CardNumbers { in_field: copy number.bytes } }
 
 fn request(position: Size, card_number: Str) -> Request {
-  Request { position, message_type: 200, card_numbers: card(card_number), echoes: Map() }
+  card_numbers = card(card_number)
+  Request { position, message_type: 200, card_numbers, echoes: Map(), other_amounts: Map() }
+}
+
+fn repeat(position: Size, card_number: Str) -> Request {
+  Request { ..request(position, card_number), message_type: 201 }
 }
 
 fn memory_of_two() -> Memory {
@@ -44,6 +49,18 @@ test "a doubt names the earliest two, and needs a request with just the reply's 
   memory.remember(key("01"), request(3, "42"))
   memory.end_requests()
   expect memory.find(key("01"), card("42")) fails NoMatch.ambiguous(1, 2)
+}
+
+test "a doubt names originals, and never their repeats" {
+  with_acquirer = Key { ..key("01"), values: [copy "01".bytes, copy "7".bytes] }
+  other_key = each(key("01"), with_acquirer)
+  var memory = Memory()
+  memory.remember(key("01"), request(1, "41"))
+  memory.remember(key("01"), repeat(2, "41"))
+  memory.remember(other_key, request(3, "42"))
+  memory.remember(other_key, repeat(4, "42"))
+  memory.end_requests()
+  expect memory.find(key("01"), no_card) fails NoMatch.ambiguous(1, 3)
 }
 
 test "a reply about another card borrows nothing" {

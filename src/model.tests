@@ -213,8 +213,15 @@ fn heading(stream: Str, position: Int, letter: Letter, table: Table) -> Text {
   "{name}, card {shown.pad_start(number.size, '*')})"
 }
 
-// A request that was written, and the position of the reply that has answered it.
-pub data Sent { position: Int, in_old: Letter, in_new: Letter, answered_by: Int? = none }
+// A request that was written. `original` is the position of the one that it's a copy of, or else
+// its own. An original has the position of the reply that has answered it.
+pub data Sent {
+  position: Int,
+  original: Int,
+  in_old: Letter,
+  in_new: Letter,
+  answered_by: Int? = none,
+}
 
 // The streams are in hex.
 pub data Model {
@@ -241,6 +248,19 @@ fn Model.in_new(self, request: Letter) -> Letter {
   translated(Letter { ..request, message_type }, @old_table, @new_table, @codes, "requests")
 }
 
+fn Model.originals(self) -> List<Sent> { @sent.filter(sent => sent.original == sent.position) }
+
+fn Model.is_repeat_of(self, earlier: Sent, in_old: Letter, in_new: Letter) -> Bool {
+  compared =
+    @old_table.rows.filter(row => row.role is not :ordinary or row.kind is :amount | :signed_amount)
+  in_card_fields = [in_old, earlier.in_old].filter_map(one => card_in(one, @old_table, :card))
+  in_old.message_type == (earlier.in_old.message_type | 1)
+    and in_new.message_type / 2 == earlier.in_new.message_type / 2
+    and compared.all(row => in_old.contents.get(row.name) == earlier.in_old.contents.get(row.name))
+    and Set.of(card_numbers(in_old, @old_table)) == Set.of(card_numbers(earlier.in_old, @old_table))
+    and Set.of(in_card_fields).size < 2
+}
+
 pub fn Model.request(edit self, position: Int, request: Letter) {
   name = heading("request", position, request, @old_table)
   in_new = @in_new(request) catch refused {
@@ -248,7 +268,8 @@ pub fn Model.request(edit self, position: Int, request: Letter) {
     return
   }
 
-  @sent.push(Sent { position, in_old: request, in_new })
+  repeated = @originals().first_where(earlier => @is_repeat_of(earlier, request, in_new))
+  @sent.push(Sent { position, original: repeated?.position else position, in_old: request, in_new })
   @requests.add(@new_table.line(in_new))
   for row in @old_table.rows_in(request).filter(row => not in_new.contents.has(row.name)) {
     @report.add(
@@ -261,14 +282,14 @@ pub fn Model.request(edit self, position: Int, request: Letter) {
   }
 }
 
-// Returns the index in `sent` of the request that this reply answers.
+// Returns the index in `sent` of the original that this reply answers.
 fn Model.request_for(self, reply: Letter) -> Int {
   if not @has_matching_field(reply) {
     fail Refused { why: "it has none of the fields that match a reply to its request" }
   }
 
   matching = @old_table.rows_in(reply).filter(row => row.role is :matching)
-  fitting = @sent.filter(sent => {
+  fitting = @originals().filter(sent => {
     sent.in_new.message_type / 2 + 5 == reply.message_type / 2
       and matching.all(row => sent.in_new.contents.get(row.name) == reply.contents[row.name])
   })
@@ -327,7 +348,8 @@ pub fn Model.reply(edit self, position: Int, reply: Letter) {
 
 // Lists the requests that are still waiting once the replies have ended, and returns their count.
 pub fn Model.finish(edit self) -> Int {
-  waiting = @sent.filter(sent => sent.answered_by is none)
+  answered = @sent.filter(sent => sent.answered_by is not none).map(sent => sent.position)
+  waiting = @sent.filter(sent => not answered.has(sent.original))
   for sent in waiting {
     name = heading("request", sent.position, sent.in_old, @old_table)
     @report.add("{name}: unanswered: no reply was written for it\n")

@@ -5,9 +5,15 @@ import ./stream { Framing }
 
 pub data Output { bytes: List<u8> = [], written: Size = 0, refused: Size = 0 }
 
-// `unanswered` counts the written requests that are listed as having no written reply.
-pub data Rehearsal { requests: Output, replies: Output?, unanswered: Size, report: Text }
-  where replies is none or replies?.written == requests.written - unanswered
+// `unanswered` counts the written requests that are listed as having no written reply, and
+// `spare_copies` those that were answered without a reply of their own.
+pub data Rehearsal {
+  requests: Output,
+  replies: Output? = none,
+  unanswered: Size = 0,
+  spare_copies: Size = 0,
+  report: Text,
+} where replies is none or replies?.written == requests.written - unanswered - spare_copies
 
 // There are no `replies` in a first run, whose requests have yet to reach the new system.
 pub fn rehearse(
@@ -26,7 +32,7 @@ pub fn rehearse(
     if replies is not none { written.push(heading) }
   })
 
-  input = replies else return Rehearsal { requests: sent, replies: none, unanswered: 0, report }
+  input = replies else return Rehearsal { requests: sent, report }
 
   bridge.end_requests()
   returned = cross_all(edit bridge, :reply, framing, input, edit report, _ => {})
@@ -35,7 +41,8 @@ pub fn rehearse(
     report.add("{heading}: unanswered: no reply was written for it\n")
   }
 
-  Rehearsal { requests: sent, replies: returned, unanswered: unanswered.size, report }
+  spare_copies = bridge.spare_copies()
+  Rehearsal { requests: sent, replies: returned, unanswered: unanswered.size, spare_copies, report }
 }
 
 fn cross_all(
