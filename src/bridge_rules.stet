@@ -51,9 +51,9 @@ spec fn is_sent_as(
     }
 }
 
-// Whether the reply could answer just one request and its copies, which have its key and are now
-// answered for the first time, `bytes` have the fields of the reply and the original, and the
-// reply's losses and changes are listed.
+// Whether the reply could answer just one request and its copies, which have its key and had room
+// for one more reply, `bytes` have the fields of the reply and the original, and the reply's losses
+// and changes are listed.
 spec fn is_returned(
   before: Bridge,
   after: Bridge,
@@ -97,15 +97,15 @@ spec fn Bridge.can_send(self, request: Message) -> Bool {
   (@types.is_empty() or @types.has(request.message_type)) and @forward.can_cross(request)
 }
 
-// Whether the reply has just one request, which is unanswered and isn't about another card, and
-// each of its fields is an echo or can cross.
+// Whether the reply has just one request, which has fewer replies than copies and isn't about
+// another card, and each of its fields is an echo or can cross.
 spec fn Bridge.awaits(self, reply: Message, card_numbers: CardNumbers) -> Bool {
   @has_key(reply) and any key: Key {
     @is_key_of(reply, key)
       and @memory.sent_with(key) is [request, ..]
       and memory.is_one_request(@memory.sent_with(key))
       and @memory.is_certain(key)
-      and not @memory.is_answered(key)
+      and @memory.has_room(key)
       and request.covers(card_numbers)
       and every number, content in reply.fields {
         @is_echo_of(request, number, content) or @backward.lets_through(number, content)

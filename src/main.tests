@@ -761,3 +761,87 @@ test "a repeat needs its own row, and stays separate if that has another reply" 
       == full_reply("0210", first_sale) + full_reply("0430", other_sale)
   })
 }
+
+test "each copy may get a reply, whatever its MAC, and a line names the original" with scenarios {
+  sent = [
+    line("0200", "5020000000800001", "{first_sale}CASA01  MACMAC01"),
+    request_of("0200", second_sale),
+    line("0201", "5020000000800001", "{first_sale}CASA01  MACMAC02"),
+    line("0201", "5020000000800001", "{first_sale}CASA01  MACMAC03"),
+  ]
+  answers = [
+    line("0210", "1020000002800000", "000000000001000000000110CASA01  "),
+    bare_reply("0210", second_sale),
+    bare_reply("0210", first_sale, "94"),
+    bare_reply("0211", first_sale, "94"),
+  ]
+  report = """
+    reply 1 (0210): changed: field 4 (amount) isn't what request 1 had
+    requests: 4 written, 0 refused
+    replies: 4 written, 0 refused
+    unanswered requests: 0
+    """
+  with_repeats("", () => {
+    expect_coded_report(sent, answers, 0, report)
+    expect read_file("out/replies.hex")
+      == full_reply("0210", "{first_card}000000010000000001", "10")
+        + full_reply("0210", second_sale)
+        + full_reply("0210", first_sale, "94")
+        + full_reply("0211", first_sale, "94")
+  })
+}
+
+test "a reply is refused once each copy has one" with scenarios {
+  sent = [request_of("0420", first_sale), request_of("0421", first_sale)]
+  report = """
+    reply 3 (0430): refused: reply 1 has already answered its request
+    requests: 2 written, 0 refused
+    replies: 2 written, 1 refused
+    unanswered requests: 0
+    """
+  with_repeats("", () => {
+    expect_coded_report(sent, List.filled(3, bare_reply("0430", first_sale)), 1, report)
+    expect read_file("out/replies.hex") == full_reply("0430", first_sale).repeat(2)
+  })
+}
+
+test "the first written repeat takes the place of a missing or refused original" with scenarios {
+  sent = [
+    request_of("0421", first_sale),
+    request_of("0421", first_sale),
+    line("0220", "5020000000A00000", "{second_sale}CASA01  31GRAND BAZAR DE LA MEDINA DE FES"),
+    request_of("0221", second_sale),
+  ]
+  answers = [
+    bare_reply("0430", first_sale),
+    bare_reply("0230", second_sale),
+    bare_reply("0230", second_sale),
+  ]
+  report = """
+    request 3 (0220, card ************3219): refused: field 43 (merchant name) is too long: its length is 31, and there's room for 25
+    reply 3 (0230): refused: reply 2 has already answered its request
+    requests: 3 written, 1 refused
+    replies: 2 written, 1 refused
+    unanswered requests: 0
+    """
+  with_repeats("", () => {
+    expect_coded_report(sent, answers, 1, report)
+    expect read_file("out/replies.hex")
+      == full_reply("0430", first_sale) + full_reply("0230", second_sale)
+  })
+}
+
+test "the old type marks a repeat, even if it's sent with its original's" with scenarios {
+  sent = [
+    request_of("0420", first_sale),
+    request_of("0421", first_sale),
+    request_of("0420", second_sale),
+    request_of("0421", second_sale),
+  ]
+  sales = [second_sale, first_sale, first_sale]
+  report = "requests: 4 written, 0 refused\nreplies: 3 written, 0 refused\nunanswered requests: 0"
+  with_repeats("type,0420,1420,\ntype,0421,1420,", () => {
+    expect_coded_report(sent, sales.map(sale => bare_reply("1430", sale)), 0, report)
+    expect read_file("out/replies.hex") == sales.map(sale => full_reply("0430", sale)).join("")
+  })
+}

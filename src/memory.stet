@@ -57,17 +57,24 @@ pub spec fn Request.covers(self, card_numbers: CardNumbers) -> Bool {
 // reply.
 pub type NoMatch = unknown | ambiguous(Size, Size) | answered(Size) | other_card(Size)
 
+// The replies that were written for a request and its copies. `first` is the earliest's position.
+data Answers { first: Size, count: Size }
+
 // `second_original` has the position of a key's earliest request that's no copy of its first.
 // `doubts` is none until the requests have ended.
 pub type Memory {
   requests: Map<Key, List<Request>>,
   second_original: Map<Key, Size>,
   doubts: Doubts?,
-  answered_by: Map<Key, Size>,
+  answers: Map<Key, Answers>,
 }
   claim every _, sent in @requests { sent.size > 0 }
   claim every key: Key {
     @second_original.has(key) == (@requests.get(key) is some(sent) and not is_one_request(sent))
+  }
+  // A request and its repeats never get more replies than there are copies.
+  claim every key, written in @answers {
+    @requests.get(key) is some(sent) and 1 <= written.count <= sent.size
   }
   claim if @doubts is some(doubts) {
     every key, _ in @requests { doubts.has(key) == has_rival(@requests, key) }
@@ -82,7 +89,7 @@ pub fn Memory.new() -> Memory {
     result.sent_with(key).size == 0 and not result.is_answered(key)
   }
 
-  Memory { requests: Map(), second_original: Map(), doubts: none, answered_by: Map() }
+  Memory { requests: Map(), second_original: Map(), doubts: none, answers: Map() }
 }
 
 pub spec fn Memory.sent_with(self, key: Key) -> [Request] { @requests.get(key) else [] }
@@ -94,7 +101,12 @@ pub spec fn Memory.is_certain(self, key: Key) -> Bool {
   }
 }
 
-pub spec fn Memory.is_answered(self, key: Key) -> Bool { @answered_by.has(key) }
+pub spec fn Memory.reply_count(self, key: Key) -> Int { @answers.get(key)?.count else 0 }
+
+pub spec fn Memory.is_answered(self, key: Key) -> Bool { @reply_count(key) > 0 }
+
+// Whether the key has fewer written replies than written requests.
+pub spec fn Memory.has_room(self, key: Key) -> Bool { @reply_count(key) < @sent_with(key).size }
 
 pub spec fn Memory.has_answer_to(self, position: Int) -> Bool {
   any key: Key {
@@ -108,18 +120,19 @@ pub spec fn adds_request(before: Memory, after: Memory, key: Key, request: Reque
     and (every other: Key {
       other == key or identical(after.sent_with(other), before.sent_with(other))
     })
-    and identical(after.answered_by, before.answered_by)
+    and identical(after.answers, before.answers)
 }
 
-// Whether `after` is `before` with this key answered for the first time, and no other change.
+// Whether `after` is `before` with one more reply to this key, which had room for it, and no other
+// change.
 pub spec fn marks_answered(before: Memory, after: Memory, key: Key) -> Bool {
-  not before.is_answered(key) and identical(after.requests, before.requests) and every other: Key {
-    after.is_answered(other) == (other == key or before.is_answered(other))
+  before.has_room(key) and identical(after.requests, before.requests) and every other: Key {
+    after.reply_count(other) == before.reply_count(other) + (if other == key { 1 } else { 0 })
   }
 }
 
 pub spec fn has_same_traffic(before: Memory, after: Memory) -> Bool {
-  identical(after.requests, before.requests) and identical(after.answered_by, before.answered_by)
+  identical(after.requests, before.requests) and identical(after.answers, before.answers)
 }
 
 pub fn Memory.remember(edit self, key: Key, take request: Request) {
@@ -153,9 +166,9 @@ pub fn Memory.find(self, key: Key, card_numbers: CardNumbers) -> read Request {
   // A reply that could answer two requests borrows from neither.
   claim if succeeds { @is_certain(key) }
 
-  // One cardholder's fields never go into another's reply, and no request is answered twice.
+  // One cardholder's fields never go into another's reply, and no copy gets two replies.
   claim if succeeds { result.covers(card_numbers) }
-  claim if @answered_by.has(key) { fails }
+  claim if not @has_room(key) { fails }
 
   // The old system never gets back another number in the card field than the one that it sent.
   claim if succeeds
@@ -167,7 +180,7 @@ pub fn Memory.find(self, key: Key, card_numbers: CardNumbers) -> read Request {
   // Nothing else stops a reply.
   claim if is_one_request(@sent_with(key))
       and @is_certain(key)
-      and not @answered_by.has(key)
+      and @has_room(key)
       and @sent_with(key)[0].covers(card_numbers) {
     succeeds
   }
@@ -181,7 +194,9 @@ pub fn Memory.find(self, key: Key, card_numbers: CardNumbers) -> read Request {
 
   request = copies[0]
   if @second_original.get(key) is some(second) { fail NoMatch.ambiguous(request.position, second) }
-  if @answered_by.get(key) is some(reply) { fail NoMatch.answered(reply) }
+  if @answers.get(key) is some(written) and written.count == copies.size {
+    fail NoMatch.answered(written.first)
+  }
 
   if names_other_card(card_numbers, request.card_numbers) {
     fail NoMatch.other_card(request.position)
@@ -210,10 +225,10 @@ fn is_foreign(number: List<u8>?, request: CardNumbers) -> Bool {
 }
 
 pub fn Memory.mark_answered(edit self, key: Key, reply_position: Size) {
-  claim @answered_by.has(key) and identical(@requests, old @requests)
-  claim if not (old self).is_answered(key) { marks_answered(old self, self, key) }
+  proved require @has_room(key)
+  claim marks_answered(old self, self, key)
 
-  @answered_by[key] = reply_position
+  @answers.get_or_insert(key, Answers { first: reply_position, count: 0 }).count += 1
 }
 
 pub fn Memory.answered_positions(self) -> Set<Size> {
@@ -228,7 +243,7 @@ pub fn Memory.answered_positions(self) -> Set<Size> {
       }
     }
 
-    if not @answered_by.has(key) { continue }
+    if not @answers.has(key) { continue }
     for request in sent { positions.add(request.position) }
   }
 
@@ -239,7 +254,7 @@ pub fn Memory.answered_positions(self) -> Set<Size> {
 pub fn Memory.spare_copies(self) -> Size {
   var spare = 0
   for key, sent in @requests {
-    if sent.size > 1 and @answered_by.has(key) { spare += sent.size - 1 }
+    if sent.size > 1 and @answers.get(key) is some(written) { spare += sent.size - written.count }
   }
 
   spare

@@ -73,3 +73,16 @@ test "a request is answered once" {
   expect memory.find(key("01"), no_card) fails NoMatch.answered(7)
   expect memory.find(key("02"), no_card).position == 2
 }
+
+test "each copy makes room for a reply, and one too many is told of the first" {
+  var memory = memory_of_two()
+  memory.remember(key("01"), repeat(3, "41"))
+  memory.end_requests()
+  for position in [7, 8] {
+    expect memory.find(key("01"), card("42")) fails NoMatch.other_card(1)
+    expect memory.find(key("01"), no_card).position == 1
+    memory.mark_answered(key("01"), position)
+  }
+
+  expect memory.find(key("01"), no_card) fails NoMatch.answered(7)
+}

@@ -214,13 +214,13 @@ fn heading(stream: Str, position: Int, letter: Letter, table: Table) -> Text {
 }
 
 // A request that was written. `original` is the position of the one that it's a copy of, or else
-// its own. An original has the position of the reply that has answered it.
+// its own. An original has the positions of the replies that were written for it and its copies.
 pub data Sent {
   position: Int,
   original: Int,
   in_old: Letter,
   in_new: Letter,
-  answered_by: Int? = none,
+  answered_by: List<Int> = [],
 }
 
 // The streams are in hex.
@@ -300,8 +300,8 @@ fn Model.request_for(self, reply: Letter) -> Int {
     fail Refused { why: "it matches both request {first.position} and request {second.position}" }
   }
 
-  if sent.answered_by is some(earlier) {
-    fail Refused { why: "reply {earlier} has already answered its request" }
+  if sent.answered_by.size >= @sent.count(other => other.original == sent.position) {
+    fail Refused { why: "reply {sent.answered_by[0]} has already answered its request" }
   }
 
   asked = Set.of(card_numbers(sent.in_old, @old_table))
@@ -330,7 +330,7 @@ fn Model.answer(edit self, position: Int, reply: Letter, name: Str) {
   var in_old = translated(own, @new_table, @old_table, @codes, "replies")
   in_old.message_type = (sent.in_old.message_type / 2 + 5) * 2 + reply.message_type % 2
   for field_name, content in restored { in_old.contents[field_name] = content }
-  sent.answered_by = position
+  sent.answered_by.push(position)
   @replies.add(@old_table.line(in_old))
   for row in @new_table.rows_in(reply).filter(row => @old_table.row(row.name) is none) {
     @report.add("{name}: dropped: {label(row)} isn't in the other table\n")
@@ -348,7 +348,7 @@ pub fn Model.reply(edit self, position: Int, reply: Letter) {
 
 // Lists the requests that are still waiting once the replies have ended, and returns their count.
 pub fn Model.finish(edit self) -> Int {
-  answered = @sent.filter(sent => sent.answered_by is not none).map(sent => sent.position)
+  answered = @sent.filter(sent => sent.answered_by.size > 0).map(sent => sent.position)
   waiting = @sent.filter(sent => not answered.has(sent.original))
   for sent in waiting {
     name = heading("request", sent.position, sent.in_old, @old_table)
