@@ -89,6 +89,70 @@ pub fn lookalikes(seed: u64) -> Traffic {
   Traffic { old_table: table, new_table: table, requests, replies }
 }
 
+// Traffic in which most requests send an earlier one again, with a fresh MAC and now and then
+// another change. Some are refused for their shop, and the codes may make others alike.
+pub fn repeats(seed: u64) -> Traffic {
+  var rng = random.new(seed)
+  var rows: List<Field> = [
+    Field { number: 2, name: "card", kind: :card, length: 16, prefix: :ll },
+    Field { number: 4, name: "amount", kind: :amount, length: 1 },
+    Field { number: 35, name: "track", kind: :track, length: 19, prefix: :ll },
+    Field { number: 60, name: "branch", kind: :text, length: 1 },
+  ]
+  for edit row in rows { row.role = pick(edit rng, [Role.ordinary, :echo]) }
+  rows += [
+    Field { number: 11, name: "trace", kind: :digits, length: 1, role: :matching },
+    Field { number: 41, name: "terminal", kind: :digits, length: 1, role: :matching },
+    Field { number: 64, name: "MAC", kind: :binary, length: 2 },
+  ]
+  shop = Field { number: 43, name: "shop", kind: :text, length: 4, prefix: :ll }
+  old_table = table_of(edit rng, rows + [shop])
+  new_table = table_of(edit rng, rows + [Field { ..shop, length: 3 }])
+
+  var requests = List<Letter>()
+  for _ in 0..rng.between(1, 12) {
+    var letter = Letter { message_type: 0, contents: Map() }
+    if rng.chance(0.75) and rng.choice(requests) is some(earlier) {
+      letter = earlier
+      letter.message_type |= pick(edit rng, [0, 1, 1, 1])
+      if rng.chance(0.1) { letter.message_type = pick(edit rng, [401, 421]) }
+      redraw(edit rng, edit letter, old_table, row => if row.name == "MAC" { 1.0 } else { 0.08 })
+    } else {
+      letter.message_type = pick(edit rng, [400, 420, 420, 421])
+      redraw(edit rng, edit letter, old_table, _ => 1.0)
+    }
+
+    requests.push(letter)
+  }
+
+  codes = merging_codes(edit rng)
+  var replies = List<Letter>()
+  for _ in 0..2 * requests.size {
+    replies.push(reply(edit rng, old_table, new_table, codes, pick(edit rng, requests)))
+  }
+
+  Traffic { old_table, new_table, requests, replies, codes }
+}
+
+// May send several types, or several terminals, as one.
+fn merging_codes(edit rng: Rng) -> List<CodeRow> {
+  var codes = List<CodeRow>()
+  if rng.chance(0.5) {
+    for in_old in ["0400", "0401", "0420", "0421"] {
+      in_new = pick(edit rng, ["1420", "1420", "1421", "1220"])
+      codes.push(CodeRow { name: "type", in_old, in_new, way: "" })
+    }
+  }
+
+  if rng.chance(0.5) {
+    for in_old in ["0", "1", "9"] {
+      codes.push(CodeRow { name: "terminal", in_old, in_new: "1", way: "requests" })
+    }
+  }
+
+  codes
+}
+
 pub fn csv(table: Table) -> Text {
   var text = "field,name,kind,length,prefix,packing,padding,role\n"
   text.add("0,type,digits,4,,{table.type_packing},,\n1,bitmap,binary,8,,{table.bitmap_packing},,\n")

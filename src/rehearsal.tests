@@ -189,6 +189,18 @@ test "matches the model whichever matching fields are left out" (seed: u64) {
   _ = compare_with_model(invented.lookalikes(seed))
 }
 
+test "matches the model however requests are repeated" (seed: u64) {
+  _ = compare_with_model(invented.repeats(seed))
+}
+
+test "invented repeats meet every rule of the model" {
+  var reports = ""
+  for seed in 0..500 { reports.add(compare_with_model(invented.repeats(u64(seed)))) }
+  for words in ["too long", "changed", "both", "already", "another card", "unanswered"] {
+    expect reports.contains(words)
+  }
+}
+
 test "invented traffic meets every rule of the model" {
   var reports = ""
   for seed in 0..1000 { reports.add(compare_with_model(invented.traffic(u64(seed)))) }

@@ -62,6 +62,26 @@ rehearse 1 --requests requests.hex --replies replies.hex --out doubtful
 awk 'NR % 2 == 1' expected.hex | cmp - doubtful/replies.hex
 test "$(grep -c 'refused: it matches both request 1 and request 2$' doubtful/report.txt)" = 100000
 
+# Every purchase is repeated at the end of the day, and answered three times.
+make_traffic 1
+sed 's/^0200/0201/' requests.hex | cat requests.hex - > repeated.hex
+cat replies.hex replies.hex replies.hex > thrice.hex
+rehearse 1 --requests repeated.hex --replies thrice.hex --out repeated
+cat expected.hex expected.hex | cmp - repeated/replies.hex
+test "$(grep -c 'has already answered its request$' repeated/report.txt)" = 200000
+
+# One purchase is sent 200,000 times, and each copy is answered.
+awk 'NR == 1 { print; repeat = "0201" substr($0, 5) } NR > 1 { print repeat }' requests.hex > one.hex
+awk '{ last = $0 } END { for (i = 0; i < NR; i++) print last }' replies.hex > its-replies.hex
+rehearse 0 --requests one.hex --replies its-replies.hex --out copies
+test "$(grep -cxF "$(tail -n 1 expected.hex)" copies/replies.hex)" = 200000
+
+# Repeats with one trace number and 200,000 cards are no copies of each other.
+make_traffic 0
+sed 's/^0200/0201/' requests.hex > strangers.hex
+rehearse 1 --requests strangers.hex --replies replies.hex --out strangers
+test "$(grep -c 'refused: it matches both request 1 and request 2$' strangers/report.txt)" = 200000
+
 # The example of a code table, as README.md gives it.
 new_table=$example/coded/new.csv
 rehearse 1 --codes "$example/coded/codes.csv" \
