@@ -271,6 +271,26 @@ pub proof fn keys_fit(
       })
 }
 
+// A request for another sum never passes for a copy, whatever role the table gives its amounts.
+pub proof fn copies_have_same_amounts(
+  old_dialect: Dialect,
+  first: Message,
+  second: Message,
+  original: Request,
+  repeat: Request,
+) {
+  require are_echoes_of(old_dialect, first, original.echoes)
+  require are_echoes_of(old_dialect, second, repeat.echoes)
+  require are_other_amounts_of(old_dialect, first, original.other_amounts)
+  require are_other_amounts_of(old_dialect, second, repeat.other_amounts)
+  require repeat.is_copy_of(original)
+  claim every number, field in old_dialect.fields {
+    if field.kind is :amount | :signed_amount {
+      first.fields.get(number) == second.fields.get(number)
+    }
+  }
+}
+
 proof fn translation_keeps_amounts(way: Route, request: Message, sent: Message, remarks: [Remark]) {
   require way.is_translation(request, sent), lists_losses(way, request, remarks)
   claim keeps_amounts(way, request, sent)

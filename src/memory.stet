@@ -166,6 +166,21 @@ pub fn Memory.find(self, key: Key, card_numbers: CardNumbers) -> read Request {
   // A reply that could answer two requests borrows from neither.
   claim if succeeds { @is_certain(key) }
 
+  // Whichever copy it was meant for, the old system gets that copy's own fields and type of reply,
+  // and hears of no other card.
+  claim if succeeds {
+    every sent in @sent_with(key) {
+      sent.echoes == result.echoes
+        and sent.message_type / 2 == result.message_type / 2
+        and sent.covers(card_numbers)
+    }
+  }
+
+  // Where nothing is marked as a repeat, a reply needs exactly one request, with no reply yet.
+  claim if succeeds and every sent in @sent_with(key) { sent.message_type % 2 == 0 } {
+    @sent_with(key).size == 1 and not @is_answered(key)
+  }
+
   // One cardholder's fields never go into another's reply, and no copy gets two replies.
   claim if succeeds { result.covers(card_numbers) }
   claim if not @has_room(key) { fails }
@@ -243,11 +258,19 @@ pub fn Memory.answered_positions(self) -> Set<Size> {
       }
     }
 
-    if not @answers.has(key) { continue }
-    for request in sent { positions.add(request.position) }
+    if @answers.has(key) { add_positions(edit positions, sent) }
   }
 
   positions
+}
+
+fn add_positions(edit positions: Set<Size>, sent: [Request]) {
+  claim every position: Size {
+    positions.has(position)
+      == ((old positions).has(position) or any request in sent { request.position == position })
+  }
+
+  for request in sent { positions.add(request.position) }
 }
 
 // Counts the copies that were answered without a reply of their own.
