@@ -25,13 +25,13 @@ If the new system hasn't replied yet, leave out `--replies`. Send it the transla
 | dropped | It was written without a field that the other table doesn't have. |
 | held | The same, but the request's reply will regain the field. |
 | changed | An echoed field came back with another value than its request had, and that value was kept. |
-| unanswered | The request was written, and no reply was written for it. These come last, and only with `--replies`. |
+| unanswered | The request was written, and no reply was written for it or any of its copies. These come last, and only with `--replies`. |
 
 The report shows the last four digits of a card number and a short code that has no translation, and no other field's value. The streams hold card numbers in full, so only you can read the folder.
 
 The exit code is 0 if all went well, 1 if any message was refused or any request is listed as unanswered, 2 if an option, a table or a file couldn't be used, and 3 if the folder couldn't be saved, in which case the error begins with its path.
 
-All the traffic is held in memory. A million short purchases and their replies, half with an acquirer, took 5 seconds and 1.1 GB. 200,000 pairs with 50,000 rows of renumbered terminals took one second.
+All the traffic is held in memory. A million short purchases and their replies, half with an acquirer, took 5 seconds and 1.2 GB. 200,000 pairs with 50,000 rows of renumbered terminals took one second.
 
 ## Streams
 
@@ -55,6 +55,16 @@ A table is a CSV file with a row for each field, as in [example/old.csv](example
 A reply answers the request that has the corresponding type, such as 0200 for 0210, and the same values in all the `matching` fields, as the new system sees them. It's refused if another request of that type agrees in every matching field that the reply has.
 
 That sets a limit. If two requests differ only in that the first lacks a matching field, such as the acquirer, **the first can't be answered,** since a reply without the field could be either's. A reply with it still answers the second.
+
+## Repeats
+
+When the old system hears nothing in time, it sends a request again with an odd last digit in its type: 0421 after 0420, or 0201 after 0200. Such a repeat counts as a copy of the earlier written request that it repeats. If that one is missing or was refused, the first written repeat takes its place.
+
+- **Every copy is written and counted,** like any request.
+- **One written reply answers all the copies.** With none, each is listed as unanswered.
+- **Each copy may get a reply,** counting the original. Any more are refused as already answered. A reply borrows from the original, and its lines in the report name the original.
+- **A copy has its original's echoed and matching fields, amounts and cards.** Other `ordinary` fields may differ, so give that role to the MAC. A repeat that differs in more is a request of its own, and a reply that fits both is refused.
+- **The old type says whether it's a repeat,** whatever the code table sends it as. But if that type has another reply than its original's, the two stay separate.
 
 ## Codes
 
@@ -109,30 +119,35 @@ The proofs follow one message at a time, from the bytes of its frame to the byte
 **Messages**
 - A field goes to the field of the same name and to no other. A field with no such place gets a remark for the report, and is never an amount.
 - A field or a message that's written reads back as the same, in every packing and with every prefix. What's written is laid out as [src/wire.stet](src/wire.stet) says. No bytes can crash the reading of a message.
-- A message crosses if it can be read, is in its own stream, fits the other table, has the rows that it needs and, as a reply, has its one request waiting and could answer no other. A reply's type needs no row, and a field that comes back as it was sent needn't fit or have one. The only exception is that it's too large for a frame.
+- A message crosses if it can be read, is in its own stream, fits the other table, has the rows that it needs and, as a reply, has its one request, with fewer replies than copies, and could answer no other. A reply's type needs no row, and a field that comes back as it was sent needn't fit or have one. The only exception is that it's too large for a frame.
 
 **Borrowing**
-- Every written request that has a matching field is remembered, with just its own echoed and matching fields. Nothing else is remembered, nothing is forgotten, and a refused message changes nothing.
-- A reply is written only if exactly one remembered request has the corresponding type and the same matching fields in the new dialect, hasn't been answered, and named either no card or every card that the reply names. A matching field that both lack counts as the same. No request crosses after a reply.
-- Nor is it written if another remembered request of that type agrees in every matching field that the reply has, or if it and its request have different numbers in the card field.
+- Every written request that has a matching field is remembered, with just its own echoed and matching fields to lend. Nothing else is remembered, nothing is forgotten, and a refused message changes nothing.
+- A reply is written only if exactly one remembered request, apart from its copies, has the corresponding type and the same matching fields in the new dialect, and it named either no card or every card that the reply names. A matching field that both lack counts as the same. No request crosses after a reply.
+- Nor is it written if another remembered request of that type, which isn't a copy, agrees in every matching field that the reply has, or if it and its request have different numbers in the card field.
 - Each field of a written reply is its own or comes from that request, and it has every field that the request lends. The request's field replaces the reply's only if it came back as it was sent.
 - A field gets the remark `changed` just if the request lends it, and the old system gets back something other than it sent.
 
+**Repeats**
+- A later request that the same reply would answer counts as a copy of the first just if its old type is a repeat of the first's, and it has the same echoed and matching fields, amounts and cards. So a reply gets the same fields and type whichever copy it was meant for.
+- A request and its repeats never get more written replies than there are written copies. Where no request is marked as a repeat, a reply needs exactly one request, which has no reply yet.
+- A repeat is translated by the same rules as any other request, and is never refused or left out for being a copy.
+
 **Unanswered requests**
-- A written reply marks its own request as answered, and no other. Of the requests that the bridge is asked about, it gives as unanswered just those that aren't marked, in order.
+- A written reply marks its own request and that request's copies as answered, and no other. Of the requests that the bridge is asked about, it gives as unanswered just those that aren't marked, in order.
 
 **Card numbers**
 - A masked card number shows at most its last four digits.
 
 ## What's checked as it runs
 
-A message's fields have to be in the table that it's written with, and able to hold their contents. That's checked at each write. Given replies, the written ones and the unanswered requests have to add up to the written requests, which is checked before saving. If a bug broke either rule, the run would stop with nothing saved. Apart from reading a message, the proofs don't rule out such a stop.
+A message's fields have to be in the table that it's written with, and able to hold their contents. That's checked at each write. Given replies, the written ones, the unanswered requests and the copies that were answered without a reply of their own have to add up to the written requests, which is checked before saving. If a bug broke either rule, the run would stop with nothing saved. Apart from reading a message, the proofs don't rule out such a stop.
 
 ## What's only tested
 
 - **That no whole card number reaches the report,** and finding a message's card numbers. The tests put one in every field, reach every remark, change its hidden digits, damage each byte of each request and reply, and use the wrong tables. Which untranslated codes are shown is tested too.
 - **That every message and remark reaches a stream or the report,** and the report's words. A plain model gives both streams and the whole report for invented tables, which vary in numbering, packing, prefixes, padding, roles and codes, and for traffic with repeats.
-- **That every written request is asked about and listed if it's unanswered,** the exit code, and which two requests a doubtful reply's line names. The model checks the lines, also for traffic that often leaves out matching fields.
+- **That every written request is asked about and listed if it's unanswered,** the exit code, and which requests or earlier reply a refused reply's line names. The model checks the lines, also for traffic that often leaves out matching fields, and for traffic that's mostly repeats.
 - **Which values fit where either field is padded,** apart from amounts. The proofs would let such a value be refused without need. The same model checks each refusal.
 - **Reading a table's cells, refusing tables that disagree, and splitting and joining streams.** So is what becomes of bytes that the program wouldn't write itself, such as damage or lowercase hex.
 - **Reading the code table:** that each row is filed under the right field, code and direction, and which rows are bad. The model checks both for invented rows.
