@@ -103,41 +103,46 @@ The table needs these columns, and may have others.
 
 ## What's proved
 
-The proofs follow one message at a time, from the bytes of its frame to the bytes that are written for it, in any two tables that can be read, and with any code table.
+The proofs follow one message at a time, from the bytes that are read to the bytes that are written for it, with any tables. Reading the tables, and putting each result in a stream or the report, are [only tested](#whats-only-tested).
+
+Here an amount is a field of the kind `amount` or `signed_amount`, and a card number is in a `card` or a `track`. **One that's declared as `digits` or `text` isn't protected as an amount or a card,** and a currency is a field like any other. The rules that compare cards are proved of the numbers that were found in a message. Finding them is only tested.
 
 **Values,** in fields that have no rows in the code table
 - A value that crosses differs only by the padding that each table names. It's never cut, and its new field can hold it.
-- Between unpadded fields that can be paired, every value that fits crosses exactly, leading zeros included. A value that crosses between two `digits` fields, however they're padded, can be carried back to exactly what it was.
-- Every amount in a request or a reply that crosses is in the written bytes, under the same name, worth the same and with the same sign. An amount isn't refused if a padded or variable field has room for it, counting any sign and any leading zeros that aren't padding. These rules cover the kinds `amount` and `signed_amount`, and not an amount that's declared as `text`.
+- Between unpadded fields, every value that fits crosses exactly, leading zeros included.
+- A value that crosses between two `digits` fields, however they're padded, can be carried back to exactly what it was.
+- A message that crosses keeps every amount, under the same name and with the same number and sign.
+- An amount isn't refused if a padded or variable field has room for it, counting any sign and any leading zeros that aren't padding.
 
-**Codes and types,** once the code table has been read
+**Codes and types**
 - In a field that has rows, what's written is what the value's row gives for that direction or, in a reply, what its own request had.
-- No amount, card or track has rows, so each crosses just as it would without a code table. That goes by their kinds, and doesn't cover one that's declared as `digits` or `text`.
-- If the type has rows, a request is written with the type that its row gives, which is a request's. If it has none, every type is unchanged.
-- A written reply's type answers the one that the old system sent in its request, and is a repeat's just if the reply arrived as one.
+- No code table can alter an amount or a card number.
+- If the type has rows, a request is written with the request type that its row gives. If it has none, every type is unchanged.
+- A written reply's type answers the request that the old system sent. It's marked as a repeat just if it arrived as one.
 
 **Messages**
-- A field goes to the field of the same name and to no other. A field with no such place gets a remark for the report, and is never an amount.
-- A field or a message that's written reads back as the same, in every packing and with every prefix. What's written is laid out as [src/wire.stet](src/wire.stet) says. No bytes can crash the reading of a message.
-- A message crosses if it can be read, is in its own stream, fits the other table, has the rows that it needs and, as a reply, has its one request, with fewer replies than copies, and could answer no other. A reply's type needs no row, and a field that comes back as it was sent needn't fit or have one. The only exception is that it's too large for a frame.
+- A field goes to the field of the same name and to no other. If there's none, a message that crosses gets the remark `dropped` or `held` for it.
+- A message that's written reads back as the same, in every packing and with every prefix. It's laid out as [src/wire.stet](src/wire.stet) says.
+- No bytes can crash the reading of a message.
+- A message isn't refused if it can be read, is in its own stream, fits the other table, has the code rows that it needs, and takes at most 65,535 bytes before and after. A reply also has to meet the rules on borrowing and repeats below. Its type needs no row, and a field that comes back as it was sent needn't fit or have one.
 
-**Borrowing**
-- Every written request that has a matching field is remembered, with just its own echoed and matching fields to lend. Nothing else is remembered, nothing is forgotten, and a refused message changes nothing.
-- A reply is written only if exactly one remembered request, apart from its copies, has the corresponding type and the same matching fields in the new dialect, and it named either no card or every card that the reply names. A matching field that both lack counts as the same. No request crosses after a reply.
-- Nor is it written if another remembered request of that type, which isn't a copy, agrees in every matching field that the reply has, or if it and its request have different numbers in the card field.
-- Each field of a written reply is its own or comes from that request, and it has every field that the request lends. The request's field replaces the reply's only if it came back as it was sent.
-- A field gets the remark `changed` just if the request lends it, and the old system gets back something other than it sent.
+**Borrowing.** Here a request and its copies count as one.
+- A reply is compared with every written request that has a matching field, and with no other. A refused message has no effect on the rest.
+- A reply is written only if it has a matching field, and exactly one request has the corresponding type and the same matching fields, as the new system sees them. A field that both lack counts as the same.
+- It's refused if another request of that type agrees in every matching field that the reply has.
+- If its request names any cards, it may name only those. If both have a number in the card field, it has to be the same one.
+- A written reply has all of its request's echoed and matching fields, and borrows nothing else. The request's value replaces the reply's own only if it came back as it was sent.
+- One of those fields gets the remark `changed` just if the old system gets back something other than it sent. No other field gets it.
 
 **Repeats**
-- A later request that the same reply would answer counts as a copy of the first just if its old type is a repeat of the first's, and it has the same echoed and matching fields, amounts and cards. So a reply gets the same fields and type whichever copy it was meant for.
-- A request and its repeats never get more written replies than there are written copies. Where no request is marked as a repeat, a reply needs exactly one request, which has no reply yet.
-- A repeat is translated by the same rules as any other request, and is never refused or left out for being a copy.
+- Of the requests that one reply would answer, a later one is a copy of the first just if its old type is the first's, marked as a repeat, and it has the same echoed and matching fields, amounts and cards. Nothing else is compared, so an `ordinary` account or currency may differ.
+- A reply gets the same fields and type whichever copy it was meant for.
+- A request and its copies never get more written replies than one for each. So without repeats, a request gets at most one.
+- A repeat is translated by the same rules as any other request, and is never refused for being a copy.
 
-**Unanswered requests**
-- A written reply marks its own request and that request's copies as answered, and no other. Of the requests that the bridge is asked about, it gives as unanswered just those that aren't marked, in order.
-
-**Card numbers**
-- A masked card number shows at most its last four digits.
+**The report**
+- A request counts as answered just if a reply was written for it or one of its copies. That all the others are listed as unanswered is only tested.
+- A masked card number shows at most its last four digits. That no whole one reaches the report is only tested.
 
 ## What's checked as it runs
 
@@ -147,7 +152,7 @@ A message's fields have to be in the table that it's written with, and able to h
 
 - **That no whole card number reaches the report,** and finding a message's card numbers. The tests put one in every field, reach every remark, change its hidden digits, damage each byte of each request and reply, and use the wrong tables. Which untranslated codes are shown is tested too.
 - **That every message and remark reaches a stream or the report,** and the report's words. A plain model gives both streams and the whole report for invented tables, which vary in numbering, packing, prefixes, padding, roles and codes, and for traffic with repeats.
-- **That every written request is asked about and listed if it's unanswered,** the exit code, and which requests or earlier reply a refused reply's line names. The model checks the lines, also for traffic that often leaves out matching fields, and for traffic that's mostly repeats.
+- **That every unanswered request is listed,** the exit code, and which requests or earlier reply a refused reply's line names. The model checks the lines, also for traffic that often leaves out matching fields, and for traffic that's mostly repeats.
 - **Which values fit where either field is padded,** apart from amounts. The proofs would let such a value be refused without need. The same model checks each refusal.
 - **Reading a table's cells, refusing tables that disagree, and splitting and joining streams.** So is what becomes of bytes that the program wouldn't write itself, such as damage or lowercase hex.
 - **Reading the code table:** that each row is filed under the right field, code and direction, and which rows are bad. The model checks both for invented rows.
