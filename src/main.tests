@@ -845,3 +845,61 @@ test "the old type marks a repeat, even if it's sent with its original's" with s
     expect read_file("out/replies.hex") == sales.map(sale => full_reply("0430", sale)).join("")
   })
 }
+
+const old_account_rows = """
+  2,card number,card,19,ll,,,echo
+  4,amount,amount,12,,,zeros,echo
+  11,trace number,digits,6,,,,matching
+  38,approval code,text,6,,,spaces,
+  39,response code,text,2,,,,
+  43,merchant name,text,40,ll,,,
+  49,currency,digits,3,,,,echo
+  64,MAC,binary,8,,,,
+  102,account,digits,10,,,spaces,
+  """
+
+const new_account_rows = """
+  2,card number,card,19,ll,,,
+  4,amount,amount,16,,,zeros,
+  11,trace number,digits,6,,,,
+  38,approval code,text,6,,,spaces,
+  39,response code,text,2,,,,
+  43,merchant name,text,25,ll,,,
+  44,risk score,digits,3,,,zeros,
+  49,currency,digits,3,,,,
+  64,MAC,binary,8,,,,
+  103,account,text,10,,,,
+  """
+
+// Runs the scene with two tables whose account is padded digits in the old, and text in the new.
+fn with_accounts(scene: fn()) {
+  with_example(() => {
+    write_file("old.csv", table_with(old_account_rows))
+    write_file("new.csv", table_with(new_account_rows))
+    scene()
+  })
+}
+
+// A purchase of 125.00 dirhams with the first card.
+fn in_dirhams(message_type: Str, trace: Str) -> Text {
+  line(message_type, "5020000000008000", "{first_card}{amount}{trace}504")
+}
+
+// The code table names the currency, and isn't blamed for the slip.
+test "a slip in a name stops the run, and the error gives both names" with scenarios {
+  (number, name, slip) = each(
+    (2, "card number", "Card number"),
+    (2, "card number", "PAN"),
+    (11, "trace number", "Trace Number"),
+    (49, "currency", "Currency"),
+  )
+  with_accounts(() => {
+    write_file("new.csv", table_with(new_account_rows.replace(name, slip)))
+    write_file("codes.csv", "name,old,new,way\ncurrency,504,504,")
+    write_file("requests.hex", in_dirhams("0200", "000001"))
+    problem = "field {number} ({name}) seems to be the new table's field {number} ({slip}), "
+      + "but their names differ"
+    expect run_command(each(command, coded_command)) == failure(2, "old.csv: {problem}")
+    expect read_file("out/report.txt") is none
+  })
+}
