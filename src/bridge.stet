@@ -41,6 +41,17 @@ pub type Outcome = crossed(List<u8>, List<Remark>) | refused(Refusal)
 pub fn Bridge.new(old_dialect: Dialect, new_dialect: Dialect, codes: Codes = Codes {}) -> Bridge {
   proved require suits(codes.forward, old_dialect, new_dialect)
   proved require suits(codes.backward, new_dialect, old_dialect)
+  proved require not route.has_slip(old_dialect, new_dialect)
+
+  // A card or a track is never left behind when the other table has a place for one.
+  claim if succeeds {
+    every _, field in old_dialect.fields {
+      every _, other in new_dialect.fields {
+        if field.kind is :card | :track and other.kind == field.kind { other.name == field.name }
+      }
+    }
+  }
+
   claim if succeeds {
     identical(result.forward.from, old_dialect) and identical(result.forward.to, new_dialect)
   }

@@ -10,7 +10,7 @@ pub type Dialect {
   pub readonly fields: Map<Int, Field>,
 }
   claim every number, field in @fields { field.number == number and number >= 2 }
-  claim has_unique_names(@fields)
+  claim has_unique_names(@fields) and has_one_card_and_track(@fields)
 
   // A prefix can say any length that its field allows.
   claim every _, field in @fields { field.length <= field.prefix.max_length }
@@ -20,6 +20,15 @@ pub spec fn has_unique_names(fields: Map<Int, Field>) -> Bool {
   every number, field in fields {
     every other_number, other in fields {
       if field.name == other.name { number == other_number }
+    }
+  }
+}
+
+// Whether there's at most one of each.
+pub spec fn has_one_card_and_track(fields: Map<Int, Field>) -> Bool {
+  every number, field in fields {
+    every other_number, other in fields {
+      if field.kind is :card | :track and other.kind == field.kind { number == other_number }
     }
   }
 }
@@ -42,6 +51,7 @@ pub fn parse(text: Str) -> Dialect {
 fn parse_rows(text: Str) -> Map<Int, Field> {
   claim if succeeds {
     has_unique_names(result)
+      and has_one_card_and_track(result)
       and every number, field in result { field.number == number and is_sound(field) }
   }
 
@@ -139,7 +149,9 @@ fn is_header(row: Field, kind: Kind, length: Int) -> Bool {
 
 fn clash_with(earlier: Map<Int, Field>, row: Field) -> Str? {
   claim if result is none {
-    every _, other in earlier { other.name != row.name }
+    every _, other in earlier {
+      other.name != row.name and (other.kind != row.kind or row.kind is not :card | :track)
+    }
   }
 
   for _, other in earlier {

@@ -86,6 +86,17 @@ fn are_compatible(a: Kind, b: Kind) -> Bool {
   a == b or (a is :digits | :text and b is :digits | :text)
 }
 
+// Whether a field that only one table has, and one that only the other has, look like the same one.
+pub spec fn has_slip(old_dialect: Dialect, new_dialect: Dialect) -> Bool {
+  any _, field in old_dialect.fields {
+    not new_dialect.has_name(field.name) and any _, other in new_dialect.fields {
+      not old_dialect.has_name(other.name)
+        and ((field.kind is :card | :track and other.kind == field.kind)
+          or field.name.bytes.equals_no_case_ascii(other.name))
+    }
+  }
+}
+
 // `left_behind` has the numbers of the fields that the other dialect has no place for.
 pub data Translation { message: Message, left_behind: List<Int> }
 
