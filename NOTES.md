@@ -67,5 +67,6 @@
 
 **Running**
 - The new table may repeat the old one's roles, but can't give others, even to a field that only it has.
+- A slip in a name is reported before any other clash between the tables, and before the code table is read. Only one is named at a time. The message type and the bitmap are paired by number, so their names may differ.
 - An option that's given twice stops the run, so a second file of traffic can't take the first one's place.
 - Every error in saving names the output folder.

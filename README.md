@@ -52,6 +52,8 @@ A table is a CSV file with a row for each field, as in [example/old.csv](example
 | padding | For a fixed field: `unpadded`, `zeros` before the value, `spaces` after it, or `leading_spaces`. In a packed field, a space is an F. |
 | role | In the old table: `ordinary`, `echo` (a reply that lacks it regains it from its request) or `matching`. |
 
+A field that only one table has is left behind, so **a likely slip in a name stops the run,** and the error gives both names. That's when a field that only the old table has, and one that only the new has, are both of the kind `card`, are both `track`, or have names that differ only in ASCII capitals. A table needn't have a card field.
+
 A reply answers the request that has the corresponding type, such as 0200 for 0210, and the same values in all the `matching` fields, as the new system sees them. It's refused if another request of that type agrees in every matching field that the reply has.
 
 That sets a limit. If two requests differ only in that the first lacks a matching field, such as the acquirer, **the first can't be answered,** since a reply without the field could be either's. A reply with it still answers the second.
@@ -121,6 +123,7 @@ Here an amount is a field of the kind `amount` or `signed_amount`, and a card nu
 - A written reply's type answers the request that the old system sent. It's marked as a repeat just if it arrived as one.
 
 **Messages**
+- Two tables are refused for a slip in a name just if they have one, as described above. So if both have a card field, or both a track, it's the same field.
 - A field goes to the field of the same name and to no other. If there's none, a message that crosses gets the remark `dropped` or `held` for it.
 - A message that's written reads back as the same, in every packing and with every prefix. It's laid out as [src/wire.stet](src/wire.stet) says.
 - No bytes can crash the reading of a message.
@@ -154,7 +157,7 @@ A message's fields have to be in the table that it's written with, and able to h
 - **That every message and remark reaches a stream or the report,** and the report's words. A plain model gives both streams and the whole report for invented tables, which vary in numbering, packing, prefixes, padding, roles and codes, and for traffic with repeats.
 - **That every unanswered request is listed,** the exit code, and which requests or earlier reply a refused reply's line names. The model checks the lines, also for traffic that often leaves out matching fields, and for traffic that's mostly repeats.
 - **Which values fit where either field is padded,** apart from amounts. The proofs would let such a value be refused without need. The same model checks each refusal.
-- **Reading a table's cells, refusing tables that disagree, and splitting and joining streams.** So is what becomes of bytes that the program wouldn't write itself, such as damage or lowercase hex.
+- **Reading a table's cells, refusing tables that disagree in kinds or roles, and splitting and joining streams.** So is what becomes of bytes that the program wouldn't write itself, such as damage or lowercase hex.
 - **Reading the code table:** that each row is filed under the right field, code and direction, and which rows are bad. The model checks both for invented rows.
 - **That src/wire.stet describes the usual layout,** against bytes that were worked out by hand.
 - **Saving the folder whole or not at all,** under simulated crashes and disk faults, and that an error in saving names the folder.

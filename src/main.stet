@@ -8,6 +8,7 @@ import ./bridge { Bridge }
 import ./codes { Codes }
 import ./dialect { Dialect }
 import ./rehearsal { Rehearsal }
+import ./route
 import ./stream { Framing }
 
 // Translates card requests into a new dialect, and their replies back into the old one.
@@ -86,6 +87,12 @@ fn describe_trouble(folder: Str, e: error.Error) -> Text {
 fn run(options: Options) -> Rehearsal {
   old_dialect = read_dialect(options.old_table)
   new_dialect = read_dialect(options.new_table)
+
+  // This comes first, or a slip in a coded field's name would be blamed on the code table.
+  route.check_names(old_dialect, new_dialect) catch e {
+    fail Failure.bad_input("{options.old_table.text()}: {e}")
+  }
+
   translations = read_codes(options.code_table, old_dialect, new_dialect)
   bridge = Bridge(old_dialect, new_dialect, translations) catch e {
     fail Failure.bad_input("{options.old_table.text()}: {e}")

@@ -62,6 +62,14 @@ pub Mismatch is Shown {
 // Checks the route from the old dialect to the new. The old table gives the roles, and the new one
 // may repeat them.
 pub fn Route.check_tables(self) {
+  claim if succeeds {
+    every _, field in @from.fields {
+      every _, other in @to.fields {
+        if other.name == field.name { are_compatible(field.kind, other.kind) }
+      }
+    }
+  }
+
   for number, field in @from.fields {
     other = @counterparts.get(number) else {
       if field.role is :matching { fail Mismatch.cannot_match(field) }
@@ -74,16 +82,48 @@ pub fn Route.check_tables(self) {
     }
   }
 
-  for _, field in @to.fields {
-    if field.role is not :ordinary
-        and not @from.fields.any((_, other) => other.name == field.name) {
-      fail Mismatch.role_only_in_new(field)
-    }
+  for field in fields_only_in(@to, @from) {
+    if field.role is not :ordinary { fail Mismatch.role_only_in_new(field) }
   }
 }
 
 fn are_compatible(a: Kind, b: Kind) -> Bool {
   a == b or (a is :digits | :text and b is :digits | :text)
+}
+
+// Two fields that seem to be one, though their names differ.
+pub data Slip { in_old: Field, in_new: Field }
+
+pub Slip is Shown {
+  fn text(self) -> Text {
+    "{@in_old.label()} seems to be the new table's {@in_new.label()}, but their names differ"
+  }
+}
+
+// A slip would leave a field out of every message, as if the other system had no use for it.
+pub fn check_names(old_dialect: Dialect, new_dialect: Dialect) {
+  claim fails == has_slip(old_dialect, new_dialect)
+
+  only_in_new = fields_only_in(new_dialect, old_dialect)
+  for in_old in fields_only_in(old_dialect, new_dialect) {
+    if only_in_new.first_where(other => seem_alike(in_old, other)) is some(in_new) {
+      fail Slip { in_old, in_new }
+    }
+  }
+}
+
+fn seem_alike(a: Field, b: Field) -> Bool {
+  (a.kind is :card | :track and b.kind == a.kind) or a.name.bytes.equals_no_case_ascii(b.name)
+}
+
+fn fields_only_in(ours: Dialect, theirs: Dialect) -> List<Field> {
+  claim every field: Field {
+    result.has(field)
+      == (ours.fields.get(field.number) == field and not theirs.has_name(field.name))
+  }
+
+  ours.fields.values()
+    .filter(field => not theirs.fields.any((_, other) => other.name == field.name))
 }
 
 // Whether a field that only one table has, and one that only the other has, look like the same one.

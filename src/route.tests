@@ -63,3 +63,26 @@ test "a signed amount pairs with no other kind" {
   expect mismatch(signed, other) == "field 2 (a) is of another kind in the new table"
   expect mismatch(other, signed) == "field 2 (a) is of another kind in the new table"
 }
+
+fn slip(old_rows: Str, new_rows: Str) -> (Text, Text)? {
+  (from, to) = (dialect_with(old_rows), dialect_with(new_rows))
+  check_names(from, to) catch e { return (e.in_old.name, e.in_new.name) }
+  none
+}
+
+test "two cards, two tracks, or names that differ only in capitals are a slip" {
+  expect slip("2,card,card,19,ll,,,", "3,PAN,card,19,ll,,,") == ("card", "PAN")
+  expect slip("35,track 2,track,37,ll,,,", "35,stripe,track,37,ll,,,") == ("track 2", "stripe")
+  expect slip("64,MAC,binary,8,,,,", "9,mac,text,8,,,,") == ("MAC", "mac")
+}
+
+test "any other field that one table lacks is no slip" {
+  expect slip("2,card,card,19,ll,,,", each("", "2,track,track,37,ll,,,")) is none
+  expect slip("", "2,card,card,19,ll,,,") is none
+  expect slip("4,sum,amount,9,,,,", "4,total,amount,9,,,,") is none
+  expect slip("2,état,text,1,,,,", "2,État,text,1,,,,") is none
+
+  // One of the two is in both tables.
+  both = "2,a,text,1,,,,\n3,A,text,1,,,,"
+  expect slip(both, "2,a,text,1,,,,") is none and slip("2,a,text,1,,,,", both) is none
+}
