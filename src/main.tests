@@ -903,3 +903,72 @@ test "a slip in a name stops the run, and the error gives both names" with scena
     expect read_file("out/report.txt") is none
   })
 }
+
+// Rehearses with the account tables, and checks the exit code, the totals and the report.
+fn expect_account_report(sent: [Text], answers: [Text]?, exit_code: u8, lines: Str, totals: Str) {
+  write_file("requests.hex", sent.join(""))
+  write_file("replies.hex", answers?.join("") else "")
+  expect run_command(if answers is none { command } else { "{command} --replies replies.hex" })
+    == CommandResult { exit_code, stdout: "{totals}\n" }
+  expect read_file("out/report.txt") == "{lines}{totals}\n"
+}
+
+fn with_account(message_type: Str, trace: Str, account: Str) -> Text {
+  fields = "{first_card}{amount}{trace}504{account}"
+  line(message_type, "D0200000000080000000000004000000", fields)
+}
+
+fn approval_of_account(trace: Str, account: Str) -> Text {
+  line("0210", "80200000020000000000000002000000", "{trace}00{account}")
+}
+
+fn old_approval_of_account(trace: Str, account: Str) -> Text {
+  line("0210", "D0200000020080000000000004000000", "{first_card}{amount}{trace}00504{account}")
+}
+
+test "an account comes back with spaces at its padded edge, and with no others" with scenarios {
+  sent =
+    ["000001", "000002", "000003", "000004"].map(trace => with_account("0200", trace, "12345     "))
+  answers = [
+    approval_of_account("000001", "12345     "),
+    approval_of_account("000002", "          "),
+    approval_of_account("000003", "     12345"),
+    approval_of_account("000004", "123 45    "),
+  ]
+  lines = """
+    reply 3 (0210): refused: field 103 (account) has a character that the other dialect doesn't allow
+    reply 4 (0210): refused: field 103 (account) has a character that the other dialect doesn't allow
+    request 3 (0200, card ************7899): unanswered: no reply was written for it
+    request 4 (0200, card ************7899): unanswered: no reply was written for it
+
+    """
+  totals = "requests: 4 written, 0 refused\nreplies: 2 written, 2 refused\nunanswered requests: 2"
+  with_accounts(() => {
+    expect_account_report(sent, answers[..], 1, lines, totals)
+    expect read_file("out/replies.hex")
+      == old_approval_of_account("000001", "12345     ")
+        + old_approval_of_account("000002", "          ")
+  })
+}
+
+test "a request's text crosses to padded digits too, and a table may have no card" with scenarios {
+  lines = "request 1 (0200, card ************7899): held: field 2 (card number) isn't in the new "
+    + "table, and is kept for the reply\n"
+  totals = "requests: 1 written, 0 refused\nreplies: 1 written, 0 refused\nunanswered requests: 0"
+  with_accounts(() => {
+    write_file("old.csv", table_with(old_account_rows.replace("digits,10,,,spaces", "text,10,,,")))
+    new_rows = new_account_rows.replace("text,10,,,", "digits,12,,,leading_spaces")
+    write_file("new.csv", table_with(new_rows.lines()[1..].join("\n")))
+    sent = [with_account("0200", "000001", "     00123")]
+    expect_account_report(
+      sent,
+      [approval_of_account("000001", "       00123")][..],
+      0,
+      lines,
+      totals,
+    )
+    expect read_file("out/requests.hex")
+      == line("0200", "90200000000080000000000002000000", "0000{amount}000001504       00123")
+    expect read_file("out/replies.hex") == old_approval_of_account("000001", "     00123")
+  })
+}
