@@ -40,6 +40,13 @@ pub fn carry(content: [u8], from: Field, to: Field) -> List<u8> {
     succeeds
   }
 
+  // Text crosses to digits that are padded with spaces just if it fits, and is digits with no
+  // spaces but at the padded edge.
+  claim if from.kind is :text and to.kind is :digits and to.padding is :spaces | :leading_spaces {
+    text = from.value_of(content)
+    succeeds == (text.size <= to.length and is_digits_and_spaces(text, to.padding))
+  }
+
   sign = from.sign_of(content)
   room = to.length - sign.size
   value = from.trim(from.body_of(content), if to.is_always_full() { room } else { 0 })
@@ -71,6 +78,13 @@ pub spec fn is_same_value(before: [u8], from: Field, after: [u8], to: Field) -> 
   }
 }
 
+spec fn is_digits_and_spaces(text: [u8], padding: Padding) -> Bool {
+  every i in 0..text.size {
+    outward = if padding is :spaces { i + 1 } else { i - 1 }
+    text[i].is_digit() or (text[i] == ' ' and (text.get(outward) else ' ') == ' ')
+  }
+}
+
 pub spec fn is_same_amount(kind: Kind, before: [u8], after: [u8]) -> Bool {
   if kind is :signed_amount and before.size > 0 {
     after.size > 0 and after[0] == before[0] and worth(after[1..]) == worth(before[1..])
@@ -99,7 +113,7 @@ proof fn padding_is_worthless(content: [u8], value: [u8], padding: Padding) {
 
 // No digit is lost on the way, so two numbers never become one, even if they differ only by zeros.
 pub fn digits_come_back(content: [u8], from: Field, to: Field) -> Bool {
-  require from.kind is :digits and to.kind is :digits and from.can_hold(content)
+  require from.kind is :digits and to.kind is :digits | :text and from.can_hold(content)
   require from.is_fixed() or from.padding is :unpadded
   require to.is_fixed() or to.padding is :unpadded
 

@@ -104,13 +104,15 @@ pub fn carried(content: Str, from: Field, to: Field, signs: Int = 0) -> Text {
 
   value = unpadded(content, from, if is_always_full(to) { to.length } else { 0 })
   size = "its length is {value.size + signs}"
+  is_spaced = from.kind is :text and to.padding is :spaces | :leading_spaces
+  characters = if is_spaced { unpadded(value, to) } else { value }
   problem = if value.size > to.length {
     "is too long: {size}, and there's room for {to.length + signs}"
   } else if (is_always_full(to) and value.size < to.length)
       or (to.padding is :zeros and value == "") {
     "is too short: {size}, and has to be {to.length + signs}"
   } else if to.kind is :amount | :digits | :card | :track
-      and value.bytes.any(c => not c.is_digit() and (c != '=' or to.kind is not :track)) {
+      and characters.bytes.any(c => not c.is_digit() and (c != '=' or to.kind is not :track)) {
     "has a character that the other dialect doesn't allow"
   } else if to.padding is :zeros
       and to.kind is not :amount
