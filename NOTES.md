@@ -25,7 +25,7 @@
 - Any other value with a leading zero of its own is refused by a zero-padded field, where 0123 and 123 would become the same. An amount isn't, since it's worth the same.
 - An empty value is never padded into 0, and an empty amount is damage. So is a wrong filler in an odd count of packed digits.
 - A signed amount is C or D and then at least one digit, and anything else is damage. Its sign is one ASCII byte, which comes before any padding and counts in every length. The digits are treated as an amount in a field that's one shorter, and every rule for amounts covers it.
-- Spaces at the edge of a text may merge with the new field's padding. Text is otherwise carried byte for byte, and its length counts bytes.
+- Spaces at the edge of a text may merge with the other field's padding, even if that field is `digits`. They still count toward the text's length, unless its own table calls them padding. Text is otherwise carried byte for byte, and its length counts bytes.
 - Message types, response codes and currencies cross unchanged unless the code table has rows for them. Character sets are never converted.
 
 **Codes**

@@ -49,7 +49,7 @@ A table is a CSV file with a row for each field, as in [example/old.csv](example
 | length | The count of digits, characters or bytes before packing, including any sign. It's a maximum if there's a prefix. |
 | prefix | `fixed`, or how the length is written: `ll`, `lll` or `llll` in ASCII, `ll_bcd`, `lll_bcd` or `llll_bcd` packed, or `binary1` or `binary2` in bytes. |
 | packing | `plain` (ASCII, or bytes as they are), `hex` (for binary), or two digits to a byte: `bcd` fills an odd count with a 0 first, `bcd_f` with an F last, and `bcd_0` with a 0 last. |
-| padding | For a fixed field: `unpadded`, `zeros` before the value, `spaces` after it, or `leading_spaces`. In a packed field, a space is an F. |
+| padding | For a fixed field: `unpadded`, `zeros` before the value, `spaces` after it, or `leading_spaces`. In a packed field, a space is an F. Text that crosses to space-padded `digits` may have spaces at the padded edge, or be all spaces, and they become padding. |
 | role | In the old table: `ordinary`, `echo` (a reply that lacks it regains it from its request) or `matching`. |
 
 A field that only one table has is left behind, so **a likely slip in a name stops the run,** and the error gives both names. That's when a field that only the old table has, and one that only the new has, are both of the kind `card`, are both `track`, or have names that differ only in ASCII capitals. A table needn't have a card field.
@@ -112,7 +112,8 @@ Here an amount is a field of the kind `amount` or `signed_amount`, and a card nu
 **Values,** in fields that have no rows in the code table
 - A value that crosses differs only by the padding that each table names. It's never cut, and its new field can hold it.
 - Between unpadded fields, every value that fits crosses exactly, leading zeros included.
-- A value that crosses between two `digits` fields, however they're padded, can be carried back to exactly what it was.
+- A value that crosses from a `digits` field to a `digits` or `text` one, however they're padded, can be carried back to exactly what it was.
+- Text crosses to space-padded `digits` just if it isn't too long, and is digits with no spaces but at the padded edge.
 - A message that crosses keeps every amount, under the same name and with the same number and sign.
 - An amount isn't refused if a padded or variable field has room for it, counting any sign and any leading zeros that aren't padding.
 
@@ -156,7 +157,7 @@ A message's fields have to be in the table that it's written with, and able to h
 - **That no whole card number reaches the report,** and finding a message's card numbers. The tests put one in every field, reach every remark, change its hidden digits, damage each byte of each request and reply, and use the wrong tables. Which untranslated codes are shown is tested too.
 - **That every message and remark reaches a stream or the report,** and the report's words. A plain model gives both streams and the whole report for invented tables, which vary in numbering, packing, prefixes, padding, roles and codes, and for traffic with repeats.
 - **That every unanswered request is listed,** the exit code, and which requests or earlier reply a refused reply's line names. The model checks the lines, also for traffic that often leaves out matching fields, and for traffic that's mostly repeats.
-- **Which values fit where either field is padded,** apart from amounts. The proofs would let such a value be refused without need. The same model checks each refusal.
+- **Which values fit where either field is padded,** apart from amounts and text that crosses to space-padded digits. The proofs would let such a value be refused without need. The same model checks each refusal.
 - **Reading a table's cells, refusing tables that disagree in kinds or roles, and splitting and joining streams.** So is what becomes of bytes that the program wouldn't write itself, such as damage or lowercase hex.
 - **Reading the code table:** that each row is filed under the right field, code and direction, and which rows are bad. The model checks both for invented rows.
 - **That src/wire.stet describes the usual layout,** against bytes that were worked out by hand.

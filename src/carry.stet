@@ -53,7 +53,9 @@ pub fn carry(content: [u8], from: Field, to: Field) -> List<u8> {
   size = sign.size + value.size
   if size > to.length { fail Misfit.too_long(size) }
   if size < shortest_value(to) { fail Misfit.too_short(size) }
-  if not to.kind.allows(sign, value) { fail Misfit.wrong_characters }
+
+  // A text's own spaces become padding, if they're at the padded edge.
+  if not to.kind.allows(sign, to.trim(value, 0)) { fail Misfit.wrong_characters }
   if would_hide_zeros(value, from, to) { fail Misfit.leading_zeros }
   body = pad(value, to.padding, room)
 
@@ -80,8 +82,8 @@ pub spec fn is_same_value(before: [u8], from: Field, after: [u8], to: Field) -> 
 
 spec fn is_digits_and_spaces(text: [u8], padding: Padding) -> Bool {
   every i in 0..text.size {
-    outward = if padding is :spaces { i + 1 } else { i - 1 }
-    text[i].is_digit() or (text[i] == ' ' and (text.get(outward) else ' ') == ' ')
+    (start, end) = if padding is :spaces { (i, text.size) } else { (0, i + 1) }
+    text[i].is_digit() or every j in start..end { text[j] == ' ' }
   }
 }
 

@@ -80,6 +80,21 @@ test "text is padded on the side that its table names" {
   expect carried("MAD", fixed(:text, 3), fixed(:digits, 3)) fails Misfit.wrong_characters
 }
 
+test "a text's spaces may become the padding of digits, but still count toward its length" {
+  padded = fixed(:digits, 5, :spaces)
+  expect carried("012 ", variable(:text, 9), padded) == "012  "
+  expect carried(" 012 ", fixed(:text, 5, :leading_spaces), padded) == "012  "
+  expect carried("  ", fixed(:text, 2), fixed(:digits, 3, :leading_spaces)) == "   "
+  expect carried("012   ", fixed(:text, 6), padded) fails Misfit.too_long(6)
+  expect carried(
+    each(" 012", "0 12", "01A "),
+    fixed(:text, 4),
+    padded,
+  ) fails Misfit.wrong_characters
+  other = each(fixed(:digits, 4), fixed(:digits, 5, :zeros), variable(:digits, 5))
+  expect carried("123 ", fixed(:text, 4), other) fails Misfit.wrong_characters
+}
+
 type Digit = Int where 0 <= it <= 2
 type Short = Int where 1 <= it <= 4
 type Shape = padded(Short, Padding) | prefixed(Short)
