@@ -972,3 +972,44 @@ test "a request's text crosses to padded digits too, and a table may have no car
     expect read_file("out/replies.hex") == old_approval_of_account("000001", "     00123")
   })
 }
+
+fn at_the_cafe(message_type: Str, mac: Str, account: Str, sum: Str = amount) -> Text {
+  fields = "{first_card}{sum}00000110CAFE ATLAS504{mac}{account.pad_end(10)}"
+  line(message_type, "D0200000002080010000000004000000", fields)
+}
+
+test "a copy that differs in more than its MAC is listed, even with no replies" with scenarios {
+  sent = [
+    at_the_cafe("0200", "MACMAC01", "111"),
+    at_the_cafe("0201", "MACMAC01", "222"),
+    at_the_cafe("0201", "MACMAC02", "111"),
+    in_dirhams("0201", "000001"),
+    line("0201", "5020000000008000", "{first_card}000000099000000001504"),
+  ]
+  lines = """
+    request 2 (0201, card ************7899): differs: field 102 (account) isn't what request 1 had
+    request 4 (0201, card ************7899): differs: field 43 (merchant name) isn't what request 1 had
+    request 4 (0201, card ************7899): differs: field 102 (account) isn't what request 1 had
+
+    """
+  totals = "requests: 5 written, 0 refused\ndiffering repeats: 2"
+  with_accounts(() => expect_account_report(sent, none, 0, lines, totals))
+}
+
+test "a copy is compared with its own original, and needs a matching field" with scenarios {
+  for_another_sum = at_the_cafe("0201", "MACMAC01", "111", sum: "000000099000")
+  sent = [
+    at_the_cafe("0200", "MACMAC01", "222"),
+    for_another_sum,
+    for_another_sum,
+    line("0201", "5020000000208000", "{first_card}00000009900000000110CAFE ATLAS504"),
+    line("0200", "0000000000200000", "04SAFI"),
+    line("0201", "0000000000200000", "03FES"),
+  ]
+  lines = """
+    request 4 (0201, card ************7899): differs: field 102 (account) isn't what request 2 had
+
+    """
+  totals = "requests: 6 written, 0 refused\ndiffering repeats: 1"
+  with_accounts(() => expect_account_report(sent, none, 0, lines, totals))
+}
