@@ -234,6 +234,7 @@ pub data Model {
   requests: Text = "",
   replies: Text = "",
   report: Text = "",
+  differing_repeats: Size = 0,
 }
 
 fn Model.matching_contents(self, letter: Letter) -> List<Text?> {
@@ -256,11 +257,25 @@ fn Model.is_repeat_of(self, earlier: Sent, in_old: Letter, in_new: Letter) -> Bo
   compared =
     @old_table.rows.filter(row => row.role is not :ordinary or row.kind is :amount | :signed_amount)
   in_card_fields = [in_old, earlier.in_old].filter_map(one => card_in(one, @old_table, :card))
-  in_old.message_type == (earlier.in_old.message_type | 1)
+  @has_matching_field(in_old)
+    and in_old.message_type == (earlier.in_old.message_type | 1)
     and in_new.message_type / 2 == earlier.in_new.message_type / 2
     and compared.all(row => in_old.contents.get(row.name) == earlier.in_old.contents.get(row.name))
     and Set.of(card_numbers(in_old, @old_table)) == Set.of(card_numbers(earlier.in_old, @old_table))
     and Set.of(in_card_fields).size < 2
+}
+
+// Lists how two messages in the old dialect differ, and returns whether they do.
+fn Model.compare(edit self, name: Str, later: Letter, earlier_name: Str, earlier: Letter) -> Bool {
+  rows = @old_table.rows.filter(row => {
+    row.kind is not :binary and later.contents.get(row.name) != earlier.contents.get(row.name)
+  })
+
+  for row in rows.sorted_by(row => row.number) {
+    @report.add("{name}: differs: {label(row)} isn't what {earlier_name} had\n")
+  }
+
+  rows.size > 0
 }
 
 pub fn Model.request(edit self, position: Int, request: Letter) {
@@ -281,6 +296,11 @@ pub fn Model.request(edit self, position: Int, request: Letter) {
         "{name}: dropped: {label(row)} isn't in the other table\n"
       }
     )
+  }
+
+  original = repeated else return
+  if @compare(name, request, "request {original.position}", original.in_old) {
+    @differing_repeats += 1
   }
 }
 

@@ -199,6 +199,10 @@ test "invented repeats meet every rule of the model" {
   for words in ["too long", "changed", "both", "already", "another card", "unanswered"] {
     expect reports.contains(words)
   }
+
+  for label in ["2 (card)", "35 (track)", "43 (shop)"] {
+    expect reports.contains("differs: field {label} isn't what request")
+  }
 }
 
 test "invented traffic meets every rule of the model" {
