@@ -1,7 +1,7 @@
 # Notes
 
 ## Open questions
-1. **How much may a repeat differ from its original?** The ticket only says that its MAC may, and no table says which field that is. For now any ordinary field may differ, unless it changes an amount or the cards that are named. A repeat that differs in those, or in an echoed or matching field, may be of another request whose original is missing. So by rule 4 it stays separate, and a reply that fits both is refused. If the old system writes a field afresh in a repeat, such as the MAC or the time of sending, its role has to be `ordinary`.
+None.
 
 ## Rules that must always hold
 1. An amount, signed or not, keeps its worth and its sign, and a message never crosses without an amount that it had.
@@ -16,6 +16,7 @@
 10. No code table can alter an amount or a card number.
 11. A request and its repeats never get more written replies than there are written copies, counting the original.
 12. Being a copy changes nothing in the stream of requests.
+13. A copy never differs from its original outside `binary` fields without a line in the report.
 
 ## Other rules
 **Values**
@@ -55,7 +56,9 @@
 - A repeat is a copy of an earlier written request whose old type is the same but for that mark, and whose new type has the same reply. So 0401 is no copy of 0420, even if both are sent as 1420.
 - They also need the same echoed and matching fields and the same amounts, as the old system wrote them. One that only one of them has is a difference.
 - They have to name the same cards, and have the same number if both have one in the card field. So a repeat may leave out an ordinary track whose card is in the card field.
-- A repeat that's no copy is a request of its own, and later repeats can be copies of it.
+- A repeat that's no copy is a request of its own, and later repeats can be copies of it. If several requests could be its original, the earliest is.
+- A request with no matching field has no copies.
+- A copy is compared with its original even if no reply to them could be told from another request's. Padding counts, and so does a field that the new table lacks or that the codes make alike. The old table says which fields are `binary`.
 - A reply borrows from the original, and its lines in the report name the original.
 
 **Echoes and cards**

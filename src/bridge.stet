@@ -131,8 +131,12 @@ pub fn Bridge.cross(
   }
 
   dialect = if direction is :request { @forward.from } else { @backward.from }
-  received = read_frame(dialect, frame) catch refusal {
+  input = bytes_in(frame) catch refusal {
     return (Heading { direction, position }, :refused(refusal))
+  }
+
+  received = message.decode(dialect, input) catch damage {
+    return (Heading { direction, position }, :refused(:damaged(damage)))
   }
 
   card_numbers = received.card_numbers(dialect)
@@ -146,7 +150,7 @@ pub fn Bridge.cross(
   if direction_of(received.message_type) != direction { return (heading, :refused(:wrong_stream)) }
   outcome = {
     match direction {
-      :request => @cross_request(position, received, card_numbers)
+      :request => @cross_request(position, input, received, card_numbers)
       :reply => @cross_reply(position, received, card_numbers)
     }
   } catch refusal {
@@ -169,6 +173,7 @@ pub fn Bridge.spare_copies(self) -> Size { @memory.spare_copies() }
 fn Bridge.cross_request(
   edit self,
   position: Size,
+  input: [u8],
   request: Message,
   card_numbers: CardNumbers,
 ) -> Outcome {
@@ -192,22 +197,27 @@ fn Bridge.cross_request(
 
   // This comes after every refusal, since the new system can't answer what it never received.
   key = @key_of(sent.message)
-  if key is some(known) {
-    echoes = echoes_in(@forward.from, request)
-    other_amounts = other_amounts_in(@forward.from, request)
-    @memory.remember(known, Request {
-      position,
-      message_type: request.message_type,
-      card_numbers,
-      echoes,
-      other_amounts,
-    })
-  }
-
-  remarks = sent.left_behind.map(number => {
+  var remarks = sent.left_behind.map(number => {
     field = @forward.from.fields[number]
     if field.role is :echo and key is not none { Remark.held(field) } else { Remark.dropped(field) }
   })
+
+  if key is some(known) {
+    entry = Request {
+      position,
+      message_type: request.message_type,
+      card_numbers,
+      echoes: echoes_in(@forward.from, request),
+      other_amounts: other_amounts_in(@forward.from, request),
+      bytes: input,
+    }
+
+    if @memory.original_of(known, entry) is some(original) {
+      remarks += differences(@forward.from, request, original.bytes, original.position)
+    }
+
+    @memory.remember(known, entry)
+  }
 
   proof translation_keeps_amounts(@forward, request, sent.message, remarks)
   prove is_sent_as(old self, self, position, request, card_numbers, sent.message, remarks)
@@ -282,6 +292,18 @@ fn Bridge.cross_reply(
   :crossed(bytes, remarks)
 }
 
+// Compares a message with the bytes of an earlier one in its stream, which was at this position.
+fn differences(old_dialect: Dialect, later: Message, bytes: [u8], position: Size) -> List<Remark> {
+  earlier = message.decode(old_dialect, bytes) catch _ {
+    panic("only a message that can be read is remembered")
+  }
+
+  direction = direction_of(later.message_type)
+  later.differences(earlier, old_dialect).map(number => {
+    Remark.differs(old_dialect.fields[number], direction, position)
+  })
+}
+
 fn Bridge.new_type_of(self, old_type: MessageType) -> MessageType? {
   if @types.is_empty() { old_type } else { try @types.get(old_type) }
 }
@@ -342,12 +364,12 @@ fn direction_of(message_type: MessageType) -> Direction {
   if RequestType.of(message_type) is not none { :request } else { :reply }
 }
 
-fn read_frame(dialect: Dialect, frame: Frame) -> Message {
+fn bytes_in(frame: Frame) -> [u8] {
   claim if fails Refusal.too_large(_) { frame is :whole(bytes) and bytes.size > 65_535 }
 
   match frame {
     :whole(bytes) if bytes.size > stream.max_message_bytes => fail Refusal.too_large(bytes.size)
-    :whole(bytes) => message.decode(dialect, bytes) catch damage { fail Refusal.damaged(damage) }
+    :whole(bytes) => bytes
     :cut_off => fail Refusal.cut_off
     :not_hex => fail Refusal.not_hex
   }

@@ -59,8 +59,13 @@ const repeat_rows = """
   """
 
 // Sends a reversal, and then the same with this type and these changes, where "" leaves a field
-// out. The codes make all of their types and terminals alike. Returns what becomes of a reply.
-fn reply_after_resending(message_type: MessageType, changes: [(Int, Str)]) -> Outcome {
+// out. The codes make all of their types and terminals alike. Checks that just the `listed` fields
+// are said to differ, and returns what becomes of a reply.
+fn reply_after_resending(
+  message_type: MessageType,
+  changes: [(Int, Str)],
+  listed: [Int] = [],
+) -> Outcome {
   both = dialect_with(repeat_rows)
   types = ["0401", "0420", "0421", "0423"].map(code => "type,{code},1420,\n").join("")
   rows = "name,old,new,way\n{types}terminal,A,T,requests\nterminal,B,T,requests"
@@ -77,14 +82,16 @@ fn reply_after_resending(message_type: MessageType, changes: [(Int, Str)]) -> Ou
   ]
   kept = original.filter(field => not changes.any(change => change.0 == field.0))
   expect bridge.send(420, original) is :crossed(_, [])
-  expect bridge.send(message_type, kept + changes.filter(change => change.1 != ""))
-    is :crossed(_, [])
+  outcome = bridge.send(message_type, kept + changes.filter(change => change.1 != ""))
+  expect outcome is :crossed(_, remarks)
+    and remarks == listed.map(number => Remark.differs(both.fields[number], :request, 1))
   bridge.send(1430, [(41, "T")])
 }
 
 test "a repeat is a copy if only its ordinary fields differ, and it names the same card" {
   change = each((64, "y"), (64, ""), (43, "FES"), (43, ""), (35, "41=28"), (35, ""), (2, ""))
-  expect reply_after_resending(421, [change]) is :crossed(_, [])
+  listed = [change.0].filter(number => number != 64)
+  expect reply_after_resending(421, [change], listed) is :crossed(_, [])
 }
 
 test "a repeat with another card, amount, echo or old terminal is a request of its own" {

@@ -13,7 +13,7 @@ pub fn CardNumbers.is_same_as(self, other: CardNumbers) -> Bool {
   @first() == other.first() and @last() == other.last()
 }
 
-fn CardNumbers.last(self) -> [u8]? {
+pub fn CardNumbers.last(self) -> [u8]? {
   if @in_track is some(number) { number } else { try @in_field }
 }
 

@@ -4,13 +4,15 @@ import ./key { Doubts, Key, doubts_among }
 import ./message { RequestType }
 
 // A request as the old system sent it. `echoes` has the fields that a reply may borrow, and
-// `other_amounts` the amounts that it may not.
+// `other_amounts` the amounts that it may not. The rest is only needed if a copy comes, so it's
+// kept as `bytes`, which take the least room.
 pub data Request {
   position: Size,
   message_type: RequestType,
   card_numbers: CardNumbers,
   echoes: Map<Int, List<u8>>,
   other_amounts: Map<Int, List<u8>>,
+  bytes: List<u8>,
 }
 
 // Whether this is an earlier request with the same key, sent again. The key isn't enough, since a
@@ -33,6 +35,31 @@ pub spec fn Request.is_copy_of(self, original: Request) -> Bool {
     and original.covers(@card_numbers)
     and @echoes == original.echoes
     and @other_amounts == original.other_amounts
+}
+
+// What a request has in common with its copies, in a form that can be looked up.
+data Likeness {
+  key: Key,
+  type_without_mark: Int,
+  first_card: List<u8>?,
+  last_card: List<u8>?,
+  echoes: List<(Int, List<u8>)>,
+  other_amounts: List<(Int, List<u8>)>,
+}
+
+fn Request.likeness(self, key: Key) -> Likeness {
+  Likeness {
+    key,
+    type_without_mark: @message_type / 2,
+    first_card: @card_numbers.first(),
+    last_card: @card_numbers.last(),
+    echoes: in_order(@echoes),
+    other_amounts: in_order(@other_amounts),
+  }
+}
+
+fn in_order(fields: Map<Int, List<u8>>) -> List<(Int, List<u8>)> {
+  fields.keys().sorted().map(number => (number, fields[number]))
 }
 
 // Whether these are one request and its copies.
@@ -61,10 +88,12 @@ pub type NoMatch = unknown | ambiguous(Size, Size) | answered(Size) | other_card
 data Answers { first: Size, count: Size }
 
 // `second_original` has the position of a key's earliest request that's no copy of its first.
+// `later_originals` has the earliest of each likeness among those, by its index under its key.
 // `doubts` is none until the requests have ended.
 pub type Memory {
   requests: Map<Key, List<Request>>,
   second_original: Map<Key, Size>,
+  later_originals: Map<Likeness, Size>,
   doubts: Doubts?,
   answers: Map<Key, Answers>,
 }
@@ -89,7 +118,13 @@ pub fn Memory.new() -> Memory {
     result.sent_with(key).size == 0 and not result.is_answered(key)
   }
 
-  Memory { requests: Map(), second_original: Map(), doubts: none, answers: Map() }
+  Memory {
+    requests: Map(),
+    second_original: Map(),
+    later_originals: Map(),
+    doubts: none,
+    answers: Map(),
+  }
 }
 
 pub spec fn Memory.sent_with(self, key: Key) -> [Request] { @requests.get(key) else [] }
@@ -141,11 +176,20 @@ pub fn Memory.remember(edit self, key: Key, take request: Request) {
 
   @doubts = none
   edit sent = @requests.get_or_insert(key, [])
-  if sent is [first, ..] and not request.repeats(first) and not @second_original.has(key) {
-    @second_original[key] = request.position
+  if sent is [first, ..] and not request.repeats(first) {
+    _ = @second_original.get_or_insert(key, request.position)
+    _ = @later_originals.get_or_insert(request.likeness(key), sent.size)
   }
 
   sent.push(request)
+}
+
+// Returns the earliest request that a new one with this key is a copy of.
+pub fn Memory.original_of(self, key: Key, request: Request) -> read Request? {
+  if request.message_type % 2 == 0 { return none }
+  sent = try @requests.get(key)
+  if request.repeats(sent[0]) { return sent[0] }
+  sent[try @later_originals.get(request.likeness(key))]
 }
 
 // This has to come between the last `remember` and the first `find`.

@@ -8,7 +8,14 @@ fn card(number: Str) -> CardNumbers { CardNumbers { in_field: copy number.bytes 
 
 fn request(position: Size, card_number: Str) -> Request {
   card_numbers = card(card_number)
-  Request { position, message_type: 200, card_numbers, echoes: Map(), other_amounts: Map() }
+  Request {
+    position,
+    message_type: 200,
+    card_numbers,
+    echoes: Map(),
+    other_amounts: Map(),
+    bytes: [],
+  }
 }
 
 fn repeat(position: Size, card_number: Str) -> Request {
@@ -85,4 +92,16 @@ test "each copy makes room for a reply, and one too many is told of the first" {
   }
 
   expect memory.find(key("01"), no_card) fails NoMatch.answered(7)
+}
+
+test "a repeat's original is the earliest that's like it, wherever that is under its key" {
+  var memory = memory_of_two()
+  for sent in [request(3, "41"), repeat(4, "43"), request(5, "43"), repeat(6, "43")] {
+    memory.remember(key("01"), sent)
+  }
+
+  expect memory.original_of(key("01"), repeat(7, "41"))?.position == 1
+  expect memory.original_of(key("01"), repeat(7, "43"))?.position == 4
+  expect memory.original_of(key("01"), request(7, "43")) is none
+  expect memory.original_of(key(each("02", "03")), repeat(7, "43")) is none
 }

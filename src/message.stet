@@ -34,6 +34,17 @@ fn Message.value_of_kind(self, dialect: Dialect, kind: Kind) -> [u8]? {
   none
 }
 
+// Returns the numbers of the fields that differ, or that only one message has, in order. A binary
+// field is left out, since a MAC is made afresh for each message.
+pub fn Message.differences(self, other: Message, dialect: Dialect) -> List<Int> {
+  var numbers = @fields.keys() + other.fields.keys().filter(number => not @fields.has(number))
+  numbers.retain(number => {
+    @fields.get(number) != other.fields.get(number) and dialect.fields[number].kind is not :binary
+  })
+
+  numbers.sorted()
+}
+
 // Why bytes aren't a message. Each case names a field, and none holds anything that was read.
 pub type Damage =
   | cut_short(Field)

@@ -32,8 +32,13 @@ pub type Refusal =
   | no_matching_fields
   | unmatched(NoMatch)
 
-// Something to know about a message that was written.
-pub type Remark = dropped(Field) | held(Field) | changed(Field, Size)
+// Something to know about a message that was written. A size is the position of the message that
+// it was compared with.
+pub type Remark =
+  | dropped(Field)
+  | held(Field)
+  | changed(Field, Size)
+  | differs(Field, Direction, Size)
 
 pub Heading is Shown {
   fn text(self) -> Text {
@@ -74,6 +79,8 @@ pub Remark is Shown {
       :dropped(field) => "dropped: {field.label()} isn't in the other table"
       :held(field) => "held: {field.label()} isn't in the new table, and is kept for the reply"
       :changed(field, request) => "changed: {field.label()} isn't what request {request} had"
+      :differs(field, direction, earlier) =>
+        "differs: {field.label()} isn't what {direction} {earlier} had"
     }
   }
 }

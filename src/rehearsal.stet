@@ -3,7 +3,8 @@ import ./bridge { Bridge }
 import ./outcome { Direction, Heading }
 import ./stream { Framing }
 
-pub data Output { bytes: List<u8> = [], written: Size = 0, refused: Size = 0 }
+// `differing` counts the written messages that are listed as differing from an earlier one.
+pub data Output { bytes: List<u8> = [], written: Size = 0, refused: Size = 0, differing: Size = 0 }
 
 // `unanswered` counts the written requests that are listed as having no written reply, and
 // `spare_copies` those that were answered without a reply of their own.
@@ -60,6 +61,7 @@ fn cross_all(
       :crossed(bytes, remarks) => {
         stream.append(framing, edit output.bytes, bytes)
         output.written += 1
+        if remarks.any(remark => remark is :differs(_, _, _)) { output.differing += 1 }
         for remark in remarks { report.add("{heading}: {remark}\n") }
         on_written(heading)
       }
@@ -81,6 +83,7 @@ pub fn Rehearsal.summary(self) -> Text {
     summary.add("replies: {replies.totals()}\nunanswered requests: {@unanswered}\n")
   }
 
+  if @requests.differing > 0 { summary.add("differing repeats: {@requests.differing}\n") }
   summary
 }
 

@@ -153,14 +153,14 @@ fn compare_with_model(traffic: invented.Traffic) -> Text {
   new_input = replies.map(reply => new_table.line(reply)).join("")
   results = rehearse(bridge, :hex, old_input, new_input.bytes)
   expect results.report == model.report and results.unanswered == unanswered
-  expect results.requests == output_of(model.requests, requests.size)
-  expect results.replies == output_of(model.replies, replies.size)
+  expect results.requests == output_of(model.requests, requests.size, model.differing_repeats)
+  expect results.replies == output_of(model.replies, replies.size, 0)
   results.report
 }
 
-fn output_of(lines: Str, received: Size) -> Output {
+fn output_of(lines: Str, received: Size, differing: Size) -> Output {
   written = lines.count("\n")
-  Output { bytes: lines.bytes, written, refused: received - written }
+  Output { bytes: lines.bytes, written, refused: received - written, differing }
 }
 
 test "matches the model in any two tables" (seed: u64) {
