@@ -430,7 +430,7 @@ fn with_codes(rows: Str, scene: fn()) {
 fn expect_coded_report(sent: [Text], answers: [Text], exit_code: u8, report: Str) {
   write_file("requests.hex", sent.join(""))
   write_file("replies.hex", answers.join(""))
-  totals = report.lines().last_items(3).join("\n")
+  totals = report[(report.find_bytes("requests: ") else never)..]
   expect run_command("{coded_command} --replies replies.hex")
     == CommandResult { exit_code, stdout: "{totals}\n" }
   expect read_file("out/report.txt") == "{report}\n"
@@ -777,9 +777,14 @@ test "each copy may get a reply, whatever its MAC, and a line names the original
   ]
   report = """
     reply 1 (0210): changed: field 4 (amount) isn't what request 1 had
+    reply 3 (0210): differs: field 4 (amount) isn't what reply 1 had
+    reply 3 (0210): differs: field 39 (response code) isn't what reply 1 had
+    reply 4 (0211): differs: field 4 (amount) isn't what reply 1 had
+    reply 4 (0211): differs: field 39 (response code) isn't what reply 1 had
     requests: 4 written, 0 refused
     replies: 4 written, 0 refused
     unanswered requests: 0
+    differing replies: 2
     """
   with_repeats("", () => {
     expect_coded_report(sent, answers, 0, report)
@@ -1012,4 +1017,32 @@ test "a copy is compared with its own original, and needs a matching field" with
     """
   totals = "requests: 6 written, 0 refused\ndiffering repeats: 1"
   with_accounts(() => expect_account_report(sent, none, 0, lines, totals))
+}
+
+test "replies to copies are compared as the old system gets them, but for a MAC" with scenarios {
+  traces = ["000001", "000002", "000003"]
+  sent = traces.flat_map(trace => [in_dirhams("0200", trace), in_dirhams("0201", trace)])
+  answers = [
+    line("0210", "0020000006000000", "000001A1    00"),
+    line("0210", "0020000002000000", "00000151"),
+    line("0210", "0020000006000000", "000002A2    00"),
+    line("0210", "0020000006000000", "000002B2    00"),
+    line("0210", "1020000006100001", "0000{amount}000003A3    00010MACMAC01"),
+    line("0210", "0020000006100001", "000003A3    00020MACMAC02"),
+  ]
+  lines = """
+    reply 2 (0210): differs: field 38 (approval code) isn't what reply 1 had
+    reply 2 (0210): differs: field 39 (response code) isn't what reply 1 had
+    reply 4 (0210): differs: field 38 (approval code) isn't what reply 3 had
+    reply 5 (0210): dropped: field 44 (risk score) isn't in the other table
+    reply 6 (0210): dropped: field 44 (risk score) isn't in the other table
+
+    """
+  totals = """
+    requests: 6 written, 0 refused
+    replies: 6 written, 0 refused
+    unanswered requests: 0
+    differing replies: 2
+    """
+  with_accounts(() => expect_account_report(sent, answers[..], 0, lines, totals))
 }
