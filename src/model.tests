@@ -216,13 +216,15 @@ fn heading(stream: Str, position: Int, letter: Letter, table: Table) -> Text {
 }
 
 // A request that was written. `original` is the position of the one that it's a copy of, or else
-// its own. An original has the positions of the replies that were written for it and its copies.
+// its own. An original has the positions of the replies that were written for it and its copies,
+// and the first of them as the old system got it.
 pub data Sent {
   position: Int,
   original: Int,
   in_old: Letter,
   in_new: Letter,
   answered_by: List<Int> = [],
+  first_reply: Letter? = none,
 }
 
 // The streams are in hex.
@@ -235,6 +237,7 @@ pub data Model {
   replies: Text = "",
   report: Text = "",
   differing_repeats: Size = 0,
+  differing_replies: Size = 0,
 }
 
 fn Model.matching_contents(self, letter: Letter) -> List<Text?> {
@@ -361,6 +364,10 @@ fn Model.answer(edit self, position: Int, reply: Letter, name: Str) {
   for row in lent.filter(row => in_old.contents[row.name] != sent.in_old.contents[row.name]) {
     @report.add("{name}: changed: {label(row)} isn't what request {sent.position} had\n")
   }
+
+  first = sent.first_reply else in_old
+  sent.first_reply = first
+  if @compare(name, in_old, "reply {sent.answered_by[0]}", first) { @differing_replies += 1 }
 }
 
 pub fn Model.reply(edit self, position: Int, reply: Letter) {

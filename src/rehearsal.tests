@@ -154,7 +154,7 @@ fn compare_with_model(traffic: invented.Traffic) -> Text {
   results = rehearse(bridge, :hex, old_input, new_input.bytes)
   expect results.report == model.report and results.unanswered == unanswered
   expect results.requests == output_of(model.requests, requests.size, model.differing_repeats)
-  expect results.replies == output_of(model.replies, replies.size, 0)
+  expect results.replies == output_of(model.replies, replies.size, model.differing_replies)
   results.report
 }
 
@@ -202,6 +202,10 @@ test "invented repeats meet every rule of the model" {
 
   for label in ["2 (card)", "35 (track)", "43 (shop)"] {
     expect reports.contains("differs: field {label} isn't what request")
+  }
+
+  for label in ["2 (card)", "4 (amount)", "43 (shop)"] {
+    expect reports.contains("differs: field {label} isn't what reply")
   }
 }
 
