@@ -16,7 +16,7 @@ None.
 10. No code table can alter an amount or a card number.
 11. A request and its repeats never get more written replies than there are written copies, counting the original.
 12. Being a copy changes nothing in the stream of requests.
-13. A copy never differs from its original outside `binary` fields without a line in the report.
+13. A copy never differs from its original, nor a later written reply to them from the first, outside `binary` fields without a line in the report.
 
 ## Other rules
 **Values**
@@ -60,6 +60,7 @@ None.
 - A request with no matching field has no copies.
 - A copy is compared with its original even if no reply to them could be told from another request's. Padding counts, and so does a field that the new table lacks or that the codes make alike. The old table says which fields are `binary`.
 - A reply borrows from the original, and its lines in the report name the original.
+- A reply is compared with the first that was written, and never with a refused one. What it has borrowed counts, and a field that the old table lacks doesn't.
 
 **Echoes and cards**
 - An echoed or matching field that comes back as it was sent is restored exactly as the old system wrote it, even if the same value would be refused as a reply's own, or has a row that gives another code.

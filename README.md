@@ -25,7 +25,7 @@ If the new system hasn't replied yet, leave out `--replies`. Send it the transla
 | dropped | It was written without a field that the other table doesn't have. |
 | held | The same, but the request's reply will regain the field. |
 | changed | An echoed field came back with another value than its request had, and that value was kept. |
-| differs | A copy of a request has another value than its original in this field, or only one of them has the field. |
+| differs | A copy of a request isn't like its original in this field, or a later reply to them isn't like the first. That includes a field that only one of the two has. |
 | unanswered | The request was written, and no reply was written for it or any of its copies. These come last, and only with `--replies`. |
 
 The report shows the last four digits of a card number and a short code that has no translation, and no other field's value. The streams hold card numbers in full, so only you can read the folder.
@@ -67,8 +67,15 @@ When the old system hears nothing in time, it sends a request again with an odd 
 - **One written reply answers all the copies.** With none, each is listed as unanswered.
 - **Each copy may get a reply,** counting the original. Any more are refused as already answered. A reply borrows from the original, and its lines in the report name the original.
 - **A copy has its original's echoed and matching fields, amounts and cards.** Other `ordinary` fields may differ, so give that role to the MAC. A repeat that differs in more is a request of its own, and a reply that fits both is refused.
-- **Each field in which a copy differs from its original is listed,** as the old system wrote them, with or without `--replies`.
+- **Each field in which a copy differs from its original is listed,** as the old system wrote them, with or without `--replies`. So is each in which a later written reply differs from the first, as both are written for the old system. Types and `binary` fields, such as a MAC, aren't compared. These lines follow the message's others, and change neither the streams nor the exit code.
 - **The old type says whether it's a repeat,** whatever the code table sends it as. But if that type has another reply than its original's, the two stay separate.
+
+So a repeat for another account, and a decline after an approval, get these lines:
+
+    request 2 (0201, card ************7899): differs: field 102 (account) isn't what request 1 had
+    reply 2 (0210): differs: field 39 (response code) isn't what reply 1 had
+
+The program can't tell which differences matter, so **harmless ones, such as a fresh time, are listed too.** The totals count the messages with such lines, as `differing repeats` and `differing replies`, where there are any.
 
 ## Codes
 

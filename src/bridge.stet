@@ -6,7 +6,7 @@ import ./carry
 import ./codes { Codes, TypeRows, suits }
 import ./dialect { Dialect }
 import ./key { Key }
-import ./memory { Memory, Request }
+import ./memory { Memory, Reply, Request }
 import ./message { Message, MessageType, RequestType }
 import ./outcome { Direction, Heading, Refusal, Remark }
 import ./route { Route, Translation }
@@ -288,7 +288,11 @@ fn Bridge.cross_reply(
   proof filling_gives_answer(self, request, old reply, reply, own, back.message)
   proof answer_keeps_amounts(self, request, old reply, back.message, remarks)
   bytes = encode(@backward.to, back.message)
-  @memory.mark_answered(key, position)
+  if @memory.first_reply(key) is some(first) {
+    remarks += differences(@backward.to, back.message, first.bytes, first.position)
+  }
+
+  @memory.mark_answered(key, Reply { position, bytes })
   :crossed(bytes, remarks)
 }
 

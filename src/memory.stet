@@ -84,8 +84,11 @@ pub spec fn Request.covers(self, card_numbers: CardNumbers) -> Bool {
 // reply.
 pub type NoMatch = unknown | ambiguous(Size, Size) | answered(Size) | other_card(Size)
 
-// The replies that were written for a request and its copies. `first` is the earliest's position.
-data Answers { first: Size, count: Size }
+// A reply as it was written for the old system.
+pub data Reply { position: Size, bytes: List<u8> }
+
+// The replies that were written for a request and its copies.
+data Answers { first: Reply, count: Size }
 
 // `second_original` has the position of a key's earliest request that's no copy of its first.
 // `later_originals` has the earliest of each likeness among those, by its index under its key.
@@ -254,7 +257,7 @@ pub fn Memory.find(self, key: Key, card_numbers: CardNumbers) -> read Request {
   request = copies[0]
   if @second_original.get(key) is some(second) { fail NoMatch.ambiguous(request.position, second) }
   if @answers.get(key) is some(written) and written.count == copies.size {
-    fail NoMatch.answered(written.first)
+    fail NoMatch.answered(written.first.position)
   }
 
   if names_other_card(card_numbers, request.card_numbers) {
@@ -283,11 +286,13 @@ fn is_foreign(number: List<u8>?, request: CardNumbers) -> Bool {
   number is not none and number != request.in_field and number != request.in_track
 }
 
-pub fn Memory.mark_answered(edit self, key: Key, reply_position: Size) {
+pub fn Memory.first_reply(self, key: Key) -> read Reply? { (try @answers.get(key)).first }
+
+pub fn Memory.mark_answered(edit self, key: Key, take reply: Reply) {
   proved require @has_room(key)
   claim marks_answered(old self, self, key)
 
-  @answers.get_or_insert(key, Answers { first: reply_position, count: 0 }).count += 1
+  @answers.get_or_insert(key, Answers { first: reply, count: 0 }).count += 1
 }
 
 pub fn Memory.answered_positions(self) -> Set<Size> {

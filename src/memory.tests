@@ -76,7 +76,7 @@ test "a reply about another card borrows nothing" {
 
 test "a request is answered once" {
   var memory = memory_of_two()
-  memory.mark_answered(key("01"), 7)
+  memory.mark_answered(key("01"), Reply { position: 7, bytes: [] })
   expect memory.find(key("01"), no_card) fails NoMatch.answered(7)
   expect memory.find(key("02"), no_card).position == 2
 }
@@ -88,7 +88,7 @@ test "each copy makes room for a reply, and one too many is told of the first" {
   for position in [7, 8] {
     expect memory.find(key("01"), card("42")) fails NoMatch.other_card(1)
     expect memory.find(key("01"), no_card).position == 1
-    memory.mark_answered(key("01"), position)
+    memory.mark_answered(key("01"), Reply { position, bytes: [] })
   }
 
   expect memory.find(key("01"), no_card) fails NoMatch.answered(7)

@@ -84,6 +84,10 @@ pub fn Rehearsal.summary(self) -> Text {
   }
 
   if @requests.differing > 0 { summary.add("differing repeats: {@requests.differing}\n") }
+  if @replies is some(replies) and replies.differing > 0 {
+    summary.add("differing replies: {replies.differing}\n")
+  }
+
   summary
 }
 
