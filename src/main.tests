@@ -1046,3 +1046,69 @@ test "replies to copies are compared as the old system gets them, but for a MAC"
     """
   with_accounts(() => expect_account_report(sent, answers[..], 0, lines, totals))
 }
+
+fn counted(message: Str) -> List<u8> { concat([u16(message.size).be_bytes(), message]) }
+
+const counted_command = "{tables} --requests requests.bin --out out"
+const counted_start = "02005020000000008000{first_card}{amount}"
+
+// Runs the scene with the account tables, but with their bitmaps in hex.
+fn with_hex_bitmaps(scene: fn()) {
+  with_example(() => {
+    for (file, rows) in [("old.csv", old_account_rows), ("new.csv", new_account_rows)] {
+      write_file(file, table_with(rows).replace("bitmap,binary,8,,", "bitmap,binary,8,,hex"))
+    }
+
+    scene()
+  })
+}
+
+test "the totals say how many bytes a wrong size has hidden, and where" with scenarios {
+  var sent = [1, 2, 3, 4, 5].map(trace => counted("{counted_start}00000{trace}504"))
+  sent[2][1] += 1
+  totals = "requests: 2 written, 2 refused\nunread bytes in requests: 183, first at offset 122\n"
+  with_hex_bitmaps(() => {
+    write_file("requests.bin", sent.join(""))
+    expect run_command(counted_command) == CommandResult { exit_code: 1, stdout: totals }
+    expect read_file("out/report.txt") == """
+      request 3: refused: it has bytes after its last field
+      request 4: refused: the stream ends inside this message
+      {totals}
+      """
+  })
+}
+
+test "a refused message that was read isn't unread, and the totals have one order" with scenarios {
+  sent: List<Text> = [
+    "{counted_start}000001504",
+    "02005020000000208000{first_card}{amount}00000226{"X".repeat(26)}504",
+    "02015020000000208000{first_card}{amount}00000104CAFE504",
+    "{counted_start}0000035X4",
+    "{counted_start}000004504",
+  ]
+  answers = ["00000100", "00000151", "00000400"].map(end => counted("02100020000002000000{end}"))
+  totals = """
+    requests: 3 written, 2 refused
+    replies: 3 written, 1 refused
+    unanswered requests: 0
+    differing repeats: 1
+    differing replies: 1
+    unread bytes in requests: 61, first at offset 217
+    unread bytes in replies: 1, first at offset 90
+
+    """
+  with_hex_bitmaps(() => {
+    write_file("requests.bin", sent.flat_map(message => counted(message)))
+    write_file("replies.bin", concat([answers.join(""), "\u{0}"]))
+    expect run_command("{counted_command} --replies replies.bin")
+      == CommandResult { exit_code: 1, stdout: totals }
+    expect read_file("out/report.txt") == """
+      request 2 (0200, card ************7899): refused: field 43 (merchant name) is too long: its length is 26, and there's room for 25
+      request 3 (0201, card ************7899): differs: field 43 (merchant name) isn't what request 1 had
+      request 4: refused: field 49 (currency) has a character that its table doesn't allow
+      reply 2 (0210): differs: field 39 (response code) isn't what reply 1 had
+      reply 4: refused: the stream ends inside this message
+      {totals}
+      """
+  })
+}
