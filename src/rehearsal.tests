@@ -290,3 +290,49 @@ test "each kind of damage has its words" {
   expect rehearse(bridge, :counted, "\u{0}", none).report
     == "request 1: refused: the stream ends inside this message\n"
 }
+
+type SizeError = Int where -2 <= it <= 2
+type Piece = request | reply | missized(SizeError) | framed_junk(List<u8>) | junk(List<u8>)
+
+fn Piece.bytes(self) -> List<u8> {
+  request = framed("0200", [(11, "01")])
+  match self {
+    :request => request
+    :reply => framed("0210", [(11, "01")])
+    :missized(error) => concat([u16(request.size - 2 + error).be_bytes(), request[2..]])
+    :framed_junk(bytes) => concat([u16(bytes.size).be_bytes(), bytes])
+    :junk(bytes) => bytes
+  }
+}
+
+// Follows the sizes through a stream, and gives the total for the messages that the report lists
+// with no type.
+fn unread_total(name: Str, stream_name: Str, input: [u8], report: Str) -> List<Text> {
+  var owners = List<Int>(), position = 0
+  while owners.size < input.size {
+    position += 1
+    owners.grow_by(2 + Int(input.be16(owners.size) else 0), position)
+  }
+
+  is_unread = owners[..input.size].map(owner => report.contains("{name} {owner}: refused"))
+  first = is_unread.find(true) else return []
+  ["unread bytes in {stream_name}: {is_unread.count(it => it)}, first at offset {first}"]
+}
+
+test "each byte of a counted stream is in a message that was read, or in the unread total" (
+  requests: List<Piece>,
+  replies: List<Piece>,
+) {
+  both = dialect_with("11,trace,digits,2,,,,matching")
+  old_input = requests.flat_map(piece => piece.bytes())
+  new_input = replies.flat_map(piece => piece.bytes())
+  results = rehearse(Bridge(both, both), :counted, old_input, new_input[..])
+  expect results.summary().lines()[3..].map(line => "{line}")
+    == unread_total("request", "requests", old_input, results.report)
+      + unread_total("reply", "replies", new_input, results.report)
+}
+
+test "a hex stream has no unread total" {
+  results = rehearse(Bridge(old_dialect(), new_dialect()), :hex, "02 0\n0200 40", none)
+  expect results.summary() == "requests: 0 written, 2 refused\n"
+}
