@@ -38,6 +38,13 @@ All the traffic is held in memory. A million short purchases and their replies, 
 
 By default, each message follows a two-byte size, high byte first, and the output files end in .bin. The report numbers the messages from 1. With `--framing hex`, each line is a message in hex, with any spaces and `#` comments, and the report gives line numbers. A line ends with LF, CR LF or CR. Either way, a message has at most 65,535 bytes.
 
+If a counted stream has messages that can't be read, whose lines show no type, the totals end with the sum of their bytes. That includes their sizes and any stub at the end. The offset, from 0, is where the first one's size begins:
+
+    unread bytes in requests: 47568, first at offset 432
+    unread bytes in replies: 1, first at offset 90
+
+The program doesn't guess where the next message starts, so **after a wrong size, later messages may be miscounted.** One refusal can then stand for hundreds of them.
+
 ## Tables
 
 A table is a CSV file with a row for each field, as in [example/old.csv](example/old.csv). It needs these columns, and may have others. A blank cell means the first choice in the last four.

@@ -1,10 +1,23 @@
 // Runs the traffic over a bridge, and collects the translated streams and the report.
 import ./bridge { Bridge }
 import ./outcome { Direction, Heading }
-import ./stream { Framing }
+import ./stream { Framing, Span }
+
+// The bytes of a counted stream's messages that couldn't be read.
+pub data Unread { size: Size, first_offset: Size }
+
+pub Unread is Shown {
+  fn text(self) -> Text { "{@size}, first at offset {@first_offset}" }
+}
 
 // `differing` counts the written messages that are listed as differing from an earlier one.
-pub data Output { bytes: List<u8> = [], written: Size = 0, refused: Size = 0, differing: Size = 0 }
+pub data Output {
+  bytes: List<u8> = [],
+  written: Size = 0,
+  refused: Size = 0,
+  differing: Size = 0,
+  unread: Unread? = none,
+}
 
 // `unanswered` counts the written requests that are listed as having no written reply, and
 // `spare_copies` those that were answered without a reply of their own.
@@ -55,7 +68,7 @@ fn cross_all(
   on_written: fn(Heading),
 ) -> Output {
   var output = Output {}
-  stream.each_frame(framing, input, (position, frame) => {
+  stream.each_frame(framing, input, (position, frame, span) => {
     (heading, outcome) = bridge.cross(direction, position, frame)
     match outcome {
       :crossed(bytes, remarks) => {
@@ -67,12 +80,18 @@ fn cross_all(
       }
       :refused(refusal) => {
         output.refused += 1
+        if heading.message_type is none and span is some(lost) { output.add_unread(lost) }
         report.add("{heading}: refused: {refusal}\n")
       }
     }
   })
 
   output
+}
+
+fn Output.add_unread(edit self, span: Span) {
+  before = @unread else Unread { size: 0, first_offset: span.offset }
+  @unread = Unread { ..before, size: before.size + span.size }
 }
 
 fn Output.totals(self) -> Text { "{@written} written, {@refused} refused" }
@@ -88,6 +107,8 @@ pub fn Rehearsal.summary(self) -> Text {
     summary.add("differing replies: {replies.differing}\n")
   }
 
+  if @requests.unread is some(unread) { summary.add("unread bytes in requests: {unread}\n") }
+  if @replies?.unread is some(unread) { summary.add("unread bytes in replies: {unread}\n") }
   summary
 }
 

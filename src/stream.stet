@@ -15,25 +15,31 @@ pub const max_message_bytes = 65_535
 
 pub type Frame = whole(List<u8>) | cut_off | not_hex
 
-// Passes on each frame with its position: its line in hex, and otherwise its place, from 1.
-pub fn each_frame(framing: Framing, input: [u8], visit: fn(Size, Frame)) {
+// The bytes that a frame takes in a counted stream, including the two for its size.
+pub data Span { offset: Size, size: Size }
+
+// Passes on each frame with its position: its line in hex, and otherwise its place, from 1. Only a
+// counted frame has a span.
+pub fn each_frame(framing: Framing, input: [u8], visit: fn(Size, Frame, Span?)) {
   match framing {
     :counted => each_counted_frame(input, visit)
-    :hex => each_hex_frame(input, visit)
+    :hex => each_hex_frame(input, (line_number, frame) => visit(line_number, frame, none))
   }
 }
 
-fn each_counted_frame(input: [u8], visit: fn(Size, Frame)) {
+fn each_counted_frame(input: [u8], visit: fn(Size, Frame, Span?)) {
   var rest = input, position: Size = 0
   while not rest.is_empty() {
     position += 1
+    offset = input.size - rest.size
     bytes = first_message(rest) else {
-      visit(position, :cut_off)
+      visit(position, :cut_off, Span { offset, size: rest.size })
       return
     }
 
-    visit(position, :whole(bytes))
-    rest = rest[2 + bytes.size..]
+    size = 2 + bytes.size
+    visit(position, :whole(bytes), Span { offset, size })
+    rest = rest[size..]
   }
 }
 

@@ -1,6 +1,6 @@
 fn frames(framing: Framing, input: [u8]) -> List<(Size, Frame)> {
   var found = List<(Size, Frame)>()
-  each_frame(framing, input, (position, frame) => found.push((position, frame)))
+  each_frame(framing, input, (position, frame, _) => found.push((position, frame)))
   found
 }
 
