@@ -196,3 +196,24 @@ test "no other code is shown, and so no card number" {
   code = each("", " A", "A B", "A-1", "é", "A\n", "1234567", "4000001234567899")
   expect refusal_of_code(code) == "has a code that has no translation"
 }
+
+test "the lines for copies and replies that differ show no value" (ours: Hidden, theirs: Hidden) {
+  (card, other) = ("4{ours.zero_pad(11)}7899", "5{theirs.zero_pad(11)}3219")
+  requests: List<List<(Int, Text)>> = [card, other].map(number => {
+    [(2, card), (35, "{card}={number}"), (37, "A"), (43, "{number}SAFI"), (102, "0000{number}")]
+  })
+
+  replies: List<List<(Int, Text)>> = [card, other].map(number => [(4, number), (37, "A")])
+  traffic = Traffic {
+    requests: encoded(dialect_with(old_rows), 201, requests),
+    replies: encoded(dialect_with(new_rows), 210, replies),
+  }
+
+  expect traffic.report(sample_bridge()) == """
+    request 2 (0201, card ************7899): differs: field 35 (track) isn't what request 1 had
+    request 2 (0201, card ************7899): differs: field 43 (shop) isn't what request 1 had
+    request 2 (0201, card ************7899): differs: field 102 (account) isn't what request 1 had
+    reply 2 (0210): differs: field 4 (amount) isn't what reply 1 had
+
+    """
+}

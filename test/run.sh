@@ -82,6 +82,20 @@ sed 's/^0200/0201/' requests.hex > strangers.hex
 rehearse 1 --requests strangers.hex --replies replies.hex --out strangers
 test "$(grep -c 'refused: it matches both request 1 and request 2$' strangers/report.txt)" = 200000
 
+# Each of those is sent again with an account, and is compared with its own original.
+sed 's/^02015020000000000000\(.*\)/0201D0200000000000000000000004000000\10211/' strangers.hex |
+  cat strangers.hex - > accounts.hex
+rehearse 0 --requests accounts.hex --out accounts
+printf 'requests: 400000 written, 0 refused\ndiffering repeats: 200000\n' | diff - printed
+test "$(awk '/: differs: field 102 / && $2 == $(NF - 1) + 200000' accounts/report.txt | wc -l)" -eq 200000
+
+# Every purchase is repeated, approved and then declined.
+make_traffic 1
+sed 's/3030$/3531/' replies.hex | cat replies.hex - > two-answers.hex
+rehearse 0 --requests repeated.hex --replies two-answers.hex --out declined
+tail -n 1 printed | grep -qxF 'differing replies: 200000'
+test "$(awk '/: differs: field 39 / && $2 == $(NF - 1) + 200000' declined/report.txt | wc -l)" -eq 200000
+
 # The example of a code table, as README.md gives it.
 new_table=$example/coded/new.csv
 rehearse 1 --codes "$example/coded/codes.csv" \
