@@ -155,7 +155,8 @@ Here an amount is a field of the kind `amount` or `signed_amount`, and a card nu
 - One of those fields gets the remark `changed` just if the old system gets back something other than it sent. No other field gets it.
 
 **Repeats**
-- Of the requests that one reply would answer, a later one is a copy of the first just if its old type is the first's, marked as a repeat, and it has the same echoed and matching fields, amounts and cards. Nothing else is compared, so an `ordinary` account or currency may differ.
+- Of the requests that one reply would answer, a later one is a copy of the first just if its old type is the first's, marked as a repeat, and it has the same echoed and matching fields, amounts and cards. Nothing else decides it, so an `ordinary` account or currency may differ.
+- A copy gets the remark `differs` for a field just if it isn't `binary`, and isn't what the earliest request that it's a copy of had, as the old system wrote them. So does a later written reply against the first, as both are written for the old system. No other message gets it.
 - A reply gets the same fields and type whichever copy it was meant for.
 - A request and its copies never get more written replies than one for each. So without repeats, a request gets at most one.
 - A repeat is translated by the same rules as any other request, and is never refused for being a copy.
@@ -170,9 +171,10 @@ A message's fields have to be in the table that it's written with, and able to h
 
 ## What's only tested
 
-- **That no whole card number reaches the report,** and finding a message's card numbers. The tests put one in every field, reach every remark, change its hidden digits, damage each byte of each request and reply, and use the wrong tables. Which untranslated codes are shown is tested too.
+- **That no whole card number reaches the report,** that a `differs` line shows no value, and finding a message's card numbers. The tests put one in every field, reach every remark, change its hidden digits, damage each byte of each request and reply, and use the wrong tables. Which untranslated codes are shown is tested too.
 - **That every message and remark reaches a stream or the report,** and the report's words. A plain model gives both streams and the whole report for invented tables, which vary in numbering, packing, prefixes, padding, roles and codes, and for traffic with repeats.
 - **That every unanswered request is listed,** the exit code, and which requests or earlier reply a refused reply's line names. The model checks the lines, also for traffic that often leaves out matching fields, and for traffic that's mostly repeats.
+- **The order of a message's lines, and the totals** of differing messages and unread bytes. The model checks the lines and those counts, and invented counted streams with wrong sizes, junk and stubs check the unread bytes.
 - **Which values fit where either field is padded,** apart from amounts and text that crosses to space-padded digits. The proofs would let such a value be refused without need. The same model checks each refusal.
 - **Reading a table's cells, refusing tables that disagree in kinds or roles, and splitting and joining streams.** So is what becomes of bytes that the program wouldn't write itself, such as damage or lowercase hex.
 - **Reading the code table:** that each row is filed under the right field, code and direction, and which rows are bad. The model checks both for invented rows.

@@ -103,6 +103,7 @@ pub fn Bridge.cross(
         old self,
         self,
         position,
+        input,
         request,
         request.card_numbers(@forward.from),
         bytes,
@@ -114,7 +115,15 @@ pub fn Bridge.cross(
     frame is :whole(input)
       and message.decode(@backward.from, input) returns reply
       and not is_request(reply)
-      and is_returned(old self, self, reply, reply.card_numbers(@backward.from), bytes, remarks)
+      and is_returned(
+        old self,
+        self,
+        position,
+        reply,
+        reply.card_numbers(@backward.from),
+        bytes,
+        remarks,
+      )
   }
 
   // Nobody is charged or paid another sum, or none, because a message crossed.
@@ -181,7 +190,7 @@ fn Bridge.cross_request(
   claim if fails { identical(self, old self) }
   claim if succeeds {
     result is :crossed(bytes, remarks)
-      and is_sent(old self, self, position, request, card_numbers, bytes, remarks)
+      and is_sent(old self, self, position, input, request, card_numbers, bytes, remarks)
   }
 
   claim if succeeds {
@@ -212,15 +221,19 @@ fn Bridge.cross_request(
       bytes: input,
     }
 
+    prove lists_no_difference(remarks) and lists_losses(@forward, request, remarks)
     if @memory.original_of(known, entry) is some(original) {
       remarks += differences(@forward.from, request, original.bytes, original.position)
+      prove lists_differences(@forward.from, request, original.bytes, original.position, remarks)
     }
+
+    prove lists_losses(@forward, request, remarks)
 
     @memory.remember(known, entry)
   }
 
   proof translation_keeps_amounts(@forward, request, sent.message, remarks)
-  prove is_sent_as(old self, self, position, request, card_numbers, sent.message, remarks)
+  prove is_sent_as(old self, self, position, input, request, card_numbers, sent.message, remarks)
   :crossed(bytes, remarks)
 }
 
@@ -234,7 +247,7 @@ fn Bridge.cross_reply(
   claim if fails { identical(self, old self) }
   claim if succeeds {
     result is :crossed(bytes, remarks)
-      and is_returned(old self, self, old reply, card_numbers, bytes, remarks)
+      and is_returned(old self, self, position, old reply, card_numbers, bytes, remarks)
   }
 
   claim if succeeds {
@@ -261,6 +274,7 @@ fn Bridge.cross_reply(
   proof echoes_have_places(self, request, old reply, reply, remarks)
   for number, asked in request.echoes {
     invariant lists_losses(@backward, old reply, remarks)
+    invariant lists_no_difference(remarks)
     invariant back.message.message_type == own.message_type
     invariant every target: Int {
       back.message.fields.get(target)
@@ -290,7 +304,11 @@ fn Bridge.cross_reply(
   bytes = encode(@backward.to, back.message)
   if @memory.first_reply(key) is some(first) {
     remarks += differences(@backward.to, back.message, first.bytes, first.position)
+    prove lists_differences(@backward.to, back.message, first.bytes, first.position, remarks)
   }
+
+  prove lists_losses(@backward, old reply, remarks)
+  prove lists_changes(@forward.from, request, back.message, remarks)
 
   @memory.mark_answered(key, Reply { position, bytes })
   :crossed(bytes, remarks)
@@ -298,6 +316,9 @@ fn Bridge.cross_reply(
 
 // Compares a message with the bytes of an earlier one in its stream, which was at this position.
 fn differences(old_dialect: Dialect, later: Message, bytes: [u8], position: Size) -> List<Remark> {
+  claim lists_differences(old_dialect, later, bytes, position, result)
+  claim every remark in result { remark is :differs(_, _, _) }
+
   earlier = message.decode(old_dialect, bytes) catch _ {
     panic("only a message that can be read is remembered")
   }

@@ -2,18 +2,20 @@
 // names in the two tables, and what's written is known by its bytes.
 part of bridge
 
-// Whether `bytes` are the request's translation, its losses are listed, and it's now remembered.
+// Whether `bytes` are the translation of the request that was read from `input`, its losses and its
+// differences from any original are listed, and it's now remembered.
 spec fn is_sent(
   before: Bridge,
   after: Bridge,
   position: Int,
+  input: [u8],
   request: Message,
   card_numbers: CardNumbers,
   bytes: [u8],
   remarks: [Remark],
 ) -> Bool {
   any sent: Message {
-    is_sent_as(before, after, position, request, card_numbers, sent, remarks)
+    is_sent_as(before, after, position, input, request, card_numbers, sent, remarks)
       and wire.spells(before.forward.to, sent, bytes)
   }
 }
@@ -22,6 +24,7 @@ spec fn is_sent_as(
   before: Bridge,
   after: Bridge,
   position: Int,
+  input: [u8],
   request: Message,
   card_numbers: CardNumbers,
   sent: Message,
@@ -43,20 +46,30 @@ spec fn is_sent_as(
             and entry.card_numbers == card_numbers
             and are_echoes_of(before.forward.from, request, entry.echoes)
             and are_other_amounts_of(before.forward.from, request, entry.other_amounts)
+            and entry.bytes == input
             and memory.adds_request(before.memory, after.memory, key, entry)
+            and match before.memory.sent_with(key).first_where(other => entry.is_copy_of(other)) {
+              some(original) => lists_differences(
+                before.forward.from, request, original.bytes, original.position, remarks,
+              )
+              none => lists_no_difference(remarks)
+            }
         }
       }
     } else {
-      identical(after.memory, before.memory) and not remarks.any(remark => remark is :held(_))
+      identical(after.memory, before.memory)
+        and not remarks.any(remark => remark is :held(_))
+        and lists_no_difference(remarks)
     }
 }
 
 // Whether the reply could answer just one request and its copies, which have its key and had room
 // for one more reply, `bytes` have the fields of the reply and the original, and the reply's losses
-// and changes are listed.
+// and changes are listed, as are its differences from any first reply.
 spec fn is_returned(
   before: Bridge,
   after: Bridge,
+  position: Size,
   reply: Message,
   card_numbers: CardNumbers,
   bytes: [u8],
@@ -69,12 +82,18 @@ spec fn is_returned(
       and before.memory.is_certain(key)
       and request.covers(card_numbers)
       and memory.marks_answered(before.memory, after.memory, key)
+      and memory.keeps_first_replies(before.memory, after.memory, key, position, bytes)
       and any written: Message {
         before.is_answer(request, reply, written)
           and answers_type(request, reply, written)
           and (if before.types.is_empty() { written.message_type == reply.message_type })
           and lists_changes(before.forward.from, request, written, remarks)
           and wire.spells(before.backward.to, written, bytes)
+          and match before.memory.first_reply(key) {
+            some(first) =>
+              lists_differences(before.backward.to, written, first.bytes, first.position, remarks)
+            none => lists_no_difference(remarks)
+          }
       }
   }
 }
@@ -191,6 +210,26 @@ spec fn lists_changes(
     remarks.has(:changed(field, request.position))
       == (request.echoes.get(number) is some(asked) and written.fields.get(number) != asked)
   }
+}
+
+// Whether a field is listed as differing just if it isn't binary, and isn't the same in `later` as
+// in the message that has these bytes and this position in the same stream.
+spec fn lists_differences(
+  old_dialect: Dialect,
+  later: Message,
+  bytes: [u8],
+  position: Size,
+  remarks: [Remark],
+) -> Bool {
+  direction = if is_request(later) { Direction.request } else { :reply }
+  message.decode(old_dialect, bytes) returns earlier and every number, field in old_dialect.fields {
+    remarks.has(:differs(field, direction, position))
+      == (field.kind is not :binary and later.fields.get(number) != earlier.fields.get(number))
+  }
+}
+
+spec fn lists_no_difference(remarks: [Remark]) -> Bool {
+  every remark in remarks { remark is not :differs(_, _, _) }
 }
 
 // Whether `echoes` are just the request's echoed and matching fields, as the old system wrote them.

@@ -58,8 +58,24 @@ fn Request.likeness(self, key: Key) -> Likeness {
   }
 }
 
+proof fn copies_are_alike(key: Key, repeat: Request, original: Request) {
+  claim repeat.is_copy_of(original)
+    == (repeat.message_type % 2 == 1 and repeat.likeness(key) == original.likeness(key))
+
+  order_is_fixed(repeat.echoes, original.echoes)
+  order_is_fixed(repeat.other_amounts, original.other_amounts)
+}
+
 fn in_order(fields: Map<Int, List<u8>>) -> List<(Int, List<u8>)> {
   fields.keys().sorted().map(number => (number, fields[number]))
+}
+
+proof fn order_is_fixed(a: Map<Int, List<u8>>, b: Map<Int, List<u8>>) {
+  claim (in_order(a) == in_order(b)) == (a == b)
+
+  if a == b {
+    same_members_sorted(a.keys().sorted(), b.keys().sorted(), (x, y) => x < y)
+  }
 }
 
 // Whether these are one request and its copies.
@@ -103,6 +119,17 @@ pub type Memory {
   claim every _, sent in @requests { sent.size > 0 }
   claim every key: Key {
     @second_original.has(key) == (@requests.get(key) is some(sent) and not is_one_request(sent))
+  }
+  claim every likeness, index in @later_originals {
+    @requests.get(likeness.key) is some(sent)
+      and index < sent.size
+      and sent[index].likeness(likeness.key) == likeness
+  }
+  claim every key, sent in @requests {
+    every i in 1..sent.size {
+      sent[i].is_copy_of(sent[0])
+        or (@later_originals.get(sent[i].likeness(key)) is some(index) and index <= i)
+    }
   }
   // A request and its repeats never get more replies than there are copies.
   claim every key, written in @answers {
@@ -169,6 +196,26 @@ pub spec fn marks_answered(before: Memory, after: Memory, key: Key) -> Bool {
   }
 }
 
+// Whether this reply has become the key's first if it had none, and no other first reply has
+// changed.
+pub spec fn keeps_first_replies(
+  before: Memory,
+  after: Memory,
+  key: Key,
+  position: Int,
+  bytes: [u8],
+) -> Bool {
+  after.first_reply(key) is some(first)
+    and (if before.is_answered(key) {
+      before.first_reply(key) == first
+    } else {
+      first.position == position and first.bytes == bytes
+    })
+    and every other: Key {
+      other == key or after.first_reply(other) == before.first_reply(other)
+    }
+}
+
 pub spec fn has_same_traffic(before: Memory, after: Memory) -> Bool {
   identical(after.requests, before.requests) and identical(after.answers, before.answers)
 }
@@ -189,10 +236,23 @@ pub fn Memory.remember(edit self, key: Key, take request: Request) {
 
 // Returns the earliest request that a new one with this key is a copy of.
 pub fn Memory.original_of(self, key: Key, request: Request) -> read Request? {
+  claim identical(result, @sent_with(key).first_where(earlier => request.is_copy_of(earlier)))
+
   if request.message_type % 2 == 0 { return none }
   sent = try @requests.get(key)
   if request.repeats(sent[0]) { return sent[0] }
-  sent[try @later_originals.get(request.likeness(key))]
+  found = @later_originals.get(request.likeness(key))
+  prove every i in 0..sent.size {
+    if request.is_copy_of(sent[i]) { found is some(earliest) and earliest <= i }
+  } by {
+    copies_are_alike(key, request, sent[i])
+    copies_are_alike(key, request, sent[0])
+    copies_are_alike(key, sent[i], sent[0])
+  }
+
+  index = try found
+  proof copies_are_alike(key, request, sent[index])
+  sent[index]
 }
 
 // This has to come between the last `remember` and the first `find`.
@@ -286,11 +346,16 @@ fn is_foreign(number: List<u8>?, request: CardNumbers) -> Bool {
   number is not none and number != request.in_field and number != request.in_track
 }
 
-pub fn Memory.first_reply(self, key: Key) -> read Reply? { (try @answers.get(key)).first }
+pub fn Memory.first_reply(self, key: Key) -> read Reply? {
+  claim (result is not none) == @is_answered(key)
+
+  (try @answers.get(key)).first
+}
 
 pub fn Memory.mark_answered(edit self, key: Key, take reply: Reply) {
   proved require @has_room(key)
   claim marks_answered(old self, self, key)
+  claim keeps_first_replies(old self, self, key, old reply.position, old reply.bytes)
 
   @answers.get_or_insert(key, Answers { first: reply, count: 0 }).count += 1
 }

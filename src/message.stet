@@ -37,6 +37,13 @@ fn Message.value_of_kind(self, dialect: Dialect, kind: Kind) -> [u8]? {
 // Returns the numbers of the fields that differ, or that only one message has, in order. A binary
 // field is left out, since a MAC is made afresh for each message.
 pub fn Message.differences(self, other: Message, dialect: Dialect) -> List<Int> {
+  claim every number: Int {
+    result.has(number)
+      == (@fields.get(number) != other.fields.get(number)
+        and dialect.fields.get(number) is some(field)
+        and field.kind is not :binary)
+  }
+
   var numbers = @fields.keys() + other.fields.keys().filter(number => not @fields.has(number))
   numbers.retain(number => {
     @fields.get(number) != other.fields.get(number) and dialect.fields[number].kind is not :binary
