@@ -32,7 +32,7 @@ The report shows the last four digits of a card number and a short code that has
 
 The exit code is 0 if all went well, 1 if any message was refused or any request is listed as unanswered, 2 if an option, a table or a file couldn't be used, and 3 if the folder couldn't be saved, in which case the error begins with its path.
 
-All the traffic is held in memory. A million short purchases and their replies, half with an acquirer, took 5 seconds and 1.2 GB. 200,000 pairs with 50,000 rows of renumbered terminals took one second.
+All the traffic is held in memory. A million short purchases and their replies, half with an acquirer, took 5 to 6 seconds and 1.2 GB. A million with a differing repeat and two differing replies each took 13 seconds and 2.5 GB. 200,000 pairs with 50,000 rows of renumbered terminals took one second.
 
 ## Streams
 

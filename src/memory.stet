@@ -62,8 +62,8 @@ proof fn copies_are_alike(key: Key, repeat: Request, original: Request) {
   claim repeat.is_copy_of(original)
     == (repeat.message_type % 2 == 1 and repeat.likeness(key) == original.likeness(key))
 
-  order_is_fixed(repeat.echoes, original.echoes)
-  order_is_fixed(repeat.other_amounts, original.other_amounts)
+  order_is_fixed(repeat.echoes, original.echoes)  // A likeness has each map as a list.
+  order_is_fixed(repeat.other_amounts, original.other_amounts)  // The same goes for these.
 }
 
 fn in_order(fields: Map<Int, List<u8>>) -> List<(Int, List<u8>)> {
@@ -107,7 +107,7 @@ pub data Reply { position: Size, bytes: List<u8> }
 data Answers { first: Reply, count: Size }
 
 // `second_original` has the position of a key's earliest request that's no copy of its first.
-// `later_originals` has the earliest of each likeness among those, by its index under its key.
+// `later_originals` has the index, under its key, of the earliest such request of each likeness.
 // `doubts` is none until the requests have ended.
 pub type Memory {
   requests: Map<Key, List<Request>>,
