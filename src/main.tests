@@ -1,7 +1,49 @@
-// These tests run the real main on a simulated machine.
+// Runs the real main on a simulated machine, and checks how it ends. The tests that do so are in
+// scenarios/, with a file for each subject.
 import server/scenarios { CommandResult, check_all_or_nothing, read_file, run_command, write_file }
 import ./packing
 import ./samples { new_table, old_table, table_with }
+
+// The files that a rehearsal is given. Each item of a stream is a line of hex.
+pub data Setup {
+  old_table: Text,
+  new_table: Text,
+  requests: List<Text> = [],
+  replies: List<Text>? = none,
+}
+
+// How a run ends. The report is its `lines` and then its `totals`, which are also printed. A stream
+// is only compared if it's given.
+pub data Outcome { exit_code: u8, lines: Text = "", totals: Text, replies: List<Text>? = none }
+
+pub fn Setup.expect_outcome(self, expected: Outcome) {
+  @with_files(() => expect_run(@command(), expected))
+}
+
+fn Setup.with_files(self, scene: fn()) {
+  scenarios.run(main, autostart: false, () => {
+    write_file("old.csv", @old_table)
+    write_file("new.csv", @new_table)
+    write_file("requests.hex", file_of(@requests))
+    if @replies is some(messages) { write_file("replies.hex", file_of(messages)) }
+    scene()
+  })
+}
+
+fn Setup.command(self) -> Text {
+  var options = "--old old.csv --new new.csv --framing hex --requests requests.hex"
+  if @replies is not none { options.add(" --replies replies.hex") }
+  "{options} --out out"
+}
+
+fn expect_run(options: Str, expected: Outcome) {
+  totals = file_of(expected.totals.lines())
+  expect run_command(options) == CommandResult { exit_code: expected.exit_code, stdout: totals }
+  expect read_file("out/report.txt") == file_of(expected.lines.lines()) + totals
+  if expected.replies is some(messages) { expect read_file("out/replies.hex") == file_of(messages) }
+}
+
+fn file_of<T: Shown>(lines: [T]) -> Text { lines.map(text => "{text}\n").join("") }
 
 const requests: [u8] = embed "../example/requests.hex"
 const replies: [u8] = embed "../example/replies.hex"
@@ -183,150 +225,12 @@ test "whatever fails, the folder is whole or missing" with scenarios {
   })
 }
 
-// The new table has the same rows, without their roles.
-const purchase_rows = """
-  2,card number,card,19,ll,,,echo
-  4,amount,amount,12,,,zeros,echo
-  11,trace number,digits,6,,,,matching
-  32,acquirer,digits,11,ll,,,matching
-  35,track 2,track,37,ll,,,
-  39,response code,text,2,,,,
-  """
-
 const first_card = "164000001234567899"
 const second_card = "165100009876543219"
 
 // A message with a plain type and plain fields, and a bitmap that's given in hex.
 fn line(message_type: Str, bitmap: Str, fields: Str) -> Text {
   hex_lines([message_type]).trim() + bitmap + hex_lines([fields])
-}
-
-// Rehearses purchases, and checks the exit code, the replies that are written, and the report.
-fn expect_rehearsal(sent: [Text], answers: [Text], exit_code: u8, written: [Text], report: Str) {
-  scenarios.run(main, autostart: false, () => {
-    write_file("old.csv", table_with(purchase_rows))
-    write_file("new.csv", table_with(purchase_rows.replace("echo", "").replace("matching", "")))
-    write_file("requests.hex", sent.join(""))
-    write_file("replies.hex", answers.join(""))
-    totals = report.lines().last_items(3).join("\n")
-    expect run_command("{command} --replies replies.hex")
-      == CommandResult { exit_code, stdout: "{totals}\n" }
-    expect read_file("out/replies.hex") == written.join("")
-    expect read_file("out/report.txt") == "{report}\n"
-  })
-}
-
-fn first_purchase() -> Text {
-  line("0200", "5020000000000000", "{first_card}000000012500000001")
-}
-
-fn bare_approval() -> Text { line("0210", "0020000002000000", "00000100") }
-
-fn first_approval() -> Text {
-  line("0210", "5020000002000000", "{first_card}00000001250000000100")
-}
-
-test "an empty file of replies leaves its requests unanswered" with scenarios {
-  report = """
-    request 1 (0200, card ************7899): unanswered: no reply was written for it
-    requests: 1 written, 0 refused
-    replies: 0 written, 0 refused
-    unanswered requests: 1
-    """
-  expect_rehearsal([first_purchase()], [], 1, [], report)
-}
-
-test "a request is unanswered if it has no reply or no matching field" with scenarios {
-  sent = [
-    first_purchase(),
-    line("0200", "4020000000000000", "{second_card}000002"),
-    line("0200", "4000000000000000", second_card),
-    line("0210", "0020000000000000", "000003"),
-  ]
-  report = """
-    request 4 (0210): refused: its type belongs in the other stream
-    request 2 (0200, card ************3219): unanswered: no reply was written for it
-    request 3 (0200, card ************3219): unanswered: no reply was written for it
-    requests: 3 written, 1 refused
-    replies: 1 written, 0 refused
-    unanswered requests: 2
-    """
-  expect_rehearsal(sent, [bare_approval()], 1, [first_approval()], report)
-}
-
-test "a reply that swaps the card field leaves its request unanswered" with scenarios {
-  track = "215100009876543219=2712"
-  sent = [
-    line("0200", "4020000020000000", "{first_card}000001{track}"),
-    line("0200", "4020000020000000", "{first_card}000002{track}"),
-  ]
-  answers = [
-    line("0210", "4020000002000000", "{second_card}00000100"),
-    line("0210", "0020000022000000", "000002{track}00"),
-  ]
-  written = line("0210", "4020000022000000", "{first_card}000002{track}00")
-  report = """
-    reply 1 (0210, card ************3219): refused: it matches request 1, but names another card
-    request 1 (0200, card ************7899): unanswered: no reply was written for it
-    requests: 2 written, 0 refused
-    replies: 1 written, 1 refused
-    unanswered requests: 1
-    """
-  expect_rehearsal(sent, answers, 1, [written], report)
-}
-
-// A purchase of 990.00 with an acquirer.
-fn second_purchase(message_type: Str, trace: Str) -> Text {
-  line(message_type, "5020000100000000", "{second_card}000000099000{trace}06123456")
-}
-
-fn approval_with_acquirer(message_type: Str, trace: Str) -> Text {
-  line(message_type, "0020000102000000", "{trace}0612345600")
-}
-
-fn second_approval(message_type: Str, trace: Str) -> Text {
-  line(message_type, "5020000102000000", "{second_card}000000099000{trace}0612345600")
-}
-
-test "a reply that leaves out the acquirer doesn't get another purchase's card" with scenarios {
-  report = """
-    reply 1 (0210): refused: it matches both request 1 and request 2
-    request 1 (0200, card ************7899): unanswered: no reply was written for it
-    request 2 (0200, card ************3219): unanswered: no reply was written for it
-    requests: 2 written, 0 refused
-    replies: 0 written, 1 refused
-    unanswered requests: 2
-    """
-  sent = [first_purchase(), second_purchase("0200", "000001")]
-  expect_rehearsal(sent, [bare_approval()], 1, [], report)
-}
-
-test "no card number or earlier answer removes the doubt" with scenarios {
-  sent = [first_purchase(), second_purchase("0200", "000001")]
-  answers = [
-    approval_with_acquirer("0210", "000001"),
-    line("0210", "4020000002000000", "{first_card}00000100"),
-  ]
-  report = """
-    reply 2 (0210, card ************7899): refused: it matches both request 1 and request 2
-    request 1 (0200, card ************7899): unanswered: no reply was written for it
-    requests: 2 written, 0 refused
-    replies: 1 written, 1 refused
-    unanswered requests: 1
-    """
-  expect_rehearsal(sent, answers, 1, [second_approval("0210", "000001")], report)
-}
-
-test "a request with another trace number or type casts no doubt" with scenarios {
-  sent = [first_purchase(), second_purchase("0200", "000002"), second_purchase("0100", "000001")]
-  answers = [
-    bare_approval(),
-    approval_with_acquirer("0210", "000002"),
-    approval_with_acquirer("0110", "000001"),
-  ]
-  written = [first_approval(), second_approval("0210", "000002"), second_approval("0110", "000001")]
-  report = "requests: 3 written, 0 refused\nreplies: 3 written, 0 refused\nunanswered requests: 0"
-  expect_rehearsal(sent, answers, 0, written, report)
 }
 
 fn write_fee_tables(new_fee: Str) {

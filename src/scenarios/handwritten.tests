@@ -1,0 +1,44 @@
+// Builds the messages that the scenarios send and expect, as hex. It uses none of the program's
+// code, so a slip in the program's writer can't reach the bytes that a test expects.
+import codec
+
+// A field of a message, with any prefix.
+pub data Part { number: Int, hex: Text }
+
+pub fn plain(number: Int, text: Str) -> Part { Part { number, hex: in_hex(text) } }
+
+// A field that follows its length, as two ASCII digits.
+pub fn prefixed(number: Int, text: Str) -> Part { plain(number, text.size.zero_pad(2) + text) }
+
+// These fields have the same number and layout in most of the scenarios' tables.
+pub const first_card = prefixed(2, "4000001234567899")
+pub const second_card = prefixed(2, "5100009876543219")
+pub fn amount(centimes: Int, length: Int = 12) -> Part { plain(4, centimes.zero_pad(length)) }
+pub fn trace(count: Int) -> Part { plain(11, count.zero_pad(6)) }
+pub fn response(code: Str) -> Part { plain(39, code) }
+
+// The parts are written in the order of their numbers, after the bitmap that announces them.
+pub fn message(message_type: Str, parts: [Part]) -> Text {
+  in_order = parts.sorted_by(part => part.number)
+  in_hex(message_type) + bitmap_of(parts) + in_order.map(part => part.hex).join("")
+}
+
+// Bit 1 announces a second bitmap.
+fn bitmap_of(parts: [Part]) -> Text {
+  is_long = parts.any(part => part.number > 64)
+  var bits = if is_long { "1" } else { "0" }
+  for number in 2..=(if is_long { 128 } else { 64 }) {
+    bits.add(if parts.any(part => part.number == number) { "1" } else { "0" })
+  }
+
+  bits.bytes.chunks(4).map(four => (four.parse_digits(2) else never).hex(1)).join("").upper_ascii()
+}
+
+fn in_hex(text: Str) -> Text { codec.hex(text).upper_ascii() }
+
+test "a message is its type, its bitmap and its fields" {
+  expect message("0210", [response("00"), trace(7)])
+    == "30323130 0020000002000000 303030303037 3030".replace(" ", "")
+  expect message("0200", [prefixed(102, "A")])
+    == "30323030 8000000000000000 0000000004000000 303141".replace(" ", "")
+}
