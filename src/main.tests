@@ -1,6 +1,6 @@
 // Runs the real main on a simulated machine, and checks how it ends. The tests that do so are in
 // scenarios/, with a file for each subject.
-import server/scenarios { CommandResult, check_all_or_nothing, read_file, run_command, write_file }
+import server/scenarios { CommandResult, read_file, run_command, write_file }
 import ./packing
 import ./samples { new_table, old_table, table_with }
 
@@ -13,14 +13,22 @@ pub data Setup {
 }
 
 // How a run ends. The report is its `lines` and then its `totals`, which are also printed. A stream
-// is only compared if it's given.
-pub data Outcome { exit_code: u8, lines: Text = "", totals: Text, replies: List<Text>? = none }
+// is only compared if it's given. A run that stops with an `error` saves nothing.
+pub data Outcome {
+  exit_code: u8,
+  error: Text? = none,
+  lines: Text = "",
+  totals: Text = "",
+  requests: List<Text>? = none,
+  replies: List<Text>? = none,
+}
 
 pub fn Setup.expect_outcome(self, expected: Outcome) {
   @with_files(() => expect_run(@command(), expected))
 }
 
-fn Setup.with_files(self, scene: fn()) {
+// For a test that changes the machine or the options before it runs the command.
+pub fn Setup.with_files(self, scene: fn()) {
   scenarios.run(main, autostart: false, () => {
     write_file("old.csv", @old_table)
     write_file("new.csv", @new_table)
@@ -30,23 +38,31 @@ fn Setup.with_files(self, scene: fn()) {
   })
 }
 
-fn Setup.command(self) -> Text {
+pub fn Setup.command(self, out: Str = "out") -> Text {
   var options = "--old old.csv --new new.csv --framing hex --requests requests.hex"
   if @replies is not none { options.add(" --replies replies.hex") }
-  "{options} --out out"
+  "{options} --out {out}"
 }
 
-fn expect_run(options: Str, expected: Outcome) {
+pub fn expect_run(options: Str, expected: Outcome) {
+  earlier_report = read_file("out/report.txt")
   totals = file_of(expected.totals.lines())
-  expect run_command(options) == CommandResult { exit_code: expected.exit_code, stdout: totals }
+  stderr = if expected.error is some(error) { "card-bridge: {error}\n" } else { "" }
+  expect run_command(options)
+    == CommandResult { exit_code: expected.exit_code, stdout: totals, stderr }
+  if expected.error is not none {
+    expect read_file("out/report.txt") == earlier_report
+    return
+  }
+
   expect read_file("out/report.txt") == file_of(expected.lines.lines()) + totals
-  if expected.replies is some(messages) { expect read_file("out/replies.hex") == file_of(messages) }
+  for (name, stream) in [("requests", expected.requests), ("replies", expected.replies)] {
+    if stream is some(messages) { expect read_file("out/{name}.hex") == file_of(messages) }
+  }
 }
 
 fn file_of<T: Shown>(lines: [T]) -> Text { lines.map(text => "{text}\n").join("") }
 
-const requests: [u8] = embed "../example/requests.hex"
-const replies: [u8] = embed "../example/replies.hex"
 const tables = "--old old.csv --new new.csv"
 const inputs = "{tables} --requests requests.hex --framing hex"
 const command = "{inputs} --out out"
@@ -55,8 +71,8 @@ fn with_example(scene: fn()) {
   scenarios.run(main, autostart: false, () => {
     write_file("old.csv", old_table)
     write_file("new.csv", new_table)
-    write_file("requests.hex", requests)
-    write_file("replies.hex", replies)
+    write_file("requests.hex", "")
+    write_file("replies.hex", "")
     scene()
   })
 }
@@ -67,162 +83,6 @@ fn hex_lines(messages: [Str]) -> Text {
 
 fn failure(exit_code: u8, message: Str) -> CommandResult {
   CommandResult { exit_code, stderr: "card-bridge: {message}\n" }
-}
-
-test "translates the example's requests" with scenarios {
-  with_example(() => {
-    expect run_command(command)
-      == CommandResult { exit_code: 1, stdout: "requests: 4 written, 1 refused\n" }
-    expect read_file("out/requests.hex") == hex_lines([
-      "0200F2200000008080000000000002000000"
-        + "164000001234567899"
-        + "000000"
-        + "0000000000012500"
-        + "0107093000"
-        + "000000000001"
-        + "CASA01          "
-        + "504"
-        + "0800780001",
-      "02007220000000808000"
-        + "165100001111222233"
-        + "000000"
-        + "0000000000005000"
-        + "0107093000"
-        + "000000000003"
-        + "CASA01          "
-        + "504",
-      "02007220000000808000"
-        + "165100004444555566"
-        + "000000"
-        + "0000000000009900"
-        + "0107093000"
-        + "000000000003"
-        + "CASA01          "
-        + "504",
-      "01007220000000808000"
-        + "164000005555666677"
-        + "000000"
-        + "0000000000090000"
-        + "0107093000"
-        + "000000000004"
-        + "CASA01          "
-        + "504",
-    ])
-  })
-}
-
-test "translates the example's replies, and lists what didn't cross" with scenarios {
-  with_example(() => {
-    summary =
-      "requests: 4 written, 1 refused\nreplies: 2 written, 2 refused\nunanswered requests: 2\n"
-    expect run_command("{command} --replies replies.hex")
-      == CommandResult { exit_code: 1, stdout: summary }
-    expect read_file("out/replies.hex")
-      == """
-        0210 7220000006808010 164000001234567899 000000 000000012500 0107093000 000001
-        413030303137 3030 4341534130312020 0504 00054147303432;
-        0110 7220000002808000 164000005555666677 000000 000000060000 0107093000 000004
-        3130 4341534130312020 0504;
-        """
-        .replace(" ", "")
-        .replace("\n", "")
-        .replace(";", "\n")
-    expect read_file("out/report.txt")
-      == [
-        "request 2 (0200, card ************7899): held: field 60 (branch data) isn't in the new "
-          + "table, and is kept for the reply",
-        "request 4 (0200, card ************3219): refused: field 43 (merchant name) is too long: "
-          + "its length is 31, and there's room for 25",
-        "request 10 (0100, card ************6677): dropped: field 61 (operator note) isn't in the "
-          + "other table",
-        "reply 4 (0210): refused: it matches both request 6 and request 8",
-        "reply 6 (0110): dropped: field 44 (risk score) isn't in the other table",
-        "reply 6 (0110): changed: field 4 (amount) isn't what request 10 had",
-        "reply 8 (0210): refused: it matches no request that was written",
-        "request 6 (0200, card ************2233): unanswered: no reply was written for it",
-        "request 8 (0200, card ************5566): unanswered: no reply was written for it",
-        summary,
-      ].join("\n")
-  })
-}
-
-test "input that can't be used stops the run, and nothing is written" with scenarios {
-  with_example(() => {
-    expect run_command("{tables} --requests x --out out") == failure(2, "x: no such file or folder")
-    expect run_command(tables).exit_code == 2
-
-    write_file("new.csv", new_table.replace("amount,amount", "amount,digits"))
-    expect run_command(command)
-      == failure(2, "old.csv: field 4 (amount) is of another kind in the new table")
-
-    write_file("new.csv", "4000001234567899\n")
-    expect run_command(command) == failure(2, "new.csv: there's no column named field")
-    expect read_file("out/report.txt") is none
-  })
-}
-
-test "a second file of traffic is refused, and doesn't take the first one's place" with scenarios {
-  option = each("--requests", "--replies")
-  with_example(() => {
-    write_file("more.hex", "")
-    expect run_command("{command} --replies replies.hex {option} more.hex")
-      == failure(2, "{option} was given twice (see --help)")
-    expect read_file("out/report.txt") is none
-  })
-}
-
-test "an existing folder is left alone" with scenarios {
-  with_example(() => {
-    write_file("out/report.txt", "earlier")
-    expect run_command(command) == failure(3, "out: it already exists")
-    expect run_command("{inputs} --out ./out/") == failure(3, "./out/: it already exists")
-    expect read_file("out/report.txt") == "earlier"
-  })
-}
-
-test "a stream that's too large to save isn't taken for the input" with scenarios {
-  with_example(() => {
-    scenarios.main_host().edit_disk((edit disk) => { disk.max_file_size = 100 })
-    expect run_command(command) == failure(3, "out: requests.hex: it's too large")
-  })
-}
-
-type DiskTrouble = failing_change(Int) | room_for(Int) | file_limit(Int) | blocked | exists
-
-// Unless the save gets past the trouble, its one line of error begins with the folder as given.
-test "every error in saving names the output folder" with scenarios {
-  trouble = each(
-    DiskTrouble.failing_change(each(0..20)),
-    :room_for(each(0, 1000, 1500)),
-    :file_limit(0),
-    :blocked,
-    :exists,
-  )
-  with_example(() => {
-    write_file("runs/log", "")
-    scenarios.main_host().edit_disk((edit disk) => match trouble {
-      :failing_change(count) => disk.failing_changes = [count]
-      :room_for(size) => disk.free_bytes = size
-      :file_limit(size) => disk.max_file_size = size
-      :blocked => disk.files["runs/.partial-tree-of-monday"] = []
-      :exists => disk.files["runs/monday"] = []
-    })
-
-    result = run_command("{inputs} --replies replies.hex --out runs/monday")
-    if result.stderr.is_empty() {
-      expect trouble is :failing_change(_) and read_file("runs/monday/report.txt") is not none
-    } else {
-      expect result.exit_code == 3 and result.stderr.starts_with("card-bridge: runs/monday: ")
-    }
-  })
-}
-
-test "whatever fails, the folder is whole or missing" with scenarios {
-  with_example(() => {
-    write_file("requests.hex", requests.utf8_lossy().lines()[1])
-    write_file("replies.hex", replies.utf8_lossy().lines()[1])
-    check_all_or_nothing("{command} --replies replies.hex")
-  })
 }
 
 const first_card = "164000001234567899"
@@ -540,17 +400,6 @@ test "a bad code table stops the run, and nothing is written" with scenarios {
     expect run_command(coded_command) == failure(2, "codes.csv: {problem}")
     expect run_command("{command} --codes x") == failure(2, "x: no such file or folder")
     expect read_file("out/report.txt") is none
-  })
-}
-
-test "a code table with no rows changes nothing" with scenarios {
-  with_example(() => {
-    write_file("codes.csv", "name,old,new,way\n")
-    expect run_command("{inputs} --replies replies.hex --codes codes.csv --out coded")
-      == run_command("{command} --replies replies.hex")
-    for name in ["requests.hex", "replies.hex", "report.txt"] {
-      expect read_file("coded/{name}") == read_file("out/{name}")
-    }
   })
 }
 

@@ -10,6 +10,9 @@ pub fn plain(number: Int, text: Str) -> Part { Part { number, hex: in_hex(text) 
 // A field that follows its length, as two ASCII digits.
 pub fn prefixed(number: Int, text: Str) -> Part { plain(number, text.size.zero_pad(2) + text) }
 
+// A field that's given as its bytes in hex, so that packed digits read as they are.
+pub fn packed(number: Int, hex: Str) -> Part { Part { number, hex: hex.replace(" ", "") } }
+
 // These fields have the same number and layout in most of the scenarios' tables.
 pub const first_card = prefixed(2, "4000001234567899")
 pub const second_card = prefixed(2, "5100009876543219")
@@ -17,10 +20,19 @@ pub fn amount(centimes: Int, length: Int = 12) -> Part { plain(4, centimes.zero_
 pub fn trace(count: Int) -> Part { plain(11, count.zero_pad(6)) }
 pub fn response(code: Str) -> Part { plain(39, code) }
 
+// A table may pack the type, or write the bitmap in hex digits.
+pub type Header = plain | packed_type | hex_bitmap
+
 // The parts are written in the order of their numbers, after the bitmap that announces them.
-pub fn message(message_type: Str, parts: [Part]) -> Text {
-  in_order = parts.sorted_by(part => part.number)
-  in_hex(message_type) + bitmap_of(parts) + in_order.map(part => part.hex).join("")
+pub fn message(message_type: Str, parts: [Part], header: Header = :plain) -> Text {
+  bitmap = bitmap_of(parts)
+  start = match header {
+    :plain => in_hex(message_type) + bitmap
+    :packed_type => message_type + bitmap
+    :hex_bitmap => in_hex(message_type + bitmap)
+  }
+
+  start + parts.sorted_by(part => part.number).map(part => part.hex).join("")
 }
 
 // Bit 1 announces a second bitmap.
@@ -41,4 +53,7 @@ test "a message is its type, its bitmap and its fields" {
     == "30323130 0020000002000000 303030303037 3030".replace(" ", "")
   expect message("0200", [prefixed(102, "A")])
     == "30323030 8000000000000000 0000000004000000 303141".replace(" ", "")
+  expect message("0200", [packed(49, "0504")], :packed_type) == "020000000000000080000504"
+  expect message("0200", [first_card], :hex_bitmap)
+    == in_hex("0200 4000000000000000 164000001234567899".replace(" ", ""))
 }
