@@ -8,6 +8,7 @@ import ./samples { new_table, old_table, table_with }
 pub data Setup {
   old_table: Text,
   new_table: Text,
+  code_table: Text? = none,
   requests: List<Text> = [],
   replies: List<Text>? = none,
 }
@@ -32,6 +33,7 @@ pub fn Setup.with_files(self, scene: fn()) {
   scenarios.run(main, autostart: false, () => {
     write_file("old.csv", @old_table)
     write_file("new.csv", @new_table)
+    if @code_table is some(text) { write_file("codes.csv", text) }
     write_file("requests.hex", file_of(@requests))
     if @replies is some(messages) { write_file("replies.hex", file_of(messages)) }
     scene()
@@ -40,6 +42,7 @@ pub fn Setup.with_files(self, scene: fn()) {
 
 pub fn Setup.command(self, out: Str = "out") -> Text {
   var options = "--old old.csv --new new.csv --framing hex --requests requests.hex"
+  if @code_table is not none { options.add(" --codes codes.csv") }
   if @replies is not none { options.add(" --replies replies.hex") }
   "{options} --out {out}"
 }
@@ -198,209 +201,6 @@ fn expect_coded_report(sent: [Text], answers: [Text], exit_code: u8, report: Str
   expect run_command("{coded_command} --replies replies.hex")
     == CommandResult { exit_code, stdout: "{totals}\n" }
   expect read_file("out/report.txt") == "{report}\n"
-}
-
-fn purchase_at(message_type: Str, processing_code: Str, trace: Str, terminal: Str) -> Text {
-  fields = "{first_card}{processing_code}{amount}{trace}{terminal.pad_end(8)}"
-  line(message_type, "7020000000800000", fields)
-}
-
-test "an echo regains its request's own code, and any other is translated" with scenarios {
-  rows = """
-    processing code,000000,000000,
-    processing code,001000,000000,requests
-    processing code,002000,003000,
-    terminal,CASA01,T1,requests
-    terminal,CASA02,T1,requests
-    """
-  traces = ["000001", "000002", "000003"]
-  sent = traces.map(trace => purchase_at("0200", "001000", trace, "CASA01")) + [
-    line("0200", "5020000000800000", "{first_card}{amount}000004CASA01  "),
-    line("0200", "5020000000800000", "{second_card}{amount}000004CASA02  "),
-  ]
-  answers = [
-    line("0210", "2020000000800000", "000000000001T1      "),
-    line("0210", "2020000000800000", "003000000002T1      "),
-    line("0210", "2020000000800000", "001000000003T1      "),
-    line("0210", "0020000000800000", "000004T1      "),
-  ]
-  report = """
-    reply 2 (0210): changed: field 3 (processing code) isn't what request 2 had
-    reply 3 (0210): refused: field 3 (processing code) has the code 001000, which has no translation
-    reply 4 (0210): refused: it matches both request 4 and request 5
-    request 3 (0200, card ************7899): unanswered: no reply was written for it
-    request 4 (0200, card ************7899): unanswered: no reply was written for it
-    request 5 (0200, card ************3219): unanswered: no reply was written for it
-    requests: 5 written, 0 refused
-    replies: 2 written, 2 refused
-    unanswered requests: 3
-    """
-  with_codes(rows, () => {
-    expect_coded_report(sent, answers, 1, report)
-    expect read_file("out/requests.hex")
-      == traces.map(trace => purchase_at("0200", "000000", trace, "T1")).join("")
-        + line("0200", "5020000000800000", "{first_card}{amount}000004T1      ")
-        + line("0200", "5020000000800000", "{second_card}{amount}000004T1      ")
-    expect read_file("out/replies.hex")
-      == purchase_at("0210", "001000", "000001", "CASA01")
-        + purchase_at("0210", "002000", "000002", "CASA01")
-  })
-}
-
-test "a code's zeros count unless they're padding, and a long code isn't shown" with scenarios {
-  with_example(() => {
-    rest = "11,trace number,digits,6,,,,matching\n32,acquirer,digits,11,ll,,,"
-    write_file("old.csv", table_with("25,reason,digits,3,,bcd,zeros,\n{rest}"))
-    write_file("new.csv", table_with("25,reason,digits,4,,,,\n{rest}"))
-    write_file(
-      "codes.csv",
-      """
-        way,name,meaning,old,new
-        ,reason,timed out,7,4021
-        both,reason,cancelled,017,4000
-        ,reason,the same again,007,4021
-        ,acquirer,renumbered,0123,504001
-        """,
-    )
-    write_file(
-      "requests.hex",
-      [
-        "30323030 0020008000000000 303030303031 0007\n",
-        "30323030 0020008000000000 303030303032 0017\n",
-        line("0200", "0020000100000000", "000003040123"),
-        line("0200", "0020000100000000", "00000403123"),
-        line("0200", "0020000100000000", "0000051140000012345"),
-      ].join(""),
-    )
-
-    summary = "requests: 3 written, 2 refused\n"
-    expect run_command(coded_command) == CommandResult { exit_code: 1, stdout: summary }
-    expect read_file("out/requests.hex")
-      == line("0200", "0020008000000000", "0000014021")
-        + line("0200", "0020008000000000", "0000024000")
-        + line("0200", "0020000100000000", "00000306504001")
-    expect read_file("out/report.txt") == """
-      request 4 (0200): refused: field 32 (acquirer) has the code 123, which has no translation
-      request 5 (0200): refused: field 32 (acquirer) has a code that has no translation
-      {summary}
-      """
-  })
-}
-
-const purchase_codes = """
-  type,0200,1200,
-  response code,00,000,
-  response code,51,116,
-  response code,96,909,
-  response code,96,911,replies
-  currency,504,MAD,
-  """
-
-test "a purchase and its reply get each system's type, response code and currency" with scenarios {
-  purchases = ["000001", "000002", "000003"].map(trace => "{first_card}{amount}{trace}")
-  sent = purchases.map(fields => line("0200", "5020000000008000", "{fields}504"))
-  answers: List<Text> = [
-    "31323130 0020000002008000 303030303031 0000 4D4144\n",
-    "31323130 0020000002000000 303030303032 0116\n",
-    "31323130 0020000002000000 303030303033 0911\n",
-  ]
-  report = "requests: 3 written, 0 refused\nreplies: 3 written, 0 refused\nunanswered requests: 0"
-  with_codes(purchase_codes, () => {
-    expect_coded_report(sent, answers, 0, report)
-    expect read_file("out/requests.hex")
-      == purchases.map(fields => line("1200", "5020000000008000", "{fields}MAD")).join("")
-    expect read_file("out/replies.hex")
-      == line("0210", "5020000002008000", "{purchases[0]}00504")
-        + line("0210", "5020000002008000", "{purchases[1]}51504")
-        + line("0210", "5020000002008000", "{purchases[2]}96504")
-  })
-}
-
-test "a type or a code with no row for its direction is refused" with scenarios {
-  start = "{first_card}{amount}"
-  sent = [
-    line("0100", "5020000000000000", "{start}000001"),
-    line("0200", "5020000000008000", "{start}000002978"),
-    line("0220", "5020000002000000", "{start}00000305"),
-    line("0220", "5020000002000000", "{start}00000496"),
-    line("0200", "5020000000000000", "{start}000005"),
-    line("0200", "5020000000000000", "{start}000006"),
-  ]
-  answers: List<Text> = [
-    "31323330 0020000002000000 303030303034 0000\n",
-    "31323130 0020000002000000 303030303035 0118\n",
-    "30323130 0020000002000000 303030303036 0000\n",
-  ]
-  report = """
-    request 1 (0100, card ************7899): refused: its type has no translation
-    request 2 (0200, card ************7899): refused: field 49 (currency) has the code 978, which has no translation
-    request 3 (0220, card ************7899): refused: field 39 (response code) has the code 05, which has no translation
-    reply 2 (1210): refused: field 39 (response code) has the code 118, which has no translation
-    reply 3 (0210): refused: it matches no request that was written
-    request 5 (0200, card ************7899): unanswered: no reply was written for it
-    request 6 (0200, card ************7899): unanswered: no reply was written for it
-    requests: 3 written, 3 refused
-    replies: 1 written, 2 refused
-    unanswered requests: 2
-    """
-  with_codes("{purchase_codes}\ntype,0220,1220,\nresponse code,05,100,replies", () => {
-    expect_coded_report(sent, answers, 1, report)
-    expect read_file("out/requests.hex")
-      == line("1220", "5020000002000000", "{start}000004\u{9}\u{9}")
-        + line("1200", "5020000000000000", "{start}000005")
-        + line("1200", "5020000000000000", "{start}000006")
-    expect read_file("out/replies.hex") == line("0230", "5020000002000000", "{start}00000400")
-  })
-}
-
-test "a reply gets the type that answers what the old system sent" with scenarios {
-  sent = [
-    line("0400", "5020000000000000", "{first_card}{amount}000001"),
-    line("0420", "5020000000000000", "{first_card}{amount}000002"),
-    line("0400", "5020000000000000", "{first_card}{amount}000003"),
-    line("0420", "5020000000000000", "{second_card}{amount}000003"),
-    line("0800", "0020000000000000", "000005"),
-  ]
-  answers = [
-    line("1430", "0020000000000000", "000001"),
-    line("1430", "0020000000000000", "000002"),
-    line("1430", "0020000000000000", "000003"),
-    line("1815", "0020000000000000", "000005"),
-  ]
-  report = """
-    reply 3 (1430): refused: it matches both request 3 and request 4
-    request 3 (0400, card ************7899): unanswered: no reply was written for it
-    request 4 (0420, card ************3219): unanswered: no reply was written for it
-    requests: 5 written, 0 refused
-    replies: 3 written, 1 refused
-    unanswered requests: 2
-    """
-  with_codes("type,0400,1420,\ntype,0420,1420,\ntype,0800,1804,requests", () => {
-    expect_coded_report(sent, answers, 1, report)
-    expect read_file("out/replies.hex")
-      == line("0410", "5020000000000000", "{first_card}{amount}000001")
-        + line("0430", "5020000000000000", "{first_card}{amount}000002")
-        + line("0811", "0020000000000000", "000005")
-  })
-}
-
-test "a bad code table stops the run, and nothing is written" with scenarios {
-  (rows, problem) = each(
-    (
-      "response code,00,000,\nresponse code,51,116,\nresponse code,05,000,replies",
-      "line 4: an earlier row gives the new code another translation",
-    ),
-    (
-      "currency,504,MAD,\namount,12500,125,",
-      "line 3: the name has to be that of a digits or text field that's in both tables",
-    ),
-    ("response code,51,116,\nresponse code,0,000,", "line 3: the old code doesn't fit its field"),
-  )
-  with_codes(rows, () => {
-    expect run_command(coded_command) == failure(2, "codes.csv: {problem}")
-    expect run_command("{command} --codes x") == failure(2, "x: no such file or folder")
-    expect read_file("out/report.txt") is none
-  })
 }
 
 const repeat_rows = """

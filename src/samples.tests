@@ -15,6 +15,9 @@ pub fn table_with(rows: Str) -> Text {
   "{header}\n0,type,digits,4,,,,\n1,bitmap,binary,8,,,,\n{rows}"
 }
 
+// A code table of these rows. `table_with` calls the message type "type".
+pub fn codes_with(rows: Str) -> Text { "name,old,new,way\n{rows}" }
+
 pub fn dialect_with(rows: Str) -> Dialect { dialect.parse(table_with(rows)) }
 
 pub fn message_of(message_type: MessageType, fields: [(Int, Str)]) -> Message {

@@ -19,6 +19,8 @@ pub const second_card = prefixed(2, "5100009876543219")
 pub fn amount(centimes: Int, length: Int = 12) -> Part { plain(4, centimes.zero_pad(length)) }
 pub fn trace(count: Int) -> Part { plain(11, count.zero_pad(6)) }
 pub fn response(code: Str) -> Part { plain(39, code) }
+pub fn terminal(name: Str) -> Part { plain(41, name.pad_end(8)) }
+pub fn currency(code: Str) -> Part { plain(49, code) }
 
 // A table may pack the type, or write the bitmap in hex digits.
 pub type Header = plain | packed_type | hex_bitmap
