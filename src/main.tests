@@ -89,7 +89,6 @@ fn failure(exit_code: u8, message: Str) -> CommandResult {
 }
 
 const first_card = "164000001234567899"
-const second_card = "165100009876543219"
 
 // A message with a plain type and plain fields, and a bitmap that's given in hex.
 fn line(message_type: Str, bitmap: Str, fields: Str) -> Text {
@@ -159,250 +158,8 @@ test "a signed fee that's paired with an amount, or has no room, stops the run" 
   })
 }
 
-const coded_old_rows = """
-  2,card number,card,19,ll,,,echo
-  3,processing code,digits,6,,,,echo
-  4,amount,amount,12,,,zeros,echo
-  11,trace number,digits,6,,,,matching
-  39,response code,text,2,,,,
-  41,terminal,text,8,,,spaces,matching
-  49,currency,digits,3,,,,echo
-  """
-
-const coded_new_rows = """
-  2,card number,card,19,ll,,,
-  3,processing code,digits,6,,,,
-  4,amount,amount,12,,,zeros,
-  11,trace number,digits,6,,,,
-  39,response code,digits,3,,bcd,,
-  41,terminal,text,8,,,spaces,
-  49,currency,text,3,,,,
-  """
-
 const coded_command = "{command} --codes codes.csv"
 const amount = "000000012500"
-
-// Runs the scene with two tables whose response codes differ in length, and a code table of these
-// rows. The old table calls its row 0 "type".
-fn with_codes(rows: Str, scene: fn()) {
-  with_example(() => {
-    write_file("old.csv", table_with(coded_old_rows))
-    write_file("new.csv", table_with(coded_new_rows))
-    write_file("codes.csv", "name,old,new,way\n{rows}")
-    scene()
-  })
-}
-
-// Rehearses with the code table, and checks the exit code, the totals and the report.
-fn expect_coded_report(sent: [Text], answers: [Text], exit_code: u8, report: Str) {
-  write_file("requests.hex", sent.join(""))
-  write_file("replies.hex", answers.join(""))
-  totals = report[(report.find_bytes("requests: ") else never)..]
-  expect run_command("{coded_command} --replies replies.hex")
-    == CommandResult { exit_code, stdout: "{totals}\n" }
-  expect read_file("out/report.txt") == "{report}\n"
-}
-
-const repeat_rows = """
-  2,card number,card,19,ll,,,echo
-  4,amount,amount,12,,,zeros,echo
-  11,trace number,digits,6,,,,matching
-  39,response code,text,2,,,,
-  41,terminal,text,8,,,spaces,matching
-  43,merchant name,text,40,ll,,,
-  64,MAC,binary,8,,,,
-  """
-
-// Runs the scene with a code table of these rows, and a new table that has a longer amount and a
-// shorter merchant name.
-fn with_repeats(codes: Str, scene: fn()) {
-  with_codes(codes, () => {
-    write_file("old.csv", table_with(repeat_rows))
-    write_file("new.csv", table_with(repeat_rows.replace(",12,", ",16,").replace(",40,", ",25,")))
-    scene()
-  })
-}
-
-// A card, an amount and a trace number, as the old system writes them.
-const first_sale = "{first_card}000000012500000001"
-const second_sale = "{second_card}000000099000000002"
-
-fn request_of(message_type: Str, sale: Str) -> Text {
-  line(message_type, "5020000000800000", "{sale}CASA01  ")
-}
-
-fn bare_reply(message_type: Str, sale: Str, code: Str = "00") -> Text {
-  line(message_type, "0020000002800000", "{sale.last_bytes(6)}{code}CASA01  ")
-}
-
-fn full_reply(message_type: Str, sale: Str, code: Str = "00") -> Text {
-  line(message_type, "5020000002800000", "{sale}{code}CASA01  ")
-}
-
-test "one reply answers a request and its repeat, which are both sent" with scenarios {
-  sent = [request_of("0420", first_sale), request_of("0421", first_sale)]
-  report = "requests: 2 written, 0 refused\nreplies: 1 written, 0 refused\nunanswered requests: 0"
-  with_repeats("", () => {
-    expect_coded_report(sent, [bare_reply("0430", first_sale)], 0, report)
-    in_new = "{first_card}0000000000012500000001"
-    expect read_file("out/requests.hex") == request_of("0420", in_new) + request_of("0421", in_new)
-    expect read_file("out/replies.hex") == full_reply("0430", first_sale)
-  })
-}
-
-test "with no reply, each copy is listed as unanswered" with scenarios {
-  sent = [
-    request_of("0420", first_sale),
-    request_of("0200", second_sale),
-    request_of("0421", first_sale),
-  ]
-  report = """
-    request 1 (0420, card ************7899): unanswered: no reply was written for it
-    request 3 (0421, card ************7899): unanswered: no reply was written for it
-    requests: 3 written, 0 refused
-    replies: 1 written, 0 refused
-    unanswered requests: 2
-    """
-  with_repeats("", () => {
-    expect_coded_report(sent, [bare_reply("0210", second_sale)], 1, report)
-    expect read_file("out/replies.hex") == full_reply("0210", second_sale)
-  })
-}
-
-test "a request that isn't marked as a repeat is never a copy" with scenarios {
-  other_sale = "{first_card}000000012500000002"
-  sent = [
-    request_of("0200", first_sale),
-    request_of("0200", first_sale),
-    request_of("0421", other_sale),
-    request_of("0420", other_sale),
-  ]
-  answers = [bare_reply("0210", first_sale), bare_reply("0430", other_sale)]
-  report = """
-    reply 1 (0210): refused: it matches both request 1 and request 2
-    reply 2 (0430): refused: it matches both request 3 and request 4
-    request 1 (0200, card ************7899): unanswered: no reply was written for it
-    request 2 (0200, card ************7899): unanswered: no reply was written for it
-    request 3 (0421, card ************7899): unanswered: no reply was written for it
-    request 4 (0420, card ************7899): unanswered: no reply was written for it
-    requests: 4 written, 0 refused
-    replies: 0 written, 2 refused
-    unanswered requests: 4
-    """
-  with_repeats("", () => expect_coded_report(sent, answers, 1, report))
-}
-
-test "a repeat needs its own row, and stays separate if that has another reply" with scenarios {
-  other_sale = "{first_card}000000012500000002"
-  sent = [
-    request_of("0200", first_sale),
-    request_of("0201", first_sale),
-    request_of("0420", other_sale),
-    request_of("0421", other_sale),
-  ]
-  answers = [bare_reply("1210", first_sale), bare_reply("1430", other_sale)]
-  report = """
-    request 4 (0421, card ************7899): refused: its type has no translation
-    request 2 (0201, card ************7899): unanswered: no reply was written for it
-    requests: 3 written, 1 refused
-    replies: 2 written, 0 refused
-    unanswered requests: 1
-    """
-  with_repeats("type,0200,1200,\ntype,0201,1220,\ntype,0420,1420,", () => {
-    expect_coded_report(sent, answers, 1, report)
-    expect read_file("out/replies.hex")
-      == full_reply("0210", first_sale) + full_reply("0430", other_sale)
-  })
-}
-
-test "each copy may get a reply, whatever its MAC, and a line names the original" with scenarios {
-  sent = [
-    line("0200", "5020000000800001", "{first_sale}CASA01  MACMAC01"),
-    request_of("0200", second_sale),
-    line("0201", "5020000000800001", "{first_sale}CASA01  MACMAC02"),
-    line("0201", "5020000000800001", "{first_sale}CASA01  MACMAC03"),
-  ]
-  answers = [
-    line("0210", "1020000002800000", "000000000001000000000110CASA01  "),
-    bare_reply("0210", second_sale),
-    bare_reply("0210", first_sale, "94"),
-    bare_reply("0211", first_sale, "94"),
-  ]
-  report = """
-    reply 1 (0210): changed: field 4 (amount) isn't what request 1 had
-    reply 3 (0210): differs: field 4 (amount) isn't what reply 1 had
-    reply 3 (0210): differs: field 39 (response code) isn't what reply 1 had
-    reply 4 (0211): differs: field 4 (amount) isn't what reply 1 had
-    reply 4 (0211): differs: field 39 (response code) isn't what reply 1 had
-    requests: 4 written, 0 refused
-    replies: 4 written, 0 refused
-    unanswered requests: 0
-    differing replies: 2
-    """
-  with_repeats("", () => {
-    expect_coded_report(sent, answers, 0, report)
-    expect read_file("out/replies.hex")
-      == full_reply("0210", "{first_card}000000010000000001", "10")
-        + full_reply("0210", second_sale)
-        + full_reply("0210", first_sale, "94")
-        + full_reply("0211", first_sale, "94")
-  })
-}
-
-test "a reply is refused once each copy has one" with scenarios {
-  sent = [request_of("0420", first_sale), request_of("0421", first_sale)]
-  report = """
-    reply 3 (0430): refused: reply 1 has already answered its request
-    requests: 2 written, 0 refused
-    replies: 2 written, 1 refused
-    unanswered requests: 0
-    """
-  with_repeats("", () => {
-    expect_coded_report(sent, List.filled(3, bare_reply("0430", first_sale)), 1, report)
-    expect read_file("out/replies.hex") == full_reply("0430", first_sale).repeat(2)
-  })
-}
-
-test "the first written repeat takes the place of a missing or refused original" with scenarios {
-  sent = [
-    request_of("0421", first_sale),
-    request_of("0421", first_sale),
-    line("0220", "5020000000A00000", "{second_sale}CASA01  31GRAND BAZAR DE LA MEDINA DE FES"),
-    request_of("0221", second_sale),
-  ]
-  answers = [
-    bare_reply("0430", first_sale),
-    bare_reply("0230", second_sale),
-    bare_reply("0230", second_sale),
-  ]
-  report = """
-    request 3 (0220, card ************3219): refused: field 43 (merchant name) is too long: its length is 31, and there's room for 25
-    reply 3 (0230): refused: reply 2 has already answered its request
-    requests: 3 written, 1 refused
-    replies: 2 written, 1 refused
-    unanswered requests: 0
-    """
-  with_repeats("", () => {
-    expect_coded_report(sent, answers, 1, report)
-    expect read_file("out/replies.hex")
-      == full_reply("0430", first_sale) + full_reply("0230", second_sale)
-  })
-}
-
-test "the old type marks a repeat, even if it's sent with its original's" with scenarios {
-  sent = [
-    request_of("0420", first_sale),
-    request_of("0421", first_sale),
-    request_of("0420", second_sale),
-    request_of("0421", second_sale),
-  ]
-  sales = [second_sale, first_sale, first_sale]
-  report = "requests: 4 written, 0 refused\nreplies: 3 written, 0 refused\nunanswered requests: 0"
-  with_repeats("type,0420,1420,\ntype,0421,1420,", () => {
-    expect_coded_report(sent, sales.map(sale => bare_reply("1430", sale)), 0, report)
-    expect read_file("out/replies.hex") == sales.map(sale => full_reply("0430", sale)).join("")
-  })
-}
 
 const old_account_rows = """
   2,card number,card,19,ll,,,echo

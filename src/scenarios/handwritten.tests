@@ -21,6 +21,8 @@ pub fn trace(count: Int) -> Part { plain(11, count.zero_pad(6)) }
 pub fn response(code: Str) -> Part { plain(39, code) }
 pub fn terminal(name: Str) -> Part { plain(41, name.pad_end(8)) }
 pub fn currency(code: Str) -> Part { plain(49, code) }
+pub fn merchant(name: Str) -> Part { prefixed(43, name) }
+pub fn mac(bytes: Str) -> Part { plain(64, bytes) }
 
 // A table may pack the type, or write the bitmap in hex digits.
 pub type Header = plain | packed_type | hex_bitmap
