@@ -2,7 +2,7 @@
 // scenarios/, with a file for each subject.
 import server/scenarios { CommandResult, read_file, run_command, write_file }
 import ./packing
-import ./samples { new_table, old_table, table_with }
+import ./samples { new_account_rows, new_table, old_account_rows, old_table, table_with }
 
 // The files that a rehearsal is given. Each item of a stream is a line of hex.
 pub data Setup {
@@ -84,10 +84,6 @@ fn hex_lines(messages: [Str]) -> Text {
   messages.map(text => "{packing.pack(:hex, text).utf8_lossy()}\n").join("")
 }
 
-fn failure(exit_code: u8, message: Str) -> CommandResult {
-  CommandResult { exit_code, stderr: "card-bridge: {message}\n" }
-}
-
 const first_card = "164000001234567899"
 
 // A message with a plain type and plain fields, and a bitmap that's given in hex.
@@ -95,96 +91,7 @@ fn line(message_type: Str, bitmap: Str, fields: Str) -> Text {
   hex_lines([message_type]).trim() + bitmap + hex_lines([fields])
 }
 
-fn write_fee_tables(new_fee: Str) {
-  trace = "11,trace number,digits,6,,,,"
-  fees = "28,fee,signed_amount,9,,bcd,zeros,echo\n30,processing fee,signed_amount,9,,bcd,zeros,echo"
-  write_file("old.csv", table_with("{trace}matching\n{fees}"))
-  write_file("new.csv", table_with("{trace}\n28,fee,{new_fee},,,zeros,"))
-}
-
-test "a signed fee keeps its worth and its sign, or its message is refused" with scenarios {
-  with_example(() => {
-    write_fee_tables("signed_amount,13")
-    write_file(
-      "requests.hex",
-      """
-        30323030 0020001000000000 303030303031 4300000300
-        30323030 0020001000000000 303030303032 4400000500
-        30323030 0020000400000000 303030303033 4400000100
-        30323030 0020001000000000 303030303034 5800000300
-        """,
-    )
-    write_file(
-      "replies.hex",
-      [
-        line("0210", "0020000000000000", "000001"),
-        line("0210", "0020001000000000", "000002D000100000000"),
-        line("0210", "0020001000000000", "000002C000000000500"),
-      ].join(""),
-    )
-
-    summary =
-      "requests: 2 written, 2 refused\nreplies: 2 written, 1 refused\nunanswered requests: 0\n"
-    expect run_command("{command} --replies replies.hex")
-      == CommandResult { exit_code: 1, stdout: summary }
-    expect read_file("out/requests.hex")
-      == line("0200", "0020001000000000", "000001C000000000300")
-        + line("0200", "0020001000000000", "000002D000000000500")
-    expect read_file("out/replies.hex")
-      == """
-        30323130 0020001000000000 303030303031 4300000300
-        30323130 0020001000000000 303030303032 4300000500
-
-        """.replace(" ", "")
-    expect read_file("out/report.txt") == """
-      request 3 (0200): refused: field 30 (processing fee) is an amount with nowhere to go
-      request 4: refused: field 28 (fee) has a character that its table doesn't allow
-      reply 2 (0210): refused: field 28 (fee) is too long: its length is 10, and there's room for 9
-      reply 3 (0210): changed: field 28 (fee) isn't what request 2 had
-      {summary}
-      """
-  })
-}
-
-test "a signed fee that's paired with an amount, or has no room, stops the run" with scenarios {
-  with_example(() => {
-    write_fee_tables("amount,12")
-    expect run_command(command)
-      == failure(2, "old.csv: field 28 (fee) is of another kind in the new table")
-
-    write_fee_tables("signed_amount,1")
-    expect run_command(command)
-      == failure(2, "new.csv: line 5: a signed amount needs room for its sign and a digit")
-  })
-}
-
-const coded_command = "{command} --codes codes.csv"
 const amount = "000000012500"
-
-const old_account_rows = """
-  2,card number,card,19,ll,,,echo
-  4,amount,amount,12,,,zeros,echo
-  11,trace number,digits,6,,,,matching
-  38,approval code,text,6,,,spaces,
-  39,response code,text,2,,,,
-  43,merchant name,text,40,ll,,,
-  49,currency,digits,3,,,,echo
-  64,MAC,binary,8,,,,
-  102,account,digits,10,,,spaces,
-  """
-
-const new_account_rows = """
-  2,card number,card,19,ll,,,
-  4,amount,amount,16,,,zeros,
-  11,trace number,digits,6,,,,
-  38,approval code,text,6,,,spaces,
-  39,response code,text,2,,,,
-  43,merchant name,text,25,ll,,,
-  44,risk score,digits,3,,,zeros,
-  49,currency,digits,3,,,,
-  64,MAC,binary,8,,,,
-  103,account,text,10,,,,
-  """
 
 // Runs the scene with two tables whose account is padded digits in the old, and text in the new.
 fn with_accounts(scene: fn()) {
@@ -200,25 +107,6 @@ fn in_dirhams(message_type: Str, trace: Str) -> Text {
   line(message_type, "5020000000008000", "{first_card}{amount}{trace}504")
 }
 
-// The code table names the currency, and isn't blamed for the slip.
-test "a slip in a name stops the run, and the error gives both names" with scenarios {
-  (number, name, slip) = each(
-    (2, "card number", "Card number"),
-    (2, "card number", "PAN"),
-    (11, "trace number", "Trace Number"),
-    (49, "currency", "Currency"),
-  )
-  with_accounts(() => {
-    write_file("new.csv", table_with(new_account_rows.replace(name, slip)))
-    write_file("codes.csv", "name,old,new,way\ncurrency,504,504,")
-    write_file("requests.hex", in_dirhams("0200", "000001"))
-    problem = "field {number} ({name}) seems to be the new table's field {number} ({slip}), "
-      + "but their names differ"
-    expect run_command(each(command, coded_command)) == failure(2, "old.csv: {problem}")
-    expect read_file("out/report.txt") is none
-  })
-}
-
 // Rehearses with the account tables, and checks the exit code, the totals and the report.
 fn expect_account_report(sent: [Text], answers: [Text]?, exit_code: u8, lines: Str, totals: Str) {
   write_file("requests.hex", sent.join(""))
@@ -226,66 +114,6 @@ fn expect_account_report(sent: [Text], answers: [Text]?, exit_code: u8, lines: S
   expect run_command(if answers is none { command } else { "{command} --replies replies.hex" })
     == CommandResult { exit_code, stdout: "{totals}\n" }
   expect read_file("out/report.txt") == "{lines}{totals}\n"
-}
-
-fn with_account(message_type: Str, trace: Str, account: Str) -> Text {
-  fields = "{first_card}{amount}{trace}504{account}"
-  line(message_type, "D0200000000080000000000004000000", fields)
-}
-
-fn approval_of_account(trace: Str, account: Str) -> Text {
-  line("0210", "80200000020000000000000002000000", "{trace}00{account}")
-}
-
-fn old_approval_of_account(trace: Str, account: Str) -> Text {
-  line("0210", "D0200000020080000000000004000000", "{first_card}{amount}{trace}00504{account}")
-}
-
-test "an account comes back with spaces at its padded edge, and with no others" with scenarios {
-  sent =
-    ["000001", "000002", "000003", "000004"].map(trace => with_account("0200", trace, "12345     "))
-  answers = [
-    approval_of_account("000001", "12345     "),
-    approval_of_account("000002", "          "),
-    approval_of_account("000003", "     12345"),
-    approval_of_account("000004", "123 45    "),
-  ]
-  lines = """
-    reply 3 (0210): refused: field 103 (account) has a character that the other dialect doesn't allow
-    reply 4 (0210): refused: field 103 (account) has a character that the other dialect doesn't allow
-    request 3 (0200, card ************7899): unanswered: no reply was written for it
-    request 4 (0200, card ************7899): unanswered: no reply was written for it
-
-    """
-  totals = "requests: 4 written, 0 refused\nreplies: 2 written, 2 refused\nunanswered requests: 2"
-  with_accounts(() => {
-    expect_account_report(sent, answers[..], 1, lines, totals)
-    expect read_file("out/replies.hex")
-      == old_approval_of_account("000001", "12345     ")
-        + old_approval_of_account("000002", "          ")
-  })
-}
-
-test "a request's text crosses to padded digits too, and a table may have no card" with scenarios {
-  lines = "request 1 (0200, card ************7899): held: field 2 (card number) isn't in the new "
-    + "table, and is kept for the reply\n"
-  totals = "requests: 1 written, 0 refused\nreplies: 1 written, 0 refused\nunanswered requests: 0"
-  with_accounts(() => {
-    write_file("old.csv", table_with(old_account_rows.replace("digits,10,,,spaces", "text,10,,,")))
-    new_rows = new_account_rows.replace("text,10,,,", "digits,12,,,leading_spaces")
-    write_file("new.csv", table_with(new_rows.lines()[1..].join("\n")))
-    sent = [with_account("0200", "000001", "     00123")]
-    expect_account_report(
-      sent,
-      [approval_of_account("000001", "       00123")][..],
-      0,
-      lines,
-      totals,
-    )
-    expect read_file("out/requests.hex")
-      == line("0200", "90200000000080000000000002000000", "0000{amount}000001504       00123")
-    expect read_file("out/replies.hex") == old_approval_of_account("000001", "     00123")
-  })
 }
 
 fn at_the_cafe(message_type: Str, mac: Str, account: Str, sum: Str = amount) -> Text {

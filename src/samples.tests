@@ -9,6 +9,32 @@ pub const new_table: [u8] = embed "../example/new.csv"
 pub fn old_dialect() -> Dialect { dialect.parse(old_table.utf8_lossy()) }
 pub fn new_dialect() -> Dialect { dialect.parse(new_table.utf8_lossy()) }
 
+// The account is padded digits in the old table, and text in the new.
+pub const old_account_rows = """
+  2,card number,card,19,ll,,,echo
+  4,amount,amount,12,,,zeros,echo
+  11,trace number,digits,6,,,,matching
+  38,approval code,text,6,,,spaces,
+  39,response code,text,2,,,,
+  43,merchant name,text,40,ll,,,
+  49,currency,digits,3,,,,echo
+  64,MAC,binary,8,,,,
+  102,account,digits,10,,,spaces,
+  """
+
+pub const new_account_rows = """
+  2,card number,card,19,ll,,,
+  4,amount,amount,16,,,zeros,
+  11,trace number,digits,6,,,,
+  38,approval code,text,6,,,spaces,
+  39,response code,text,2,,,,
+  43,merchant name,text,25,ll,,,
+  44,risk score,digits,3,,,zeros,
+  49,currency,digits,3,,,,
+  64,MAC,binary,8,,,,
+  103,account,text,10,,,,
+  """
+
 // A table with a plain message type and bitmap, and these rows.
 pub fn table_with(rows: Str) -> Text {
   header = "field,name,kind,length,prefix,packing,padding,role"
