@@ -39,6 +39,11 @@ pub fn message(message_type: Str, parts: [Part], header: Header = :plain) -> Tex
   start + parts.sorted_by(part => part.number).map(part => part.hex).join("")
 }
 
+// Puts a message after its size, as a counted stream has it, and may get that size wrong.
+pub fn counted(message: Str, size_error: Int = 0) -> Text {
+  (message.size / 2 + size_error).hex(4) + message
+}
+
 // Bit 1 announces a second bitmap.
 fn bitmap_of(parts: [Part]) -> Text {
   is_long = parts.any(part => part.number > 64)
