@@ -9,6 +9,25 @@ pub const new_table: [u8] = embed "../example/new.csv"
 pub fn old_dialect() -> Dialect { dialect.parse(old_table.utf8_lossy()) }
 pub fn new_dialect() -> Dialect { dialect.parse(new_table.utf8_lossy()) }
 
+// A card may be in its own field or in the track, and neither is echoed.
+pub const old_track_rows = """
+  2,card number,card,19,ll,,,
+  4,amount,amount,12,,,zeros,echo
+  11,trace number,digits,6,,,,matching
+  35,track 2,track,37,ll,,,
+  39,response code,text,2,,,,
+  43,merchant name,text,40,ll,,,
+  """
+
+pub const new_track_rows = """
+  2,card number,card,19,ll,,,
+  4,amount,amount,16,,,zeros,
+  11,trace number,digits,6,,,,
+  35,track 2,track,37,ll,,,
+  39,response code,text,2,,,,
+  43,merchant name,text,25,ll,,,
+  """
+
 // The account is padded digits in the old table, and text in the new.
 pub const old_account_rows = """
   2,card number,card,19,ll,,,echo

@@ -2,9 +2,10 @@
 // first.
 import server/scenarios
 import ../main { Outcome, Setup }
-import ../samples { new_account_rows, old_account_rows, table_with }
+import ../samples { new_account_rows, new_track_rows, old_account_rows, old_track_rows, table_with }
 import ./handwritten {
-  Part, amount, currency, first_card, mac, merchant, message, plain, response, trace,
+  Part, amount, currency, first_card, first_track, mac, merchant, message, plain, response,
+  second_card, second_track, trace,
 }
 
 const tables = Setup {
@@ -96,5 +97,78 @@ test "replies to copies are compared as the old system gets them, but for a MAC"
       unanswered requests: 0
       differing replies: 2
       """,
+  })
+}
+
+const track_tables = Setup {
+  old_table: table_with(old_track_rows),
+  new_table: table_with(new_track_rows),
+}
+
+test "two originals with one trace number each keep their own copies" with scenarios {
+  requests = [
+    message("0200", [first_card, amount(125_00), trace(1), merchant("SAFI")]),
+    message("0201", [first_card, amount(990_00), trace(1), merchant("FES")]),
+    message("0201", [first_card, amount(990_00), trace(1), merchant("FES")]),
+    message("0201", [first_card, amount(990_00), trace(1), merchant("RABAT")]),
+    message("0201", [first_card, amount(125_00), trace(1), merchant("SAFI")]),
+  ]
+  Setup { ..track_tables, requests }.expect_outcome(Outcome {
+    exit_code: 0,
+    lines: """
+      request 4 (0201, card ************7899): differs: field 43 (merchant name) isn't what request 2 had
+      """,
+    totals: "requests: 5 written, 0 refused\ndiffering repeats: 1",
+  })
+}
+
+test "a copy may have its one card in the track alone, but can't swap two" with scenarios {
+  requests = [
+    message("0200", [first_card, amount(125_00), trace(1), first_track]),
+    message("0201", [amount(125_00), trace(1), first_track]),
+    message("0200", [first_card, amount(125_00), trace(2), second_track]),
+    message("0201", [second_card, amount(125_00), trace(2), first_track]),
+  ]
+  replies = [1, 2].map(n => message("0210", [trace(n), response("00")]))
+  Setup { ..track_tables, requests, replies }.expect_outcome(Outcome {
+    exit_code: 1,
+    lines: """
+      request 2 (0201, card ************7899): differs: field 2 (card number) isn't what request 1 had
+      reply 2 (0210): refused: it matches both request 3 and request 4
+      request 3 (0200, card ************7899): unanswered: no reply was written for it
+      request 4 (0201, card ************3219): unanswered: no reply was written for it
+      """,
+    totals: """
+      requests: 4 written, 0 refused
+      replies: 1 written, 1 refused
+      unanswered requests: 2
+      differing repeats: 1
+      """,
+    replies: [message("0210", [amount(125_00), trace(1), response("00")])],
+  })
+}
+
+test "a refused reply is never compared, nor is a reply's type" with scenarios {
+  sale = [first_card, amount(125_00), trace(1)]
+  requests = [message("0200", sale), message("0201", sale)]
+  replies = [
+    message("0210", [second_card, trace(1), response("51")]),
+    message("0210", [trace(1), response("00")]),
+    message("0211", [trace(1), response("00")]),
+    message("0210", [trace(1), response("51")]),
+  ]
+  approval = [amount(125_00), trace(1), response("00")]
+  Setup { ..track_tables, requests, replies }.expect_outcome(Outcome {
+    exit_code: 1,
+    lines: """
+      reply 1 (0210, card ************3219): refused: it matches request 1, but names another card
+      reply 4 (0210): refused: reply 2 has already answered its request
+      """,
+    totals: """
+      requests: 2 written, 0 refused
+      replies: 2 written, 2 refused
+      unanswered requests: 0
+      """,
+    replies: [message("0210", approval), message("0211", approval)],
   })
 }

@@ -18,6 +18,8 @@ pub const first_card = prefixed(2, "4000001234567899")
 pub const second_card = prefixed(2, "5100009876543219")
 pub fn amount(centimes: Int, length: Int = 12) -> Part { plain(4, centimes.zero_pad(length)) }
 pub fn trace(count: Int) -> Part { plain(11, count.zero_pad(6)) }
+pub const first_track = prefixed(35, "4000001234567899=2712")
+pub const second_track = prefixed(35, "5100009876543219=2712")
 pub fn response(code: Str) -> Part { plain(39, code) }
 pub fn terminal(name: Str) -> Part { plain(41, name.pad_end(8)) }
 pub fn currency(code: Str) -> Part { plain(49, code) }

@@ -2,7 +2,9 @@
 import server/scenarios
 import ../main { Outcome, Setup }
 import ../samples { table_with }
-import ./handwritten { amount, first_card, message, prefixed, response, second_card, trace }
+import ./handwritten {
+  amount, first_card, message, prefixed, response, second_card, second_track, trace,
+}
 
 const rows = """
   2,card number,card,19,ll,,,echo
@@ -60,7 +62,6 @@ test "a request is unanswered if it has no reply or no matching field" with scen
 }
 
 test "a reply that swaps the card field leaves its request unanswered" with scenarios {
-  second_track = prefixed(35, "5100009876543219=2712")
   requests = [
     message("0200", [first_card, trace(1), second_track]),
     message("0200", [first_card, trace(2), second_track]),

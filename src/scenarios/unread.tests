@@ -1,7 +1,7 @@
 // Tests the totals for streams with messages that can't be read.
 import server/scenarios
 import ../main { Outcome, Setup }
-import ../samples { new_account_rows, old_account_rows, table_with }
+import ../samples { new_account_rows, new_track_rows, old_account_rows, old_track_rows, table_with }
 import ./handwritten {
   Part, amount, counted, currency, first_card, merchant, message, response, trace,
 }
@@ -70,5 +70,51 @@ test "a refused message that was read isn't unread, and the totals have one orde
       unread bytes in requests: 61, first at offset 217
       unread bytes in replies: 1, first at offset 90
       """,
+  })
+}
+
+test "an empty message and a stub are unread, but one in the wrong stream isn't" with scenarios {
+  setup = Setup {
+    old_table: with_hex_bitmap(old_track_rows),
+    new_table: with_hex_bitmap(new_track_rows),
+    framing: :counted,
+    requests: [
+      counted(message("0200", sale + [trace(1)], :hex_bitmap)),
+      counted(message("0210", [trace(1), response("00")], :hex_bitmap)),
+      counted(""),
+      counted(message("0200", sale + [trace(2)], :hex_bitmap)),
+      "00",
+    ],
+  }
+
+  setup.expect_outcome(Outcome {
+    exit_code: 1,
+    lines: """
+      request 2 (0210): refused: its type belongs in the other stream
+      request 3: refused: it ends inside field 0 (type)
+      request 5: refused: the stream ends inside this message
+      """,
+    totals: """
+      requests: 2 written, 3 refused
+      unread bytes in requests: 3, first at offset 88
+      """,
+  })
+}
+
+test "a hex stream numbers its lines however they end, and has no unread bytes" with scenarios {
+  (first, second) = (message("0200", sale + [trace(1)]), message("0200", sale + [trace(2)]))
+  setup = Setup {
+    old_table: table_with(old_track_rows),
+    new_table: table_with(new_track_rows),
+    requests: ["# Monday\r{first} # purchase\r303 # odd\r\n30323030 50 # cut short\r{second}"],
+  }
+
+  setup.expect_outcome(Outcome {
+    exit_code: 1,
+    lines: """
+      request 3: refused: the line isn't pairs of hex digits
+      request 4: refused: it ends inside field 1 (bitmap)
+      """,
+    totals: "requests: 2 written, 2 refused",
   })
 }
