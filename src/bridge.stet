@@ -7,7 +7,9 @@ import ./codes { Codes, TypeRows, suits }
 import ./dialect { Dialect }
 import ./key { Key }
 import ./memory { Memory, Reply, Request }
-import ./message { Message, MessageType, RequestType }
+import ./message {
+  Message, MessageType, RequestType, is_repeat, with_repeat_mark, without_repeat_mark,
+}
 import ./outcome { Direction, Heading, Refusal, Remark }
 import ./route { Route, Translation }
 import ./stream { Frame }
@@ -268,7 +270,7 @@ fn Bridge.cross_reply(
   reply.fields.retain((number, content) => not @is_echo(request, number, content))
   prove is_without_echoes(self, request, old reply, reply)
   var back = translate(@backward, reply)
-  back.message.message_type = reply_type(request.message_type) + reply.message_type % 2
+  back.message.message_type = answering_type(request.message_type, reply.message_type)
   spec own = back.message
   var remarks = back.left_behind.map(number => Remark.dropped(@backward.from.fields[number]))
   proof echoes_have_places(self, request, old reply, reply, remarks)
@@ -379,10 +381,15 @@ fn other_amounts_in(old_dialect: Dialect, request: Message) -> Map<Int, List<u8>
   amounts
 }
 
-// An odd last digit marks a repeat, so 0200 and 0201 are both answered by 0210.
-fn reply_type(message_type: MessageType) -> Int {
-  original = message_type - message_type % 2
-  if direction_of(message_type) is :request { original + 10 } else { original }
+// A repeat is answered like its original, so 0200 and 0201 are both answered by 0210.
+fn reply_type(message_type: MessageType) -> MessageType {
+  unmarked = without_repeat_mark(message_type)
+  if direction_of(message_type) is :request { unmarked + 10 } else { unmarked }
+}
+
+// Returns the type that answers what the old system `sent`. It's a repeat if it `arrived` as one.
+fn answering_type(sent: RequestType, arrived: MessageType) -> MessageType {
+  if is_repeat(arrived) { with_repeat_mark(reply_type(sent)) } else { reply_type(sent) }
 }
 
 fn direction_of(message_type: MessageType) -> Direction {

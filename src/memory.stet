@@ -1,7 +1,7 @@
 // Remembers the requests that were sent, and finds the one that a reply answers.
 import ./card { CardNumbers }
 import ./key { Doubts, Key, doubts_among }
-import ./message { RequestType }
+import ./message { MessageType, RequestType, is_repeat, with_repeat_mark, without_repeat_mark }
 
 // A request as the old system sent it. `echoes` has the fields that a reply may borrow, and
 // `other_amounts` the amounts that it may not. The rest is only needed if a copy comes, so it's
@@ -20,7 +20,7 @@ pub data Request {
 fn Request.repeats(self, original: Request) -> Bool {
   claim result == @is_copy_of(original)
 
-  @message_type == original.message_type - original.message_type % 2 + 1
+  @message_type == with_repeat_mark(original.message_type)
     and @card_numbers.is_same_as(original.card_numbers)
     and @echoes == original.echoes
     and @other_amounts == original.other_amounts
@@ -40,7 +40,7 @@ pub spec fn Request.is_copy_of(self, original: Request) -> Bool {
 // What a request has in common with its copies, in a form that can be looked up.
 data Likeness {
   key: Key,
-  type_without_mark: Int,
+  type_without_mark: MessageType,
   first_card: List<u8>?,
   last_card: List<u8>?,
   echoes: List<(Int, List<u8>)>,
@@ -50,7 +50,7 @@ data Likeness {
 fn Request.likeness(self, key: Key) -> Likeness {
   Likeness {
     key,
-    type_without_mark: @message_type / 2,
+    type_without_mark: without_repeat_mark(@message_type),
     first_card: @card_numbers.first(),
     last_card: @card_numbers.last(),
     echoes: in_order(@echoes),
@@ -238,7 +238,7 @@ pub fn Memory.remember(edit self, key: Key, take request: Request) {
 pub fn Memory.original_of(self, key: Key, request: Request) -> read Request? {
   claim identical(result, @sent_with(key).first_where(earlier => request.is_copy_of(earlier)))
 
-  if request.message_type % 2 == 0 { return none }
+  if not is_repeat(request.message_type) { return none }
   sent = try @requests.get(key)
   if request.repeats(sent[0]) { return sent[0] }
   found = @later_originals.get(request.likeness(key))

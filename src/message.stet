@@ -12,6 +12,17 @@ pub type MessageType = Int where 0 <= it <= 9999
 // A type's third digit is even in a request or an advice, and odd in the reply to one.
 pub type RequestType = Int where 0 <= it <= 9999 and it / 10 % 2 == 0
 
+// An odd last digit marks a repeat, so 0201 sends a 0200 again.
+pub fn is_repeat(message_type: MessageType) -> Bool { message_type % 2 == 1 }
+
+pub fn without_repeat_mark(message_type: MessageType) -> MessageType {
+  if is_repeat(message_type) { message_type - 1 } else { message_type }
+}
+
+pub fn with_repeat_mark(message_type: MessageType) -> MessageType {
+  without_repeat_mark(message_type) + 1
+}
+
 // `fields` has each field's content, by its number in the message's dialect.
 pub data Message { message_type: MessageType, fields: Map<Int, List<u8>> }
 
