@@ -8,13 +8,11 @@ pub fn CardNumbers.first(self) -> [u8]? {
   if @in_field is some(number) { number } else { try @in_track }
 }
 
-// Whether both name the same cards. A message with one card may have it in either place, or both.
-pub fn CardNumbers.is_same_as(self, other: CardNumbers) -> Bool {
-  @first() == other.first() and @last() == other.last()
-}
-
-pub fn CardNumbers.last(self) -> [u8]? {
-  if @in_track is some(number) { number } else { try @in_field }
+// Returns the numbers in the card field and the track, with a lone one standing in both. So it
+// makes no difference where a message has its one card, but two cards keep their places, and a
+// message that swaps them gives another pair.
+pub fn CardNumbers.as_pair(self) -> ([u8]?, [u8]?) {
+  (@first(), if @in_track is some(number) { number } else { @first() })
 }
 
 // A shorter number isn't a real card's, and four digits would give away too much of it.

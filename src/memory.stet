@@ -21,7 +21,7 @@ fn Request.repeats(self, original: Request) -> Bool {
   claim result == @is_copy_of(original)
 
   @message_type == with_repeat_mark(original.message_type)
-    and @card_numbers.is_same_as(original.card_numbers)
+    and @card_numbers.as_pair() == original.card_numbers.as_pair()
     and @echoes == original.echoes
     and @other_amounts == original.other_amounts
 }
@@ -37,30 +37,30 @@ pub spec fn Request.is_copy_of(self, original: Request) -> Bool {
     and @other_amounts == original.other_amounts
 }
 
-// What a request has in common with its copies, in a form that can be looked up.
+// What `repeats` compares, in a form that can be looked up. `copies_are_alike` proves that the two
+// agree, and speed needs both. Nearly every copy is of its key's first request, and `repeats`
+// checks that in place, where making a likeness would copy and sort the fields. But a key can have
+// any number of later originals, and trying `repeats` on each would take quadratic time.
 data Likeness {
-  key: Key,
   type_without_mark: MessageType,
-  first_card: List<u8>?,
-  last_card: List<u8>?,
+  cards: (List<u8>?, List<u8>?),
   echoes: List<(Int, List<u8>)>,
   other_amounts: List<(Int, List<u8>)>,
 }
 
-fn Request.likeness(self, key: Key) -> Likeness {
+fn Request.likeness(self) -> Likeness {
+  (in_field, in_track) = @card_numbers.as_pair()
   Likeness {
-    key,
     type_without_mark: without_repeat_mark(@message_type),
-    first_card: @card_numbers.first(),
-    last_card: @card_numbers.last(),
+    cards: (in_field, in_track),
     echoes: in_order(@echoes),
     other_amounts: in_order(@other_amounts),
   }
 }
 
-proof fn copies_are_alike(key: Key, repeat: Request, original: Request) {
+proof fn copies_are_alike(repeat: Request, original: Request) {
   claim repeat.is_copy_of(original)
-    == (repeat.message_type % 2 == 1 and repeat.likeness(key) == original.likeness(key))
+    == (repeat.message_type % 2 == 1 and repeat.likeness() == original.likeness())
 
   order_is_fixed(repeat.echoes, original.echoes)  // A likeness has each map as a list.
   order_is_fixed(repeat.other_amounts, original.other_amounts)  // The same goes for these.
@@ -106,29 +106,33 @@ pub data Reply { position: Size, bytes: List<u8> }
 // The replies that were written for a request and its copies.
 data Answers { first: Reply, count: Size }
 
-// `second_original` has the position of a key's earliest request that's no copy of its first.
-// `later_originals` has the index, under its key, of the earliest such request of each likeness.
-// `doubts` is none until the requests have ended.
+// A key's requests that are no copies of its first. It has the earliest of each likeness, as its
+// index among the key's requests, in the order that they came.
+type LaterOriginals = Map<Likeness, Size>
+
+// Only a key that has later originals is in `later_originals`. `doubts` is none until the requests
+// have ended.
 pub type Memory {
   requests: Map<Key, List<Request>>,
-  second_original: Map<Key, Size>,
-  later_originals: Map<Likeness, Size>,
+  later_originals: Map<Key, LaterOriginals>,
   doubts: Doubts?,
   answers: Map<Key, Answers>,
 }
   claim every _, sent in @requests { sent.size > 0 }
   claim every key: Key {
-    @second_original.has(key) == (@requests.get(key) is some(sent) and not is_one_request(sent))
+    @later_originals.has(key) == (@requests.get(key) is some(sent) and not is_one_request(sent))
   }
-  claim every likeness, index in @later_originals {
-    @requests.get(likeness.key) is some(sent)
-      and index < sent.size
-      and sent[index].likeness(likeness.key) == likeness
+  claim every key, later in @later_originals {
+    later.size > 0 and @requests.get(key) is some(sent) and every likeness, index in later {
+      index < sent.size and sent[index].likeness() == likeness
+    }
   }
   claim every key, sent in @requests {
     every i in 1..sent.size {
       sent[i].is_copy_of(sent[0])
-        or (@later_originals.get(sent[i].likeness(key)) is some(index) and index <= i)
+        or (@later_originals.get(key) is some(later)
+          and later.get(sent[i].likeness()) is some(index)
+          and index <= i)
     }
   }
   // A request and its repeats never get more replies than there are copies.
@@ -148,13 +152,7 @@ pub fn Memory.new() -> Memory {
     result.sent_with(key).size == 0 and not result.is_answered(key)
   }
 
-  Memory {
-    requests: Map(),
-    second_original: Map(),
-    later_originals: Map(),
-    doubts: none,
-    answers: Map(),
-  }
+  Memory { requests: Map(), later_originals: Map(), doubts: none, answers: Map() }
 }
 
 pub spec fn Memory.sent_with(self, key: Key) -> [Request] { @requests.get(key) else [] }
@@ -227,8 +225,8 @@ pub fn Memory.remember(edit self, key: Key, take request: Request) {
   @doubts = none
   edit sent = @requests.get_or_insert(key, [])
   if sent is [first, ..] and not request.repeats(first) {
-    _ = @second_original.get_or_insert(key, request.position)
-    _ = @later_originals.get_or_insert(request.likeness(key), sent.size)
+    edit later = @later_originals.get_or_insert(key, Map())
+    _ = later.get_or_insert(request.likeness(), sent.size)
   }
 
   sent.push(request)
@@ -241,17 +239,17 @@ pub fn Memory.original_of(self, key: Key, request: Request) -> read Request? {
   if not is_repeat(request.message_type) { return none }
   sent = try @requests.get(key)
   if request.repeats(sent[0]) { return sent[0] }
-  found = @later_originals.get(request.likeness(key))
+  found = (try @later_originals.get(key)).get(request.likeness())
   prove every i in 0..sent.size {
     if request.is_copy_of(sent[i]) { found is some(earliest) and earliest <= i }
   } by {
-    copies_are_alike(key, request, sent[i])
-    copies_are_alike(key, request, sent[0])
-    copies_are_alike(key, sent[i], sent[0])
+    copies_are_alike(request, sent[i])
+    copies_are_alike(request, sent[0])
+    copies_are_alike(sent[i], sent[0])
   }
 
   index = try found
-  proof copies_are_alike(key, request, sent[index])
+  proof copies_are_alike(request, sent[index])
   sent[index]
 }
 
@@ -315,7 +313,7 @@ pub fn Memory.find(self, key: Key, card_numbers: CardNumbers) -> read Request {
   }
 
   request = copies[0]
-  if @second_original.get(key) is some(second) { fail NoMatch.ambiguous(request.position, second) }
+  if @second_original(key) is some(second) { fail NoMatch.ambiguous(request.position, second) }
   if @answers.get(key) is some(written) and written.count == copies.size {
     fail NoMatch.answered(written.first.position)
   }
@@ -327,10 +325,16 @@ pub fn Memory.find(self, key: Key, card_numbers: CardNumbers) -> read Request {
   request
 }
 
-// Returns the positions of the key's first request, and of the next that's no copy of it.
+// Returns the position of the key's earliest request that's no copy of its first.
+fn Memory.second_original(self, key: Key) -> Size? {
+  index = (try @later_originals.get(key)).value_at(0)
+  @requests[key][index].position
+}
+
+// Returns the positions of the key's first original, and of any second.
 fn Memory.first_originals(self, key: Key) -> List<Size> {
   first = @requests[key][0].position
-  if @second_original.get(key) is some(second) { [first, second] } else { [first] }
+  if @second_original(key) is some(second) { [first, second] } else { [first] }
 }
 
 fn names_other_card(reply: CardNumbers, request: CardNumbers) -> Bool {
