@@ -225,7 +225,7 @@ fn Bridge.cross_request(
 
     prove lists_no_difference(remarks) and lists_losses(@forward, request, remarks)
     if @memory.original_of(known, entry) is some(original) {
-      remarks += differences(@forward.from, request, original.bytes, original.position)
+      remarks += remark_on_differences(@forward.from, request, original.bytes, original.position)
       prove lists_differences(@forward.from, request, original.bytes, original.position, remarks)
     }
 
@@ -259,65 +259,98 @@ fn Bridge.cross_reply(
   claim if (old self).awaits(old reply, card_numbers) { succeeds or fails Refusal.too_large(_) }
 
   key = @key_of(reply) else fail Refusal.no_matching_fields
-  prove every other: Key {
-    if @is_key_of(reply, other) { other == key }
-  }
-
   request = @memory.find(key, card_numbers) catch why { fail Refusal.unmatched(why) }
-
-  // An echo isn't carried back, since it's restored even where the old field would refuse it, or
-  // its code has no row for replies.
-  reply.fields.retain((number, content) => not @is_echo(request, number, content))
-  prove is_without_echoes(self, request, old reply, reply)
-  var back = translate(@backward, reply)
-  back.message.message_type = answering_type(request.message_type, reply.message_type)
-  spec own = back.message
-  var remarks = back.left_behind.map(number => Remark.dropped(@backward.from.fields[number]))
-  proof echoes_have_places(self, request, old reply, reply, remarks)
-  for number, asked in request.echoes {
-    invariant lists_losses(@backward, old reply, remarks)
-    invariant lists_no_difference(remarks)
-    invariant back.message.message_type == own.message_type
-    invariant every target: Int {
-      back.message.fields.get(target)
-        == if own.fields.has(target) or _rest.has(target) {
-          own.fields.get(target)
-        } else {
-          request.echoes.get(target)
-        }
-    }
-
-    invariant every target, field in @forward.from.fields {
-      remarks.has(:changed(field, request.position))
-        == (not _rest.has(target)
-          and request.echoes.get(target) is some(sent)
-          and back.message.fields.get(target) != sent)
-    }
-
-    if not back.message.fields.has(number) {
-      back.message.fields[number] = asked
-    } else if back.message.fields[number] != asked {
-      remarks.push(:changed(@forward.from.fields[number], request.position))
-    }
-  }
-
-  proof filling_gives_answer(self, request, old reply, reply, own, back.message)
-  proof answer_keeps_amounts(self, request, old reply, back.message, remarks)
-  bytes = encode(@backward.to, back.message)
+  var answer = @answer_for(request, reply)
+  bytes = encode(@backward.to, answer.message)
   if @memory.first_reply(key) is some(first) {
-    remarks += differences(@backward.to, back.message, first.bytes, first.position)
-    prove lists_differences(@backward.to, back.message, first.bytes, first.position, remarks)
+    answer.remarks += remark_on_differences(
+      @backward.to, answer.message, first.bytes, first.position,
+    )
   }
-
-  prove lists_losses(@backward, old reply, remarks)
-  prove lists_changes(@forward.from, request, back.message, remarks)
 
   @memory.mark_answered(key, Reply { position, bytes })
-  :crossed(bytes, remarks)
+  :crossed(bytes, answer.remarks)
+}
+
+// A reply in the old dialect, with the remarks on what it has lost and changed.
+data Answer { message: Message, remarks: List<Remark> }
+
+fn Bridge.answer_for(self, request: Request, take reply: Message) -> Answer {
+  claim if succeeds {
+    @is_answer(request, old reply, result.message)
+      and answers_type(request, old reply, result.message)
+      and keeps_amounts(@backward, old reply, result.message)
+  }
+
+  claim if succeeds {
+    lists_losses(@backward, old reply, result.remarks)
+      and lists_changes(@forward.from, request, result.message, result.remarks)
+      and lists_no_difference(result.remarks)
+  }
+
+  claim if @can_return(request, old reply) { succeeds }
+
+  @remove_echoes(request, edit reply)
+  var back = translate(@backward, reply)
+  spec own = back.message
+  var remarks = back.left_behind.map(number => Remark.dropped(@backward.from.fields[number]))
+  remarks += restore_echoes(@forward.from, request, edit back.message.fields)
+  back.message.message_type = answering_type(request.message_type, reply.message_type)
+
+  proof echoes_have_places(self, request, old reply, reply, remarks)
+  proof filling_gives_answer(self, request, old reply, reply, own, back.message)
+  proof answer_keeps_amounts(self, request, old reply, back.message, remarks)
+  Answer { message: back.message, remarks }
+}
+
+// An echo isn't carried back, since it's restored even where the old field would refuse it, or its
+// code has no row for replies.
+fn Bridge.remove_echoes(self, request: Request, edit reply: Message) {
+  claim is_without_echoes(self, request, old reply, reply)
+
+  reply.fields.retain((number, content) => not @is_echo(request, number, content))
+}
+
+// Fills the gaps in a reply's fields from its request, and remarks on those that it has changed.
+fn restore_echoes(
+  old_dialect: Dialect,
+  request: Request,
+  edit fields: Map<Int, List<u8>>,
+) -> List<Remark> {
+  claim every number: Int {
+    fields.get(number) == ((old fields).get(number) else request.echoes.get(number))
+  }
+
+  claim every number, field in old_dialect.fields {
+    result.has(:changed(field, request.position)) == is_changed(request, fields, number)
+  }
+
+  claim every remark in result { remark is :changed(_, _) }
+
+  var remarks = List<Remark>()
+  for number, asked in request.echoes {
+    invariant every target, field in old_dialect.fields {
+      remarks.has(:changed(field, request.position))
+        == (not _rest.has(target) and is_changed(request, fields, target))
+    }
+
+    if not fields.has(number) {
+      fields[number] = asked
+    } else if fields[number] != asked {
+      remarks.push(:changed(old_dialect.fields[number], request.position))
+    }
+  }
+
+  remarks
 }
 
 // Compares a message with the bytes of an earlier one in its stream, which was at this position.
-fn differences(old_dialect: Dialect, later: Message, bytes: [u8], position: Size) -> List<Remark> {
+fn remark_on_differences(
+  old_dialect: Dialect,
+  later: Message,
+  bytes: [u8],
+  position: Size,
+) -> List<Remark> {
   claim lists_differences(old_dialect, later, bytes, position, result)
   claim every remark in result { remark is :differs(_, _, _) }
 
@@ -326,7 +359,7 @@ fn differences(old_dialect: Dialect, later: Message, bytes: [u8], position: Size
   }
 
   direction = direction_of(later.message_type)
-  later.differences(earlier, old_dialect).map(number => {
+  later.differing_fields(earlier, old_dialect).map(number => {
     Remark.differs(old_dialect.fields[number], direction, position)
   })
 }
@@ -352,6 +385,9 @@ fn Bridge.is_echo(self, request: Request, number: Int, content: [u8]) -> Bool {
 fn Bridge.key_of(self, in_new_dialect: Message) -> Key? {
   claim (result is not none) == @has_key(in_new_dialect)
   claim if result is some(key) { @is_key_of(in_new_dialect, key) }
+  claim every other: Key {
+    if result is some(key) and @is_key_of(in_new_dialect, other) { other == key }
+  }
 
   values: List<List<u8>?> = @matching_numbers.map(number => in_new_dialect.fields.get(number))
   if values.all(value => value is none) { return none }

@@ -117,7 +117,7 @@ spec fn Bridge.can_send(self, request: Message) -> Bool {
 }
 
 // Whether the reply has just one request, which has fewer replies than copies and isn't about
-// another card, and each of its fields is an echo or can cross.
+// another card, and its fields can return.
 spec fn Bridge.awaits(self, reply: Message, card_numbers: CardNumbers) -> Bool {
   @has_key(reply) and any key: Key {
     @is_key_of(reply, key)
@@ -126,9 +126,14 @@ spec fn Bridge.awaits(self, reply: Message, card_numbers: CardNumbers) -> Bool {
       and @memory.is_certain(key)
       and @memory.has_room(key)
       and request.covers(card_numbers)
-      and every number, content in reply.fields {
-        @is_echo_of(request, number, content) or @backward.lets_through(number, content)
-      }
+      and @can_return(request, reply)
+  }
+}
+
+// Whether each of the reply's fields is an echo or can cross.
+spec fn Bridge.can_return(self, request: Request, reply: Message) -> Bool {
+  every number, content in reply.fields {
+    @is_echo_of(request, number, content) or @backward.lets_through(number, content)
   }
 }
 
@@ -198,8 +203,7 @@ spec fn lists_losses(way: Route, received: Message, remarks: [Remark]) -> Bool {
   }
 }
 
-// Whether a field is listed as changed just if the request lends it, and the old system gets back
-// something other than it sent.
+// Whether a field is listed as changed just if it is.
 spec fn lists_changes(
   old_dialect: Dialect,
   request: Request,
@@ -207,9 +211,13 @@ spec fn lists_changes(
   remarks: [Remark],
 ) -> Bool {
   every number, field in old_dialect.fields {
-    remarks.has(:changed(field, request.position))
-      == (request.echoes.get(number) is some(asked) and written.fields.get(number) != asked)
+    remarks.has(:changed(field, request.position)) == is_changed(request, written.fields, number)
   }
+}
+
+// Whether the request lends this field, and the old system gets back something other than it sent.
+spec fn is_changed(request: Request, written: Map<Int, List<u8>>, number: Int) -> Bool {
+  request.echoes.get(number) is some(asked) and written.get(number) != asked
 }
 
 // Whether a field is listed as differing just if it isn't binary, and isn't the same in `later` as

@@ -47,7 +47,7 @@ fn Message.value_of_kind(self, dialect: Dialect, kind: Kind) -> [u8]? {
 
 // Returns the numbers of the fields that differ, or that only one message has, in order. A binary
 // field is left out, since a MAC is made afresh for each message.
-pub fn Message.differences(self, other: Message, dialect: Dialect) -> List<Int> {
+pub fn Message.differing_fields(self, other: Message, dialect: Dialect) -> List<Int> {
   claim every number: Int {
     result.has(number)
       == (@fields.get(number) != other.fields.get(number)
