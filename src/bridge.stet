@@ -30,9 +30,7 @@ pub type Bridge {
   // Without rows for the type, a request is remembered under the type that answers its own.
   claim if @types.is_empty() {
     every key: Key {
-      every request in @memory.sent_with(key) {
-        key.reply_type == request.message_type / 2 * 2 + 10
-      }
+      every request in @memory.sent_with(key) { fits_reply_type(request.message_type, key) }
     }
   }
   // Only `new` chooses the tables.
@@ -208,35 +206,61 @@ fn Bridge.cross_request(
 
   // This comes after every refusal, since the new system can't answer what it never received.
   key = @key_of(sent.message)
-  var remarks = sent.left_behind.map(number => {
-    field = @forward.from.fields[number]
-    if field.role is :echo and key is not none { Remark.held(field) } else { Remark.dropped(field) }
-  })
-
+  var remarks = @remark_on_losses(sent.left_behind, can_be_answered: key is not none)
   if key is some(known) {
-    entry = Request {
-      position,
-      message_type: request.message_type,
-      card_numbers,
-      echoes: echoes_in(@forward.from, request),
-      other_amounts: other_amounts_in(@forward.from, request),
-      bytes: input,
-    }
-
-    prove lists_no_difference(remarks) and lists_losses(@forward, request, remarks)
-    if @memory.original_of(known, entry) is some(original) {
-      remarks += remark_on_differences(@forward.from, request, original.bytes, original.position)
-      prove lists_differences(@forward.from, request, original.bytes, original.position, remarks)
-    }
-
-    prove lists_losses(@forward, request, remarks)
-
-    @memory.remember(known, entry)
+    @remember(known, position, input, request, card_numbers, edit remarks)
   }
 
   proof translation_keeps_amounts(@forward, request, sent.message, remarks)
-  prove is_sent_as(old self, self, position, input, request, card_numbers, sent.message, remarks)
   :crossed(bytes, remarks)
+}
+
+// An echo that's left behind is held for the reply, if the request can have one.
+fn Bridge.remark_on_losses(self, left_behind: [Int], can_be_answered: Bool) -> List<Remark> {
+  claim every number in left_behind {
+    @forward.from.fields.get(number) is some(field)
+      and (result.has(:dropped(field)) or (field.role is :echo and result.has(:held(field))))
+  }
+
+  claim every remark in result {
+    remark is :dropped(_) or (can_be_answered and remark is :held(_))
+  }
+
+  left_behind.map(number => {
+    field = @forward.from.fields[number]
+    if field.role is :echo and can_be_answered { Remark.held(field) } else { Remark.dropped(field) }
+  })
+}
+
+// Keeps a written request for its reply, and remarks on how it differs if it's a copy.
+fn Bridge.remember(
+  edit self,
+  key: Key,
+  position: Size,
+  input: [u8],
+  request: Message,
+  card_numbers: CardNumbers,
+  edit remarks: List<Remark>,
+) {
+  proved require is_request(request) and lists_no_difference(remarks)
+  proved require if @types.is_empty() { fits_reply_type(request.message_type, key) }
+  claim is_remembered(old self, self, key, position, input, request, card_numbers, remarks)
+  claim every remark in old remarks { remarks.has(remark) }
+
+  entry = Request {
+    position,
+    message_type: request.message_type,
+    card_numbers,
+    echoes: echoes_in(@forward.from, request),
+    other_amounts: other_amounts_in(@forward.from, request),
+    bytes: input,
+  }
+
+  if @memory.original_of(key, entry) is some(original) {
+    remarks += remark_on_differences(@forward.from, request, original.bytes, original.position)
+  }
+
+  @memory.remember(key, entry)
 }
 
 fn Bridge.cross_reply(

@@ -40,27 +40,42 @@ spec fn is_sent_as(
     and lists_losses(before.forward, request, remarks)
     and if before.has_key(sent) {
       any key: Key {
-        before.is_key_of(sent, key) and any entry: Request {
-          entry.position == position
-            and entry.message_type == request.message_type
-            and entry.card_numbers == card_numbers
-            and are_echoes_of(before.forward.from, request, entry.echoes)
-            and are_other_amounts_of(before.forward.from, request, entry.other_amounts)
-            and entry.bytes == input
-            and memory.adds_request(before.memory, after.memory, key, entry)
-            and match before.memory.sent_with(key).first_where(other => entry.is_copy_of(other)) {
-              some(original) => lists_differences(
-                before.forward.from, request, original.bytes, original.position, remarks,
-              )
-              none => lists_no_difference(remarks)
-            }
-        }
+        before.is_key_of(sent, key)
+          and is_remembered(before, after, key, position, input, request, card_numbers, remarks)
       }
     } else {
       identical(after.memory, before.memory)
         and not remarks.any(remark => remark is :held(_))
         and lists_no_difference(remarks)
     }
+}
+
+// Whether the request is now under this key, and its differences from any original are listed.
+spec fn is_remembered(
+  before: Bridge,
+  after: Bridge,
+  key: Key,
+  position: Int,
+  input: [u8],
+  request: Message,
+  card_numbers: CardNumbers,
+  remarks: [Remark],
+) -> Bool {
+  any entry: Request {
+    entry.position == position
+      and entry.message_type == request.message_type
+      and entry.card_numbers == card_numbers
+      and are_echoes_of(before.forward.from, request, entry.echoes)
+      and are_other_amounts_of(before.forward.from, request, entry.other_amounts)
+      and entry.bytes == input
+      and memory.adds_request(before.memory, after.memory, key, entry)
+      and match before.memory.sent_with(key).first_where(other => entry.is_copy_of(other)) {
+        some(original) => lists_differences(
+          before.forward.from, request, original.bytes, original.position, remarks,
+        )
+        none => lists_no_difference(remarks)
+      }
+  }
 }
 
 // Whether the reply could answer just one request and its copies, which have its key and had room
@@ -99,6 +114,11 @@ spec fn is_returned(
 }
 
 spec fn is_request(received: Message) -> Bool { received.message_type / 10 % 2 == 0 }
+
+// Whether the key has the type that answers this request's, with no mark of a repeat.
+spec fn fits_reply_type(request_type: Int, key: Key) -> Bool {
+  key.reply_type == request_type / 2 * 2 + 10
+}
 
 // Whether a message can be read, is in its own stream, fits the other table, and is awaited if it's
 // a reply.
