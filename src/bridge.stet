@@ -3,6 +3,7 @@ part bridge_rules
 
 import ./card { CardNumbers }
 import ./carry
+import ./clash
 import ./codes { Codes, TypeRows, suits }
 import ./dialect { Dialect }
 import ./key { Key }
@@ -41,35 +42,19 @@ pub type Outcome = crossed(List<u8>, List<Remark>) | refused(Refusal)
 pub fn Bridge.new(old_dialect: Dialect, new_dialect: Dialect, codes: Codes = Codes {}) -> Bridge {
   proved require suits(codes.forward, old_dialect, new_dialect)
   proved require suits(codes.backward, new_dialect, old_dialect)
-  proved require not route.has_slip(old_dialect, new_dialect)
+  proved require not clash.has_slip(old_dialect, new_dialect)
+  proved require clash.kinds_and_roles_agree(old_dialect, new_dialect)
 
-  // A card or a track is never left behind when the other table has a place for one.
-  claim if succeeds {
-    every _, field in old_dialect.fields {
-      every _, other in new_dialect.fields {
-        if field.kind is :card | :track and other.kind == field.kind { other.name == field.name }
-      }
-    }
-  }
+  claim identical(result.forward.from, old_dialect) and identical(result.forward.to, new_dialect)
+  claim identical(result.types, codes.types)
+    and identical(result.forward.codes, codes.forward)
+    and identical(result.backward.codes, codes.backward)
 
-  claim if succeeds {
-    identical(result.forward.from, old_dialect) and identical(result.forward.to, new_dialect)
-  }
-
-  claim if succeeds {
-    identical(result.types, codes.types)
-      and identical(result.forward.codes, codes.forward)
-      and identical(result.backward.codes, codes.backward)
-  }
-
-  claim if succeeds {
-    every key: Key {
-      result.memory.sent_with(key).size == 0 and not result.memory.is_answered(key)
-    }
+  claim every key: Key {
+    result.memory.sent_with(key).size == 0 and not result.memory.is_answered(key)
   }
 
   forward = Route(old_dialect, new_dialect, codes.forward)
-  forward.check_tables()
   matching_numbers = old_dialect.fields.filter_map((number, field) => {
     if field.role is :matching { forward.counterparts[number].number } else { none }
   })

@@ -5,10 +5,10 @@ import file_trees
 import io
 import system
 import ./bridge { Bridge }
+import ./clash { Clash }
 import ./codes { Codes }
 import ./dialect { Dialect }
 import ./rehearsal { Rehearsal }
-import ./route
 import ./stream { Framing }
 
 // Translates card requests into a new dialect, and their replies back into the old one.
@@ -50,6 +50,20 @@ fn read_codes(given: cli.File?, old_dialect: Dialect, new_dialect: Dialect) -> C
   }
 }
 
+// Of several errors in the tables, the first in this order is reported.
+fn read_bridge(options: Options) -> Bridge {
+  old_dialect = read_dialect(options.old_table)
+  new_dialect = read_dialect(options.new_table)
+  {
+    clash.check_names(old_dialect, new_dialect)
+    translations = read_codes(options.code_table, old_dialect, new_dialect)
+    clash.check_kinds_and_roles(old_dialect, new_dialect)
+    Bridge(old_dialect, new_dialect, translations)
+  } catch Clash(e) {
+    fail Failure.bad_input("{options.old_table.text()}: {e}")
+  }
+}
+
 fn read_stream(file: cli.File) -> List<u8> {
   io.reader(file.path()).read_all() catch e { fail Failure.bad_input(e.unquoted()) }
 }
@@ -85,19 +99,7 @@ fn describe_trouble(folder: Str, e: error.Error) -> Text {
 }
 
 fn run(options: Options) -> Rehearsal {
-  old_dialect = read_dialect(options.old_table)
-  new_dialect = read_dialect(options.new_table)
-
-  // This comes first, or a slip in a coded field's name would be blamed on the code table.
-  route.check_names(old_dialect, new_dialect) catch e {
-    fail Failure.bad_input("{options.old_table.text()}: {e}")
-  }
-
-  translations = read_codes(options.code_table, old_dialect, new_dialect)
-  bridge = Bridge(old_dialect, new_dialect, translations) catch e {
-    fail Failure.bad_input("{options.old_table.text()}: {e}")
-  }
-
+  bridge = read_bridge(options)
   requests = read_stream(options.requests)
   replies = options.replies.map(file => read_stream(file))
   results = rehearsal.rehearse(bridge, options.framing, requests, replies)

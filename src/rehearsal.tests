@@ -1,4 +1,5 @@
 // Compares whole rehearsals with a plain model, which writes its messages out by hand.
+import ./clash
 import ./codes
 import ./dialect
 import ./invented
@@ -148,6 +149,7 @@ fn compare_with_model(traffic: invented.Traffic) -> Text {
 
   from = dialect.parse(invented.csv(old_table))
   to = dialect.parse(invented.csv(new_table))
+  clash.check_kinds_and_roles(from, to)
   bridge = Bridge(from, to, codes.parse(invented.codes_csv(traffic.codes), from, to))
   old_input = requests.map(request => old_table.line(request)).join("")
   new_input = replies.map(reply => new_table.line(reply)).join("")

@@ -3,7 +3,7 @@
 import ./carry { Misfit }
 import ./codes { Codebook, suits }
 import ./dialect { Dialect }
-import ./field { Field, Kind }
+import ./field { Field }
 import ./message { Message }
 
 // `counterparts` has the field of `to` for each number of `from` that has one.
@@ -38,103 +38,6 @@ pub fn Route.new(from: Dialect, to: Dialect, codes: Codebook = Map()) -> Route {
   }
 
   Route { from, to, counterparts, codes }
-}
-
-// Why two tables can't be used together. Each case has the old table's field, if there is one.
-pub type Mismatch =
-  | kinds_differ(Field)
-  | roles_differ(Field)
-  | cannot_match(Field)
-  | role_only_in_new(Field)
-
-pub Mismatch is Shown {
-  fn text(self) -> Text {
-    match self {
-      :kinds_differ(field) => "{field.label()} is of another kind in the new table"
-      :roles_differ(field) => "{field.label()} has another role in the new table"
-      :cannot_match(field) => "{field.label()} matches replies, but the new table doesn't have it"
-      :role_only_in_new(field) =>
-        "{field.label()} has a role in the new table, but the old table doesn't have it"
-    }
-  }
-}
-
-// Checks the route from the old dialect to the new. The old table gives the roles, and the new one
-// may repeat them.
-pub fn Route.check_tables(self) {
-  claim if succeeds {
-    every _, field in @from.fields {
-      every _, other in @to.fields {
-        if other.name == field.name { are_compatible(field.kind, other.kind) }
-      }
-    }
-  }
-
-  for number, field in @from.fields {
-    other = @counterparts.get(number) else {
-      if field.role is :matching { fail Mismatch.cannot_match(field) }
-      continue
-    }
-
-    if not are_compatible(field.kind, other.kind) { fail Mismatch.kinds_differ(field) }
-    if other.role is not :ordinary and other.role != field.role {
-      fail Mismatch.roles_differ(field)
-    }
-  }
-
-  for field in fields_only_in(@to, @from) {
-    if field.role is not :ordinary { fail Mismatch.role_only_in_new(field) }
-  }
-}
-
-fn are_compatible(a: Kind, b: Kind) -> Bool {
-  a == b or (a is :digits | :text and b is :digits | :text)
-}
-
-// Two fields that seem to be one, though their names differ.
-pub data Slip { in_old: Field, in_new: Field }
-
-pub Slip is Shown {
-  fn text(self) -> Text {
-    "{@in_old.label()} seems to be the new table's {@in_new.label()}, but their names differ"
-  }
-}
-
-// A slip would leave a field out of every message, as if the other system had no use for it.
-pub fn check_names(old_dialect: Dialect, new_dialect: Dialect) {
-  claim fails == has_slip(old_dialect, new_dialect)
-
-  only_in_new = fields_only_in(new_dialect, old_dialect)
-  for in_old in fields_only_in(old_dialect, new_dialect) {
-    if only_in_new.first_where(other => seem_alike(in_old, other)) is some(in_new) {
-      fail Slip { in_old, in_new }
-    }
-  }
-}
-
-fn seem_alike(a: Field, b: Field) -> Bool {
-  (a.kind is :card | :track and b.kind == a.kind) or a.name.bytes.equals_no_case_ascii(b.name)
-}
-
-fn fields_only_in(ours: Dialect, theirs: Dialect) -> List<Field> {
-  claim every field: Field {
-    result.has(field)
-      == (ours.fields.get(field.number) == field and not theirs.has_name(field.name))
-  }
-
-  ours.fields.values()
-    .filter(field => not theirs.fields.any((_, other) => other.name == field.name))
-}
-
-// Whether a field that only one table has, and one that only the other has, look like the same one.
-pub spec fn has_slip(old_dialect: Dialect, new_dialect: Dialect) -> Bool {
-  any _, field in old_dialect.fields {
-    not new_dialect.has_name(field.name) and any _, other in new_dialect.fields {
-      not old_dialect.has_name(other.name)
-        and ((field.kind is :card | :track and other.kind == field.kind)
-          or field.name.bytes.equals_no_case_ascii(other.name))
-    }
-  }
 }
 
 // `left_behind` has the numbers of the fields that the other dialect has no place for.
