@@ -66,43 +66,27 @@ pub fn Route.convert(self, content: [u8], from: Field, to: Field) -> List<u8> {
 }
 
 pub fn Route.translate(self, message: Message) -> Translation {
-  // Every field reaches its counterpart or is listed, and an amount is never left behind. Only a
-  // row changes a value, and never one that's an amount or a card number.
-  claim if succeeds {
-    every number, content in message.fields {
-      @from.fields.get(number) is some(from) and match @counterparts.get(number) {
-        some(to) => result.message.fields.get(to.number) is some(after)
-          and if @codes.get(number) is some(rows) {
-            rows.get(content) == after
-              and from.kind is :digits | :text
-              and to.kind is :digits | :text
-          } else {
-            carry.is_same_value(content, from, after, to)
-          }
-        none => result.left_behind.has(number) and from.kind is not :amount | :signed_amount
-      }
-    }
-  }
+  // A message is stopped just by a value that doesn't fit, a code with no row, or an amount with no
+  // place.
+  claim succeeds == @can_cross(message)
 
-  // The type is left for the bridge to translate.
-  claim if succeeds { result.message.message_type == message.message_type }
-
-  // No field is made up.
-  claim if succeeds {
-    result.message.fields.size + result.left_behind.size == message.fields.size
-  }
-
-  // No value goes into a field of another name, and what's listed is just what has no place.
+  // Each value goes to the field of its name, and no field is made up.
   claim if succeeds { @is_translation(message, result.message) }
+
+  // What's listed is just what has no place.
   claim if succeeds {
     every number: Int {
       result.left_behind.has(number) == has_no_place(@from, message, number, @to)
     }
   }
 
-  // Nothing stops a message but a value that doesn't fit, a code with no row, or an amount with no
-  // place.
-  claim if @can_cross(message) { succeeds }
+  // No field is listed twice.
+  claim if succeeds {
+    result.message.fields.size + result.left_behind.size == message.fields.size
+  }
+
+  // The type is left for the bridge to translate.
+  claim if succeeds { result.message.message_type == message.message_type }
 
   var fields = Map<Int, List<u8>>(), left_behind = List<Int>()
   for number, content in message.fields {
