@@ -11,7 +11,7 @@ import ./memory { Memory, Reply, Request }
 import ./message {
   Message, MessageType, RequestType, is_repeat, with_repeat_mark, without_repeat_mark,
 }
-import ./outcome { Direction, Heading, Refusal, Remark }
+import ./report { Direction, Heading, Refusal, Remark }
 import ./route { Route, Translation }
 import ./stream { Frame }
 import ./wire
@@ -126,21 +126,16 @@ pub fn Bridge.cross(
 
   dialect = if direction is :request { @forward.from } else { @backward.from }
   input = bytes_in(frame) catch refusal {
-    return (Heading { direction, position }, :refused(refusal))
+    return (Heading { direction, position, summary: :unread }, :refused(refusal))
   }
 
   received = message.decode(dialect, input) catch damage {
-    return (Heading { direction, position }, :refused(:damaged(damage)))
+    return (Heading { direction, position, summary: :unread }, :refused(:damaged(damage)))
   }
 
   card_numbers = received.card_numbers(dialect)
-  heading = Heading {
-    direction,
-    position,
-    message_type: received.message_type,
-    card: card_numbers.first().map(number => card.mask(number)),
-  }
-
+  masked_card = card_numbers.first().map(number => card.mask(number))
+  heading = Heading { direction, position, summary: :decoded(received.message_type, masked_card) }
   if direction_of(received.message_type) != direction { return (heading, :refused(:wrong_stream)) }
   outcome = {
     match direction {
@@ -162,7 +157,8 @@ pub fn Bridge.unanswered(self, written: [Heading]) -> List<Heading> {
   written.filter(request => not answered.has(request.position))
 }
 
-pub fn Bridge.spare_copies(self) -> Size { @memory.spare_copies() }
+// This is only for a rehearsal's check that its totals add up.
+pub fn Bridge.copies_sharing_a_reply(self) -> Size { @memory.copies_sharing_a_reply() }
 
 fn Bridge.cross_request(
   edit self,

@@ -73,14 +73,14 @@ fn read_stream(file: cli.File) -> List<u8> {
 fn save(folder: cli.File, framing: Framing, results: Rehearsal) {
   options = system.TreeOptions { max_total_bytes: Size.largest(), mode: 0o600 }
   file_trees.save_tree_with(folder.path(), options, (edit tree) => {
-    tree.add_file("requests.{framing.extension}", add => add(results.requests.bytes))
+    tree.add_file("requests.{framing.extension}", add => add(results.requests))
     if results.replies is some(replies) {
-      tree.add_file("replies.{framing.extension}", add => add(replies.bytes))
+      tree.add_file("replies.{framing.extension}", add => add(replies))
     }
 
     tree.add_file("report.txt", add => {
-      add(results.report)
-      add(results.summary())
+      add(results.report.lines)
+      add(results.report.totals())
     })
   }) catch e {
     fail Failure.not_saved("{folder.text()}: {describe_trouble(folder.text(), e)}")
@@ -120,6 +120,6 @@ fn main() -> u8 {
     }
   }
 
-  Console.print(results.summary().trim_end())
-  if results.is_complete() { 0 } else { 1 }
+  Console.print(results.report.totals().trim_end())
+  if results.report.all_went_well() { 0 } else { 1 }
 }

@@ -392,11 +392,11 @@ fn add_positions(edit positions: Set<Size>, sent: [Request]) {
 }
 
 // Counts the copies that were answered without a reply of their own.
-pub fn Memory.spare_copies(self) -> Size {
-  var spare = 0
+pub fn Memory.copies_sharing_a_reply(self) -> Size {
+  var count = 0
   for key, sent in @requests {
-    if sent.size > 1 and @answers.get(key) is some(written) { spare += sent.size - written.count }
+    if sent.size > 1 and @answers.get(key) is some(written) { count += sent.size - written.count }
   }
 
-  spare
+  count
 }

@@ -4,6 +4,7 @@ import ./codes
 import ./dialect
 import ./invented
 import ./model { Model }
+import ./report { Tally }
 import ./samples { dialect_with, from_hex, new_dialect, old_dialect }
 
 const old_rows = """
@@ -85,7 +86,7 @@ fn Answer.in_old(self, asked: Asked, branch: Int) -> List<u8> {
 
 // Each request's branch is its index, which shows whose fields a reply has borrowed.
 test "matches a plain model" (requests: List<Asked>, replies: List<Answer>) {
-  var old_input = List<u8>(), sent = Output {}, refused = List<Text>()
+  var old_input = List<u8>(), new_output = List<u8>(), sent = Tally {}, refused = List<Text>()
   for index, asked in requests {
     old_input.extend(asked.in_old(index))
     if asked.has_long_shop {
@@ -93,11 +94,11 @@ test "matches a plain model" (requests: List<Asked>, replies: List<Answer>) {
       refused.push("request {index + 1}")
     } else {
       sent.written += 1
-      sent.bytes.extend(asked.in_new())
+      new_output.extend(asked.in_new())
     }
   }
 
-  var new_input = List<u8>(), returned = Output {}, answered = List<Int>()
+  var new_input = List<u8>(), old_output = List<u8>(), returned = Tally {}, answered = List<Int>()
   for index, answer in replies {
     new_input.extend(answer.in_new())
     var fitting = List<Int>()
@@ -113,7 +114,7 @@ test "matches a plain model" (requests: List<Asked>, replies: List<Answer>) {
         and (answer.card is none or answer.card == requests[only].card) {
       answered.push(only)
       returned.written += 1
-      returned.bytes.extend(answer.in_old(requests[only], only))
+      old_output.extend(answer.in_old(requests[only], only))
     } else {
       returned.refused += 1
       refused.push("reply {index + 1}")
@@ -122,10 +123,11 @@ test "matches a plain model" (requests: List<Asked>, replies: List<Answer>) {
 
   bridge = Bridge(dialect_with(old_rows), dialect_with(new_rows))
   results = rehearse(bridge, :counted, old_input, new_input[..])
-  expect results.requests == sent and results.replies == returned
-  expect results.is_complete() == (refused.is_empty() and answered.size == requests.size)
+  expect results.requests == new_output and results.replies == old_output
+  expect results.report.requests == sent and results.report.replies == returned
+  expect results.report.all_went_well() == (refused.is_empty() and answered.size == requests.size)
 
-  lines = results.report.lines()
+  lines = results.report.lines.lines()
   expect lines.filter(line => line.contains(": refused: ")).map(line => "{line.cut_text(" (").0}")
     == refused
   for index, asked in requests {
@@ -136,7 +138,7 @@ test "matches a plain model" (requests: List<Asked>, replies: List<Answer>) {
   }
 
   expect lines.count(line => line.contains(": held: field 60")) == sent.written
-  expect Card.all.all(card => not results.report.contains(card.number[..12]))
+  expect Card.all.all(card => not results.report.lines.contains(card.number[..12]))
 }
 
 // Compares the streams and every word of the report with the model's, and returns the report.
@@ -154,15 +156,21 @@ fn compare_with_model(traffic: invented.Traffic) -> Text {
   old_input = requests.map(request => old_table.line(request)).join("")
   new_input = replies.map(reply => new_table.line(reply)).join("")
   results = rehearse(bridge, :hex, old_input, new_input.bytes)
-  expect results.report == model.report and results.unanswered == unanswered
-  expect results.requests == output_of(model.requests, requests.size, model.differing_repeats)
-  expect results.replies == output_of(model.replies, replies.size, model.differing_replies)
-  results.report
+  expect results.requests == model.requests.bytes and results.replies == model.replies.bytes
+  expect results.report == Report {
+    has_replies: true,
+    lines: model.report,
+    requests: tally_of(model.requests, requests.size, model.differing_repeats),
+    replies: tally_of(model.replies, replies.size, model.differing_replies),
+    unanswered,
+  }
+
+  results.report.lines
 }
 
-fn output_of(lines: Str, received: Size, differing: Size) -> Output {
+fn tally_of(lines: Str, received: Size, differing: Size) -> Tally {
   written = lines.count("\n")
-  Output { bytes: lines.bytes, written, refused: received - written, differing }
+  Tally { written, refused: received - written, differing }
 }
 
 test "matches the model in any two tables" (seed: u64) {
@@ -258,10 +266,10 @@ test "damage to a message is listed, and never shows its card number" (at: u8, n
   if new_byte is some(byte) { bytes[index] = byte } else { _ = bytes.remove(index) }
   input = concat([u16(bytes.size).be_bytes(), bytes])
 
-  results = rehearse(Bridge(old_dialect(), new_dialect()), :counted, input, input[..])
-  expect results.requests.written + results.requests.refused == 1
-  expect results.report.count(": refused: ") == results.requests.refused + 1
-  expect results.report.bytes.split_where(c => not c.is_digit()).all(digits => digits.size <= 4)
+  report = rehearse(Bridge(old_dialect(), new_dialect()), :counted, input, input[..]).report
+  expect report.requests.written + report.requests.refused == 1
+  expect report.lines.count(": refused: ") == report.requests.refused + 1
+  expect report.lines.bytes.split_where(c => not c.is_digit()).all(digits => digits.size <= 4)
 }
 
 test "each kind of damage has its words" {
@@ -277,7 +285,7 @@ test "each kind of damage has its words" {
     "0200 0000001000000000 00000300",
   ]
   bridge = Bridge(old_dialect(), new_dialect())
-  expect rehearse(bridge, :hex, lines.join("\n"), none).report == """
+  expect rehearse(bridge, :hex, lines.join("\n"), none).report.lines == """
     request 1 (0200, card ************7899): dropped: field 61 (operator note) isn't in the other table
     request 2: refused: the line isn't pairs of hex digits
     request 3: refused: it ends inside field 2 (card number)
@@ -289,7 +297,7 @@ test "each kind of damage has its words" {
     request 9 (0200): refused: field 28 (fee) is an amount with nowhere to go
 
     """
-  expect rehearse(bridge, :counted, "\u{0}", none).report
+  expect rehearse(bridge, :counted, "\u{0}", none).report.lines
     == "request 1: refused: the stream ends inside this message\n"
 }
 
@@ -329,12 +337,12 @@ test "each byte of a counted stream is in a message that was read, or in the unr
   old_input = requests.flat_map(piece => piece.bytes())
   new_input = replies.flat_map(piece => piece.bytes())
   results = rehearse(Bridge(both, both), :counted, old_input, new_input[..])
-  expect results.summary().lines()[3..].map(line => "{line}")
-    == unread_total("request", "requests", old_input, results.report)
-      + unread_total("reply", "replies", new_input, results.report)
+  expect results.report.totals().lines()[3..].map(line => "{line}")
+    == unread_total("request", "requests", old_input, results.report.lines)
+      + unread_total("reply", "replies", new_input, results.report.lines)
 }
 
 test "a hex stream has no unread total" {
   results = rehearse(Bridge(old_dialect(), new_dialect()), :hex, "02 0\n0200 40", none)
-  expect results.summary() == "requests: 0 written, 2 refused\n"
+  expect results.report.totals() == "requests: 0 written, 2 refused\n"
 }

@@ -1,4 +1,4 @@
-// What became of a message, and the words for it in the report.
+// The report: what it says about each message, its totals, and the words for all of them.
 //
 // These types hold nothing from a message but its type, sizes, a masked card and a short code. Keep
 // it so: a card number can turn up in any field, most of all in a message that was read with the
@@ -9,16 +9,15 @@ import ./field { Field }
 import ./memory { NoMatch }
 import ./message { Damage, MessageType }
 import ./route { Obstacle }
+import ./stream { Span }
 
 pub type Direction = request | reply
 
-// Tells a reader which message is meant. One that couldn't be read has only its position.
-pub data Heading {
-  direction: Direction,
-  position: Size,
-  message_type: MessageType? = none,
-  card: MaskedCard? = none,
-}
+// Tells a reader which message is meant.
+pub data Heading { direction: Direction, position: Size, summary: Summary }
+
+// A message that couldn't be read has no type or card to show, and its bytes count as unread.
+pub type Summary = unread | decoded(MessageType, MaskedCard?)
 
 // Why a message wasn't written.
 pub type Refusal =
@@ -40,11 +39,82 @@ pub type Remark =
   | changed(Field, Size)
   | differs(Field, Direction, Size)
 
+// The bytes of a counted stream's messages that couldn't be read.
+pub data Unread { size: Size, first_offset: Size }
+
+// The counts for one stream. `differing` counts the written messages that are listed as differing
+// from an earlier one.
+pub data Tally { written: Size = 0, refused: Size = 0, differing: Size = 0, unread: Unread? = none }
+
+// The report is its `lines` and then its totals. Those leave out the replies if none were given.
+pub data Report {
+  has_replies: Bool,
+  lines: Text = "",
+  requests: Tally = Tally {},
+  replies: Tally = Tally {},
+  unanswered: Size = 0,
+}
+
+pub fn Report.add_written(edit self, heading: Heading, remarks: [Remark]) {
+  for remark in remarks { @lines.add("{heading}: {remark}\n") }
+
+  edit tally = @tally(heading.direction)
+  tally.written += 1
+  if remarks.any(remark => remark is :differs(_, _, _)) { tally.differing += 1 }
+}
+
+// Only a message in a counted stream has a span.
+pub fn Report.add_refused(edit self, heading: Heading, refusal: Refusal, span: Span?) {
+  @lines.add("{heading}: refused: {refusal}\n")
+
+  edit tally = @tally(heading.direction)
+  tally.refused += 1
+  if heading.summary is :unread and span is some(lost) {
+    before = tally.unread else Unread { size: 0, first_offset: lost.offset }
+    tally.unread = Unread { ..before, size: before.size + lost.size }
+  }
+}
+
+pub fn Report.add_unanswered(edit self, request: Heading) {
+  @lines.add("{request}: unanswered: no reply was written for it\n")
+  @unanswered += 1
+}
+
+fn Report.tally(self, direction: Direction) -> edit Tally {
+  if direction is :request { @requests } else { @replies }
+}
+
+pub fn Report.totals(self) -> Text {
+  var totals = "requests: {@requests}\n"
+  if @has_replies {
+    totals.add("replies: {@replies}\nunanswered requests: {@unanswered}\n")
+  }
+
+  if @requests.differing > 0 { totals.add("differing repeats: {@requests.differing}\n") }
+  if @replies.differing > 0 { totals.add("differing replies: {@replies.differing}\n") }
+  if @requests.unread is some(unread) { totals.add("unread bytes in requests: {unread}\n") }
+  if @replies.unread is some(unread) { totals.add("unread bytes in replies: {unread}\n") }
+  totals
+}
+
+// Whether nothing was refused or left unanswered.
+pub fn Report.all_went_well(self) -> Bool {
+  @requests.refused == 0 and @replies.refused == 0 and @unanswered == 0
+}
+
+pub Tally is Shown {
+  fn text(self) -> Text { "{@written} written, {@refused} refused" }
+}
+
+pub Unread is Shown {
+  fn text(self) -> Text { "{@size}, first at offset {@first_offset}" }
+}
+
 pub Heading is Shown {
   fn text(self) -> Text {
     name = "{@direction} {@position}"
-    message_type = @message_type else return name
-    card = if @card is some(masked) { ", card {masked}" } else { "" }
+    :decoded(message_type, first_card) = @summary else return name
+    card = if first_card is some(masked) { ", card {masked}" } else { "" }
     "{name} ({message_type.zero_pad(4)}{card})"
   }
 }

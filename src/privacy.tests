@@ -3,7 +3,7 @@ import ./bridge { Bridge }
 import ./codes
 import ./dialect { Dialect }
 import ./invented { cards }
-import ./message
+import ./message { MessageType }
 import ./model
 import ./rehearsal
 import ./samples { dialect_with, from_hex, message_of }
@@ -83,12 +83,11 @@ fn joined(messages: [List<u8>]) -> List<u8> {
 }
 
 fn Traffic.report(self, bridge: Bridge) -> Text {
-  results = rehearsal.rehearse(bridge, :counted, joined(@requests), joined(@replies)[..])
-  expect results.requests.written + results.requests.refused == @requests.size
-  expect results.replies is some(replies) and replies.written + replies.refused == @replies.size
-  expect results.report.count(": refused: ")
-    == results.requests.refused + (results.replies?.refused else 0)
-  results.report
+  report = rehearsal.rehearse(bridge, :counted, joined(@requests), joined(@replies)[..]).report
+  expect report.requests.written + report.requests.refused == @requests.size
+  expect report.has_replies and report.replies.written + report.replies.refused == @replies.size
+  expect report.lines.count(": refused: ") == report.requests.refused + report.replies.refused
+  report.lines
 }
 
 fn sample_bridge() -> Bridge { Bridge(dialect_with(old_rows), dialect_with(new_rows)) }
