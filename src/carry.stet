@@ -114,15 +114,14 @@ proof fn padding_is_worthless(content: [u8], value: [u8], padding: Padding) {
 }
 
 // No digit is lost on the way, so two numbers never become one, even if they differ only by zeros.
-pub fn digits_come_back(content: [u8], from: Field, to: Field) -> Bool {
+pub proof fn digits_come_back(content: [u8], from: Field, to: Field) {
   require from.kind is :digits and to.kind is :digits | :text and from.can_hold(content)
   require from.is_fixed() or from.padding is :unpadded
   require to.is_fixed() or to.padding is :unpadded
 
-  claim succeeds and result
-
-  there = carry(content, from, to) catch _ { return true }
-  carry(there, to, from) == content
+  claim if carry(content, from, to) returns there {
+    carry(there, to, from) returns back and back == content
+  }
 }
 
 // Zeros would turn an empty value into 0.

@@ -248,6 +248,9 @@ fn read_packed(edit input: Cursor, packed_as: Packing, count: Size) -> List<u8>?
   packing.unpack(packed_as, input.bytes(packing.packed_size(packed_as, count)), count)
 }
 
+// Callers don't prove that the content fits, so it's checked at each write, and a bug stops the run
+// before a damaged message is saved.
+// allow(slow-guard): it's one pass over bytes that are about to be packed anyway
 fn write_field(edit output: List<u8>, field: Field, content: [u8]) {
   require field.can_hold(content)
   claim if field.length <= field.prefix.max_length {
@@ -266,6 +269,9 @@ fn write_field(edit output: List<u8>, field: Field, content: [u8]) {
 }
 
 // A field that's written reads back as the same content, and the reader stops just at its end.
+//
+// Nothing calls this, since it's here for its claim. It can't be a `proof fn`, because the writer
+// and the reader edit their arguments.
 pub fn field_reads_back(field: Field, content: [u8], following: [u8]) -> Bool {
   require field.length <= field.prefix.max_length
   claim succeeds and result
@@ -278,8 +284,8 @@ pub fn field_reads_back(field: Field, content: [u8], following: [u8]) -> Bool {
 }
 
 // A message that's written reads back with the same type, and the same content in each field.
-pub fn message_reads_back(dialect: Dialect, message: Message) -> Bool {
-  claim succeeds and result
-
-  decode(dialect, encode(dialect, message)) == message
+pub proof fn message_reads_back(dialect: Dialect, message: Message) {
+  claim if encode(dialect, message) returns bytes {
+    decode(dialect, bytes) returns found and found == message
+  }
 }
