@@ -165,13 +165,13 @@ fn Bridge.cross_request(
   position: Size,
   input: [u8],
   request: Message,
-  card_numbers: CardNumbers,
+  take card_numbers: CardNumbers,
 ) -> Outcome {
   proved require is_request(request)
   claim if fails { identical(self, old self) }
   claim if succeeds {
     result is :crossed(bytes, remarks)
-      and is_sent(old self, self, position, input, request, card_numbers, bytes, remarks)
+      and is_sent(old self, self, position, input, request, old card_numbers, bytes, remarks)
   }
 
   claim if succeeds {
@@ -220,12 +220,12 @@ fn Bridge.remember(
   position: Size,
   input: [u8],
   request: Message,
-  card_numbers: CardNumbers,
+  take card_numbers: CardNumbers,
   edit remarks: List<Remark>,
 ) {
   proved require is_request(request) and lists_no_difference(remarks)
   proved require if @types.is_empty() { fits_reply_type(request.message_type, key) }
-  claim is_remembered(old self, self, key, position, input, request, card_numbers, remarks)
+  claim is_remembered(old self, self, key, position, input, request, old card_numbers, remarks)
   claim every remark in old remarks { remarks.has(remark) }
 
   entry = Request {
@@ -280,7 +280,7 @@ fn Bridge.cross_reply(
 // A reply in the old dialect, with the remarks on what it has lost and changed.
 data Answer { message: Message, remarks: List<Remark> }
 
-fn Bridge.answer_for(self, request: Request, take reply: Message) -> Answer {
+inline fn Bridge.answer_for(self, request: Request, take reply: Message) -> Answer {
   claim if succeeds {
     @is_answer(request, old reply, result.message)
       and answers_type(request, old reply, result.message)
@@ -317,7 +317,7 @@ fn Bridge.remove_echoes(self, request: Request, edit reply: Message) {
 }
 
 // Fills the gaps in a reply's fields from its request, and remarks on those that it has changed.
-fn restore_echoes(
+inline fn restore_echoes(
   old_dialect: Dialect,
   request: Request,
   edit fields: Map<Int, List<u8>>,
@@ -339,10 +339,11 @@ fn restore_echoes(
         == (not _rest.has(target) and is_changed(request, fields, target))
     }
 
-    if not fields.has(number) {
-      fields[number] = asked
-    } else if fields[number] != asked {
-      remarks.push(:changed(old_dialect.fields[number], request.position))
+    match fields.get(number) {
+      none => fields[number] = asked
+      some(own) => if own != asked {
+        remarks.push(:changed(old_dialect.fields[number], request.position))
+      }
     }
   }
 

@@ -55,7 +55,7 @@ pub data Report {
   unanswered: Size = 0,
 }
 
-pub fn Report.add_written(edit self, heading: Heading, remarks: [Remark]) {
+pub inline fn Report.add_written(edit self, heading: Heading, remarks: [Remark]) {
   for remark in remarks { @lines.add("{heading}: {remark}\n") }
 
   edit tally = @tally(heading.direction)
@@ -64,7 +64,7 @@ pub fn Report.add_written(edit self, heading: Heading, remarks: [Remark]) {
 }
 
 // Only a message in a counted stream has a span.
-pub fn Report.add_refused(edit self, heading: Heading, refusal: Refusal, span: Span?) {
+pub inline fn Report.add_refused(edit self, heading: Heading, refusal: Refusal, span: Span?) {
   @lines.add("{heading}: refused: {refusal}\n")
 
   edit tally = @tally(heading.direction)
