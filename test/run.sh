@@ -20,6 +20,14 @@ printf 'requests: 4 written, 1 refused\nreplies: 2 written, 2 refused\nunanswere
 # The streams hold card numbers, so only their owner may read them.
 test "$(ls -l out/requests.hex | cut -c 1-10)" = -rw-------
 
+# A run that would exit with 0 exits with 101 if it can't print its totals, and still saves them.
+head -n 2 "$example/requests.hex" > purchase.hex
+code=0
+"$PROGRAM" --old "$example/old.csv" --new "$new_table" --framing hex --requests purchase.hex \
+  --out unprinted >&- 2> /dev/null || code=$?
+test "$code" = 101
+tail -n 1 unprinted/report.txt | grep -qxF 'requests: 1 written, 0 refused'
+
 # Writes 200,000 purchases, each with its own card and amount, and replies that echo nothing and
 # come in the opposite order. The trace numbers go up by the given step. If the second argument is
 # 1, every other purchase and its reply have an acquirer of their own.
