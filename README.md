@@ -46,6 +46,7 @@ The report shows the last four digits of a card number, and a short code that ha
 | 2 | An option, a table or a file couldn't be used, and nothing was saved. |
 | 3 | The folder couldn't be saved. The error begins with its path. |
 | 101 | The run would have exited with 0, but couldn't print its totals. Its folder is still saved. A [bug](#what-is-checked-as-it-runs) also gives this code, and then nothing is saved. |
+| 141 | The totals were printed into a pipe that had closed. The folder is still saved. |
 
 ## Tables
 
@@ -151,9 +152,9 @@ The table needs the columns below, and may have others.
 
 `stet prove` shows that the following hold for any tables and any traffic. The proofs follow one message at a time, from the bytes that are read to the bytes that are written for it. Reading the tables, finding a message's card numbers, and putting each result in a stream or the report are [only tested](#what-is-only-tested).
 
-**Amounts are safe.** A message that's written has every amount that it came with, under the same name and with the same worth and sign. An amount isn't refused if a padded or variable field has room for it. No code table can alter an amount or a card number.
+**Amounts are safe.** A message that's written has every amount that it came with, under the same name and with the same worth and sign. An amount isn't refused if a padded or variable field has room for it, with any sign and any leading zeros that aren't padding. No code table can alter an amount or a card number.
 
-**Values aren't cut or changed.** Unless the code table translates it, a value gains or loses only the padding that its tables name, and fits its new field. Between unpadded fields, every value that fits crosses exactly, leading zeros included. Digits that have crossed can always be carried back to what they were. Text crosses to space-padded digits just if it fits, and has nothing but digits and that padding.
+**Values aren't cut or changed.** Unless the code table translates it, a value gains or loses only the padding that its tables name, and fits its new field. Between unpadded fields, every value that fits crosses exactly, leading zeros included. A value that has crossed from a `digits` field can always be carried back to what it was. Text crosses to space-padded digits just if it fits, and has nothing but digits and that padding.
 
 **Fields go to the right place.** A field goes to the field of the same name and to no other, and one that has no such place is remarked on as dropped or held. Two tables are refused for a slip in a name, or for their kinds or roles, just if they have such a clash.
 
